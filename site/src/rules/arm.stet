@@ -1,0 +1,110 @@
+// A metronome's arm, and the escapement that kicks it. Angles are in radians from upright, and are
+// positive to the right.
+import math { pi }
+
+// Time passes in fixed steps, so the motion doesn't depend on the screen's frame rate.
+pub const step_ms = 2
+pub const step_seconds: F64 = F64(step_ms) / 1000.0
+
+pub const slowest = 60
+pub const fastest = 200
+
+// An arm that's left alone settles to this swing. The case stops it at the widest one.
+pub const usual_swing = 0.62
+pub const widest_swing = 0.9
+
+// The escapement is cocked when the arm swings out past one angle, and trips when it comes back
+// inside the other. Kicking before the middle is what draws neighbors into step, and not apart.
+const cock_angle = 0.24
+const trip_angle = 0.2
+
+// These two are in proportion to the arm's pace, so it swings as widely at every tempo.
+const friction = 0.14
+const kick_strength = 0.144
+
+// The share of a metronome's mass that swings.
+const swinging_mass = 0.22
+
+// The ticks in a minute, as marked on the scale behind the sliding weight.
+pub type Tempo = Int where slowest <= it <= fastest
+
+pub table Side | sign: F64 {
+  left         | -1.0
+  right        | 1.0
+}
+
+// The side is the one that the kick sends the arm toward. `kicked` lasts for a single step.
+pub type Escapement = slack | cocked(Side) | kicked(Side)
+
+// A finger that draws the arm toward an angle. With `ms_left`, it lets go by itself.
+pub data Grip { toward: F64, ms_left: Size? = none }
+
+pub data Arm {
+  angle: F64 = 0.0,
+  speed: F64 = 0.0,
+  escapement: Escapement = :slack,
+  grip: Grip? = none,
+  // The sideways force on whatever the metronome stands on.
+  recoil: F64 = 0.0,
+}
+
+// The arm's natural frequency, in radians a second. The last factor makes up for the width of the
+// swing and for the early kick, so that a metronome on the table ticks at its marked tempo.
+pub fn pace(tempo: Tempo) -> F64 { F64(tempo) / 60.0 * pi * 1.003 }
+
+// The arm one step later, when what it stands on is accelerating by `jolt`.
+pub fn Arm.stepped(self, tempo: Tempo, jolt: F64) -> Arm {
+  // Only a cocked escapement kicks, which uses it up, and an arm in someone's fingers gets no kick.
+  claim if result.escapement is :kicked(side) { @escapement == :cocked(side) and @grip is none }
+
+  // A step that reports a kick gives the arm exactly one, and any other step gives it none.
+  spec coasting = @coasted(tempo, jolt).speed
+  claim if result.escapement is :kicked(side) {
+    identical(result.speed, coasting + kick(tempo, side))
+  } else if @grip is none {
+    identical(result.speed, coasting)
+  }
+
+  if @grip is some(grip) { return @drawn(grip) }
+  var next = @coasted(tempo, jolt)
+  next.escapement = @escapement.passed(next.angle)
+  if next.escapement is :kicked(side) { next.speed += kick(tempo, side) }
+  next.recoil = swinging_mass * (@sideways_speed() - next.sideways_speed()) / step_seconds
+  next
+}
+
+fn kick(tempo: Tempo, side: Side) -> F64 { side.sign * kick_strength * pace(tempo) }
+
+fn Arm.sideways_speed(self) -> F64 { @speed * @angle.cos() }
+
+// One step of a plain pendulum, with no clockwork.
+fn Arm.coasted(self, tempo: Tempo, jolt: F64) -> Arm {
+  rate = pace(tempo)
+  slowing = rate * rate * @angle.sin() + friction * rate * @speed + jolt * @angle.cos()
+  speed = @speed - slowing * step_seconds
+  angle = @angle + speed * step_seconds
+  if angle.abs() > widest_swing { return Arm { angle: angle.sign() * widest_swing } }
+  Arm { angle, speed }
+}
+
+// One step of following a finger. The finger takes up the recoil.
+fn Arm.drawn(self, grip: Grip) -> Arm {
+  speed = (30.0 * (grip.toward.clamp(-widest_swing, widest_swing) - @angle)).clamp(-9.0, 9.0)
+  Arm { angle: @angle + speed * step_seconds, speed, grip: grip.stepped() }
+}
+
+fn Grip.stepped(self) -> Grip? {
+  left = @ms_left else return self
+  if left <= step_ms { return none }
+  Grip { toward: @toward, ms_left: left - step_ms }
+}
+
+fn Escapement.passed(self, angle: F64) -> Escapement {
+  match self {
+    :cocked(side) if angle * side.sign >= -trip_angle => :kicked(side)
+    :cocked(side) => :cocked(side)
+    _ if angle > cock_angle => :cocked(:left)
+    _ if angle < -cock_angle => :cocked(:right)
+    else => :slack
+  }
+}
