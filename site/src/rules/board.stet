@@ -1,0 +1,90 @@
+// A board that rolls on two cans. Lengths are in arms, and masses are in metronomes.
+import ./arm { step_seconds }
+import ./pieces { Letter, Place }
+
+const board_mass = 0.7
+
+// The cans between two boards are full, so it takes a force to spin them up. That force is most of
+// what passes from one board to the other.
+const can_inertia = 5.0
+const rolling_friction = 0.6
+const centering = 2.0
+
+// How far a hand can roll a board from its middle.
+pub const farthest_roll = 0.3
+
+// A board's movement as seen from the table, starting from the board's own resting place.
+pub data Motion { position: F64 = 0.0, speed: F64 = 0.0, acceleration: F64 = 0.0 }
+
+pub data Board {
+  key letter: Letter,
+  place: Place = Place {},
+  motion: Motion = Motion {},
+  is_clamped: Bool = false,
+  // The position at which a hand is keeping the board.
+  hand: F64? = none,
+}
+
+// What the pieces that stand on a board add up to.
+pub data Load { force: F64 = 0.0, mass: F64 = 0.0 }
+
+pub fn Board.is_held(self) -> Bool { @is_clamped or @hand is not none }
+
+// The board one step later, given the motion of what it stands on.
+pub fn Board.stepped(self, below: Motion, load: Load) -> Board {
+  motion = if @is_clamped {
+    Motion { position: @motion.position }
+  } else if @hand is some(position) {
+    @motion.accelerated(900.0 * (position - @motion.position) - 60.0 * @motion.speed)
+  } else {
+    force = load.force + pull(below, @motion)
+    @motion.accelerated(force / (board_mass + can_inertia_on(@place) + load.mass))
+  }
+
+  Board { ..self, motion }
+}
+
+pub fn Board.load_on(self, below: Board) -> Load {
+  if @place.support() != below.letter { return Load {} }
+  Load { force: pull(@motion, below.motion), mass: can_inertia }
+}
+
+// The cans on the table are empty, so that the lowest board rolls easily.
+fn can_inertia_on(place: Place) -> F64 {
+  if place.support() is none { 0.0 } else { can_inertia }
+}
+
+// The force that one surface puts on another through the cans between them. The cans lie in shallow
+// hollows with steep ends, so a board never rolls off.
+fn pull(from: Motion, to: Motion) -> F64 {
+  gap = from.position - to.position
+  steepness = 1.0 + (gap / 0.2).powi(4)
+  steepness * (centering * gap + rolling_friction * (from.speed - to.speed))
+    + can_inertia * from.acceleration
+}
+
+fn Motion.accelerated(self, acceleration: F64) -> Motion {
+  speed = @speed + acceleration * step_seconds
+  Motion { position: @position + speed * step_seconds, speed, acceleration }
+}
+
+pub fn Board.clamp(edit self, is_clamped: Bool) {
+  @is_clamped = is_clamped
+  @halt()
+}
+
+pub fn Board.grab(edit self) {
+  @hand = @motion.position
+  @halt()
+}
+
+pub fn Board.roll_to(edit self, position: F64) {
+  @hand = position.clamp(-farthest_roll, farthest_roll)
+}
+
+pub fn Board.let_go(edit self) {
+  @hand = none
+  @halt()
+}
+
+fn Board.halt(edit self) { @motion = Motion { position: @motion.position } }

@@ -1,0 +1,68 @@
+// All that stands on the table, and how it moves. In one step, each piece feels only the pieces
+// that it touches, as they were a step before.
+import ./arm { Arm, Side, Tempo, step_ms }
+import ./board { Board, Load, Motion }
+import ./pieces { Letter, Number, Place }
+
+pub data Metronome { key number: Number, tempo: Tempo, place: Place = Place {}, arm: Arm = Arm {} }
+
+// The sound of one kick, at a time in milliseconds.
+pub data Tick { number: Number, side: Side, at: Int }
+
+pub data Rig { metronomes: List<Metronome> = [], boards: List<Board> = [] }
+
+pub fn Rig.stepped(self) -> Rig {
+  Rig {
+    metronomes: @metronomes.map(metronome => @swung(metronome)),
+    boards: @boards.map(board => board.stepped(@motion_under(board.place), @load_on(board))),
+  }
+}
+
+pub fn Rig.swung(self, metronome: Metronome) -> Metronome {
+  jolt = @motion_under(metronome.place).acceleration
+  Metronome { ..metronome, arm: metronome.arm.stepped(metronome.tempo, jolt) }
+}
+
+// The table, and a hand that's carrying a piece, are both steady.
+pub fn Rig.motion_under(self, place: Place) -> Motion {
+  index = @boards.find_where(board => place.support() == board.letter) else return Motion {}
+  @boards[index].motion
+}
+
+pub fn Rig.load_on(self, board: Board) -> Load {
+  total(@metronomes.map(it => it.load_on(board)), @boards.map(it => it.load_on(board)))
+}
+
+pub fn Metronome.load_on(self, below: Board) -> Load {
+  if @place.support() != below.letter { return Load {} }
+  Load { force: @arm.recoil, mass: 1.0 }
+}
+
+fn total(metronomes: [Load], boards: [Load]) -> Load {
+  Load {
+    force: metronomes.sum(load => load.force) + boards.sum(load => load.force),
+    mass: metronomes.sum(load => load.mass) + boards.sum(load => load.mass),
+  }
+}
+
+// The ticks of the step that has just been taken.
+pub fn Rig.ticks(self, now: Int) -> List<Tick> {
+  // Each metronome has as many ticks as it had kicks, toward each side.
+  claim every number: Number {
+    every side: Side {
+      result.count(tick => tick.number == number and tick.side == side)
+        == @metronomes.count(it => it.number == number and it.arm.escapement == :kicked(side))
+    }
+  }
+
+  claim every tick in result { tick.at == now }
+
+  var ticks = List<Tick>()
+  for metronome in @metronomes {
+    if metronome.arm.escapement is :kicked(side) {
+      ticks.push(Tick { number: metronome.number, side, at: now })
+    }
+  }
+
+  ticks
+}

@@ -1,0 +1,71 @@
+fn run(edit rig: Rig, seconds: Int) -> List<Tick> {
+  var ticks = List<Tick>()
+  for step in 1..=seconds * 1000 / step_ms {
+    rig = rig.stepped()
+    ticks.append(rig.ticks(step * step_ms))
+  }
+
+  ticks
+}
+
+fn pair_on(base: Letter?) -> Rig {
+  place = Place { base }
+  Rig {
+    metronomes: [
+      Metronome { number: 1, tempo: 120, place, arm: Arm { angle: 0.6 } },
+      Metronome { number: 2, tempo: 121, place, arm: Arm { speed: -3.5 } },
+    ],
+    boards: [Board { letter: :a }],
+  }
+}
+
+// The furthest that one of metronome 1's ticks is from one of metronome 2's, from 20 to 30 seconds.
+fn widest_gap(ticks: [Tick]) -> Int {
+  var widest = 0
+  for tick in ticks.filter(it => it.number == 1 and 20_000 < it.at < 30_000) {
+    answers = ticks.filter(it => it.number == 2 and it.side == tick.side)
+    widest = max(widest, answers.map(it => (it.at - tick.at).abs()).min() else panic("no answer"))
+  }
+
+  widest
+}
+
+test "two metronomes fall into step on a board, and drift on the table" {
+  var rolling = pair_on(:a), standing = pair_on(none)
+  expect 0 < widest_gap(run(edit rolling, 31)) < 15
+  expect widest_gap(run(edit standing, 31)) > 100
+}
+
+test "metronomes on a held board tick just as they would on the table" {
+  var held = pair_on(:a), standing = pair_on(none)
+  if each(true, false) { held.boards[0].clamp(true) } else { held.boards[0].grab() }
+  expect run(edit held, 5) == run(edit standing, 5)
+  expect held.boards[0].motion == Motion {}
+}
+
+test "a board that's caught on the move stops dead" {
+  var rig = pair_on(:a)
+  _ = run(edit rig, 3)
+  position = rig.boards[0].motion.position
+  expect rig.boards[0].motion.speed != 0.0
+  if each(true, false) { rig.boards[0].clamp(true) } else { rig.boards[0].grab() }
+  _ = run(edit rig, 1)
+  expect rig.boards[0].motion == Motion { position }
+}
+
+test "a board that's rolled aside comes back to its middle" {
+  var rig = pair_on(none)
+  rig.boards[0].roll_to(5.0)
+  _ = run(edit rig, 1)
+  expect rig.boards[0].motion.position.is_near(0.3, 0.001)
+  rig.boards[0].let_go()
+  _ = run(edit rig, 15)
+  expect rig.boards[0].motion.position.abs() < 0.005
+}
+
+test "a lifted metronome doesn't move its board" {
+  var rig = pair_on(:a)
+  for edit metronome in rig.metronomes { metronome.place.is_lifted = true }
+  expect run(edit rig, 2).size >= 7
+  expect rig.boards[0].motion == Motion {}
+}
