@@ -11,6 +11,14 @@ pub data Tick { number: Number, side: Side, at: Int }
 
 pub data Rig { metronomes: List<Metronome> = [], boards: List<Board> = [] }
 
+pub fn Rig.metronome(self, number: Number) -> edit Metronome? {
+  @metronomes[try @metronomes.find_where(it => it.number == number)]
+}
+
+pub fn Rig.board(self, letter: Letter) -> edit Board? {
+  @boards[try @boards.find_where(it => it.letter == letter)]
+}
+
 pub fn Rig.stepped(self) -> Rig {
   Rig {
     metronomes: @metronomes.map(metronome => @swung(metronome)),
@@ -18,22 +26,22 @@ pub fn Rig.stepped(self) -> Rig {
   }
 }
 
-pub fn Rig.swung(self, metronome: Metronome) -> Metronome {
+fn Rig.swung(self, metronome: Metronome) -> Metronome {
   jolt = @motion_under(metronome.place).acceleration
   Metronome { ..metronome, arm: metronome.arm.stepped(metronome.tempo, jolt) }
 }
 
 // The table, and a hand that's carrying a piece, are both steady.
-pub fn Rig.motion_under(self, place: Place) -> Motion {
+fn Rig.motion_under(self, place: Place) -> Motion {
   index = @boards.find_where(board => place.support() == board.letter) else return Motion {}
   @boards[index].motion
 }
 
-pub fn Rig.load_on(self, board: Board) -> Load {
+fn Rig.load_on(self, board: Board) -> Load {
   total(@metronomes.map(it => it.load_on(board)), @boards.map(it => it.load_on(board)))
 }
 
-pub fn Metronome.load_on(self, below: Board) -> Load {
+fn Metronome.load_on(self, below: Board) -> Load {
   if @place.support() != below.letter { return Load {} }
   Load { force: @arm.recoil, mass: 1.0 }
 }

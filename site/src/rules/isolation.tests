@@ -1,0 +1,31 @@
+import ./arm { Arm }
+import ./notation
+
+// Whether pushing one metronome's arm makes any difference to another's, two seconds later.
+fn is_felt(arrangement: Str, pushed: Int, watched: Int) -> Bool {
+  var calm = notation.read(arrangement) else panic("not an arrangement")
+  for edit metronome in calm.metronomes { metronome.arm = Arm { angle: 0.5 } }
+  var disturbed = copy calm
+  disturbed.metronomes[pushed - 1].arm.angle = -0.8
+  for _ in 0..1000 {
+    calm = calm.stepped()
+    disturbed = disturbed.stepped()
+  }
+
+  calm.metronomes[watched - 1] != disturbed.metronomes[watched - 1]
+}
+
+test is_felt {
+  "[120 121]", 1, 2        => true
+  "[!120 121]", 1, 2       => false
+  "[120] [121]", 1, 2      => false
+  "[[120] [121]]", 1, 2    => true
+  "[![120] [121]]", 1, 2   => false
+  "[![120 121]]", 1, 2     => true
+  "[120 [[121]]]", 1, 2    => true
+  "[120 [[121]]]", 2, 1    => true
+  "[120 [![121]]]", 1, 2   => false
+  "[120 [![121]]]", 2, 1   => false
+  "[120 121 [!122]]", 1, 2 => true
+  "[120 121 [!122]]", 3, 2 => false
+}
