@@ -11,7 +11,7 @@ pub const fastest = 200
 
 // An arm that's left alone settles to this swing. The case stops it at the widest one.
 pub const usual_swing = 0.62
-pub const widest_swing = 0.9
+pub const widest_swing = 1.05
 
 // The escapement is cocked when the arm swings out past one angle, and trips when it comes back
 // inside the other. Kicking before the middle is what draws neighbors into step, and not apart.
@@ -80,12 +80,19 @@ fn Arm.sideways_speed(self) -> F64 { @speed * @angle.cos() }
 // One step of a plain pendulum, with no clockwork.
 fn Arm.coasted(self, tempo: Tempo, jolt: F64) -> Arm {
   rate = pace(tempo)
-  slowing = rate * rate * @angle.sin() + friction * rate * @speed + jolt * @angle.cos()
+  slowing = rate * rate * @angle.sin() + @drag(tempo) * rate * @speed + jolt * @angle.cos()
   speed = @speed - slowing * step_seconds
   angle = @angle + speed * step_seconds
   if angle.abs() > widest_swing { return Arm { angle: angle.sign() * widest_swing } }
   Arm { angle, speed }
 }
+
+// A swing that's wider than usual is braked. Otherwise a rolling board can keep one arm banging
+// against its case, and out of step, for ever.
+fn Arm.drag(self, tempo: Tempo) -> F64 { friction + max(@swing(tempo) - 0.88, 0.0) }
+
+// About how far the arm will swing, if it's left alone.
+fn Arm.swing(self, tempo: Tempo) -> F64 { @angle.hypot(@speed / pace(tempo)) }
 
 // One step of following a finger. The finger takes up the recoil.
 fn Arm.drawn(self, grip: Grip) -> Arm {
@@ -108,3 +115,24 @@ fn Escapement.passed(self, angle: F64) -> Escapement {
     else => :slack
   }
 }
+
+// How far the arm is through its cycle, in radians. It's 0 as the arm passes upright, going right.
+pub fn Arm.phase(self, tempo: Tempo) -> F64 { @angle.atan2(@speed / pace(tempo)) }
+
+// Whether the arm is free, and swinging widely enough to tick.
+pub fn Arm.is_swinging(self, tempo: Tempo) -> Bool { @grip is none and @swing(tempo) > cock_angle }
+
+// Knocks the arm to the side that it was about to be furthest from, which puts it out of step.
+pub fn Arm.flick(edit self, tempo: Tempo) {
+  flick_ms = 180
+  heading = (@phase(tempo) + pace(tempo) * F64(flick_ms) / 1000.0).sin()
+  @grip = Grip { toward: usual_swing.copysign(-heading), ms_left: flick_ms }
+}
+
+// Draws the arm aside, and lets it go after a fraction of its cycle.
+pub fn Arm.restart(edit self, tempo: Tempo, fraction: F64) {
+  cycle_ms = 120_000.0 / F64(tempo)
+  @grip = Grip { toward: usual_swing, ms_left: 250 + (fraction * cycle_ms).to_int_clamped(0, 2000) }
+}
+
+pub fn Arm.stop(edit self) { @grip = Grip { toward: 0.0, ms_left: 400 } }

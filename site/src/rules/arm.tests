@@ -52,3 +52,20 @@ test "an arm is silent while it's held, and swings when the finger lets go" {
 test "an arm that falls to the left pushes its base to the right" {
   expect Arm { angle: 0.5 }.stepped(120, 0.0).recoil > 0.0
 }
+
+test "a flick puts an arm well out of step, whenever it comes" {
+  var calm = Arm { angle: usual_swing }
+  for _ in 0..each(0..20) * 25 { calm = calm.stepped(120, 0.0) }
+  var flicked = copy calm
+  flicked.flick(120)
+  _ = kicks_in(edit calm, 120, 2)
+  _ = kicks_in(edit flicked, 120, 2)
+  expect flicked.is_swinging(120)
+  expect (calm.phase(120) - flicked.phase(120)).cos() < 0.3
+}
+
+test "an arm that's stopped stays stopped" {
+  var arm = Arm { speed: 4.0 }
+  arm.stop()
+  expect kicks_in(edit arm, 120, 5).is_empty() and not arm.is_swinging(120)
+}

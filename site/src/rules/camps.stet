@@ -36,6 +36,8 @@ spec fn are_all_close(timing: Timing, group: [Number]) -> Bool {
 }
 
 pub fn Camps.hear(edit self, ticks: [Tick], now: Int) {
+  claim @timing.now == now
+
   @timing.hear(ticks, now)
   @members = regrouped(@timing, @members)
 }

@@ -4,20 +4,17 @@
 // the same inside a region, and differ as much as you like in how the rest is tuned and moving.
 // However long they run, they stay the same inside the region, to the last bit.
 import ./pieces { Piece, Place }
-import ./rig { Rig }
+import ./rig { Rig, after }
 
 pub proof fn held_boards_pass_nothing(one: Rig, other: Rig, region: [Piece], steps: Int) {
   require is_fenced(one, region), agree(one, other, region)
   claim agree(after(one, steps), after(other, steps), region)
+  claim is_fenced(after(one, steps), region)
 
   if steps > 0 {
-    agree_after_a_step(one, other, region)
-    held_boards_pass_nothing(one.stepped(), other.stepped(), region, steps - 1)
+    held_boards_pass_nothing(one, other, region, steps - 1)
+    agree_after_a_step(after(one, steps - 1), after(other, steps - 1), region)
   }
-}
-
-pub spec fn after(rig: Rig, steps: Int) -> Rig {
-  if steps <= 0 { rig } else { after(rig.stepped(), steps - 1) }
 }
 
 // Every piece in the region, other than a held board, has all that it touches in the region too.

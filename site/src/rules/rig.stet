@@ -26,6 +26,10 @@ pub fn Rig.stepped(self) -> Rig {
   }
 }
 
+pub spec fn after(rig: Rig, steps: Int) -> Rig {
+  if steps <= 0 { rig } else { after(rig, steps - 1).stepped() }
+}
+
 fn Rig.swung(self, metronome: Metronome) -> Metronome {
   jolt = @motion_under(metronome.place).acceleration
   Metronome { ..metronome, arm: metronome.arm.stepped(metronome.tempo, jolt) }
@@ -55,15 +59,7 @@ fn total(metronomes: [Load], boards: [Load]) -> Load {
 
 // The ticks of the step that has just been taken.
 pub fn Rig.ticks(self, now: Int) -> List<Tick> {
-  // Each metronome has as many ticks as it had kicks, toward each side.
-  claim every number: Number {
-    every side: Side {
-      result.count(tick => tick.number == number and tick.side == side)
-        == @metronomes.count(it => it.number == number and it.arm.escapement == :kicked(side))
-    }
-  }
-
-  claim every tick in result { tick.at == now }
+  claim result.map(cause) == kicks_in(self, now)
 
   var ticks = List<Tick>()
   for metronome in @metronomes {
@@ -73,4 +69,17 @@ pub fn Rig.ticks(self, now: Int) -> List<Tick> {
   }
 
   ticks
+}
+
+pub spec data Kick { number: Number, side: Side, at: Int }
+
+// The kick that a tick says it came from.
+pub spec fn cause(tick: Tick) -> Kick { Kick { number: tick.number, side: tick.side, at: tick.at } }
+
+// The kicks that the escapements gave in the last step.
+pub spec fn kicks_in(rig: Rig, at: Int) -> [Kick] {
+  rig.metronomes.flat_map(it => match it.arm.escapement {
+    :kicked(side) => [Kick { number: it.number, side, at }]
+    else => []
+  })
 }
