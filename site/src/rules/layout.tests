@@ -1,0 +1,20 @@
+import ./notation
+
+fn feet(rig: Rig) -> List<(F64, F64)> { Layout.of(rig).stands.map(it => (it.foot.x, it.foot.y)) }
+
+test "pieces stand side by side, and roll with the board that's directly under them" {
+  var rig = notation.read("[100 [110]]") else panic("not an arrangement")
+  expect feet(rig) == [(0.0, 0.0), (-167.0, -64.0), (61.0, -64.0), (61.0, -128.0)]
+  rig.boards[0].motion.position = 0.1
+  expect feet(rig) == [(7.0, 0.0), (-160.0, -64.0), (61.0, -64.0), (61.0, -128.0)]
+}
+
+test "the frame holds every piece" {
+  rig = notation.read(each("90", "[[[[[90]]]]]", "[[[[[]]]]]", "90 90 90 90 [] [90 90 90]"))
+    else panic("not an arrangement")
+  layout = Layout.of(rig)
+  for stand in layout.stands {
+    expect stand.foot.x.abs() + stand.width / 2.0 < layout.frame.width / 2.0
+    expect stand.foot.y - metronome_height > layout.frame.top
+  }
+}

@@ -1,0 +1,50 @@
+// The picture of the table and all that stands on it.
+import ../bench
+import ../rules/layout { Stand }
+import ../rules/pieces { Number }
+import ./board_art { BoardArt }
+import ./metronome_art { MetronomeArt }
+import ./scenery { Scenery }
+
+const spark_ms = 150.0
+
+pub view Stage() {
+  live frame = bench.layout.frame
+
+  <svg
+    id="stage"
+    viewBox="{@frame.left} {@frame.top} {@frame.width} {@frame.height}"
+    preserveAspectRatio="xMidYMax meet"
+    role="group"
+    aria-label="The table"
+  >
+    <Scenery/>
+    for stand in bench.layout.stands { <Standing stand={stand}/> }
+  </svg>
+}
+
+view Standing(stand: Stand) {
+  <g transform="translate({stand.foot.x.to_fixed(2)} {stand.foot.y})">
+    match stand.piece {
+      :metronome(number) => if bench.world.rig.metronome(number) is some(metronome) {
+        <g id="metronome-{number}">
+          <MetronomeArt
+            metronome={metronome}
+            color={bench.world.camps.color_of(number)}
+            ring={ring(number)}
+          />
+        </g>
+      }
+      :board(letter) => if bench.world.rig.board(letter) is some(board) {
+        slip =
+          layout.rolled(bench.world.rig, letter) - layout.rolled(bench.world.rig, board.place.base)
+        <BoardArt board={board} width={stand.width} slip={slip}/>
+      }
+    }
+  </g>
+}
+
+fn ring(number: Number) -> F64 {
+  tick = bench.world.camps.timing.track(number).last() else return 0.0
+  max(1.0 - F64(bench.world.now() - tick.at) / spark_ms, 0.0)
+}
