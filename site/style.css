@@ -48,4 +48,3 @@ h1 { margin: 0; color: #f3e2c0; font-size: 1.55rem; font-weight: 500 }
 
 #stage { flex: 1 1 0; width: 100%; min-height: 0; user-select: none; -webkit-user-select: none }
 
-.toolbar { display: flex; flex-wrap: wrap; align-items: center; gap: 0.5rem; padding: 0.7rem var(--gutter) }

@@ -1,10 +1,18 @@
-import icons { Icon }
+import widgets/tooltips
+import ./views/toolbar { Toolbar }
+import ./sound/playback { Speaker }
+import ./sound/web_speaker { WebSpeaker }
 import ./bench
 import ./rules/experiments { Experiment }
 import ./views/stage { Stage }
 
+with Speaker = WebSpeaker {}
+
+// Only the function that's proved to play one tick for each kick may use the speaker.
+claim never uses Speaker.play except [playback.run_aloud]
+
 view Page() {
-  <main class="dark">
+  <main class="dark" on.pointerup={Speaker.wake()} on.keydown={Speaker.wake()}>
     <header>
       <h1>"Metronomes on a Board"</h1>
       <div class="experiments" role="group" aria-label="Experiments">
@@ -23,15 +31,7 @@ view Page() {
       <p class="hint">{bench.experiment.hint()}</p>
       <Stage/>
     </section>
-    <div class="toolbar">
-      <button class="primary" on.click={bench.scatter()}>
-        if bench.is_at_rest {
-          <Icon name={icons.play}/>"Start them"
-        } else {
-          <Icon name={icons.shuffle}/>"Scatter"
-        }
-      </button>
-      <button on.click={bench.stop_all()}><Icon name={icons.square}/>"Stop all"</button>
-    </div>
+    <Toolbar/>
+    <tooltips.Tooltips/>
   </main>
 }

@@ -1,7 +1,7 @@
 import test_tabs { css, wait }
-import ./helpers { drawn_camps, lean, open_bench }
+import ./helpers { FakeSpeaker, drawn_camps, lean, open_bench }
 
-with test_tabs
+with test_tabs, Speaker = FakeSpeaker {}
 
 test "the metronomes wait to be started, gather into one color, and scatter" {
   tab = open_bench()

@@ -1,5 +1,14 @@
 // Ways to read the page, which the page tests share.
 import test_tabs { BrowserTab, css, open_tab }
+import ./rules/rig { Tick }
+import ./sound/playback { Cue, Speaker }
+
+pub data FakeSpeaker {}
+
+pub FakeSpeaker is Speaker {
+  fn wake(self) {}
+  fn play(self, _tick: Tick, _cue: Cue) {}
+}
 
 // Opens the page with few frames a second, so that long waits are quick.
 pub fn open_bench(address: Str = "/") -> BrowserTab {

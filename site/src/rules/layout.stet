@@ -43,6 +43,8 @@ pub fn Layout.of(rig: Rig) -> Layout {
   Layout { stands, frame: Area { left: -width / 2.0, top, width, height: 34.0 - top } }
 }
 
+pub fn Layout.stand(self, piece: Piece) -> Stand? { @stands.first_where(it => it.piece == piece) }
+
 // `middle` is where the middle of the base would be if it hadn't rolled.
 fn lay_row(edit stands: List<Stand>, rig: Rig, base: Letter?, middle: Point) {
   var left = middle.x - row_width(rig, base) / 2.0

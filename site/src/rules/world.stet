@@ -30,7 +30,7 @@ pub fn World.advance(edit self, steps: Size) -> List<Tick> {
 }
 
 // The kicks of every step, once each and in order.
-spec fn kicks_during(rig: Rig, start: Int, steps: Int) -> [Kick] {
+pub spec fn kicks_during(rig: Rig, start: Int, steps: Int) -> [Kick] {
   if steps <= 0 { return [] }
   kicks_during(rig, start, steps - 1) + kicks_in(after(rig, steps), start + steps * step_ms)
 }

@@ -1,0 +1,36 @@
+// Runs the world for a frame, and sounds its ticks. app.stet claims that nothing else plays one.
+import ../rules/layout { Layout }
+import ../rules/rig { Tick, cause }
+import ../rules/world { World, kicks_during }
+import ./voices { Voice }
+
+// How to play a tick. `at` is in milliseconds on the page's clock, and `pan` is from -1 to 1.
+pub data Cue { voice: Voice, at: F64, pan: F64 }
+
+pub port Speaker {
+  // A browser allows sound only after a click or a key press, so each of those calls this.
+  wake()
+  play(tick: Tick, cue: Cue)
+}
+
+// The steps that end at a time on the page's clock, where `speed` is 1 for real time.
+pub data Frame { steps: Size, ends_at: F64, speed: F64 }
+
+pub fn run_aloud(edit world: World, frame: Frame, voice: Voice) {
+  // The speaker gets one tick for each kick, in order, and no others.
+  claim Speaker.play.calls.map(call => cause(call.args.tick))
+    == kicks_during(old world.rig, old world.now(), frame.steps)
+
+  ticks = world.advance(frame.steps)
+  for tick in ticks { Speaker.play(tick, cue_for(tick, world, frame, voice)) }
+}
+
+fn cue_for(tick: Tick, world: World, frame: Frame, voice: Voice) -> Cue {
+  layout = Layout.of(world.rig)
+  stand = layout.stand(:metronome(tick.number)) else panic("a tick came from nowhere")
+  Cue {
+    voice,
+    at: frame.ends_at - F64(world.now() - tick.at) / frame.speed,
+    pan: 1.8 * stand.foot.x / layout.frame.width,
+  }
+}

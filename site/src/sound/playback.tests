@@ -1,0 +1,63 @@
+import test_tabs { wait }
+import ../helpers { FakeSpeaker, open_bench }
+
+with test_tabs, Speaker = FakeSpeaker {}
+
+fn cues(number: Int) -> List<Cue> {
+  Speaker.play.calls.filter(call => call.args.tick.number == number).map(call => call.args.cue)
+}
+
+test "a metronome on the table is heard at its tempo, from its own side, at any frame rate" {
+  tab = open_bench()
+  tab.set_frame_rate(each(12, 60))
+  tab.click("All aboard")
+  wait(10s)
+  heard = cues(1)
+  expect 17 <= heard.size <= 19
+
+  // It's set to 117 a minute, which is a tick every 513 ms.
+  for i in 4..heard.size { expect (heard[i].at - heard[i - 1].at).is_near(513.0, 3.0) }
+  expect heard[0].pan < -0.5 and cues(6)[0].pan > 0.5
+}
+
+test "nothing is heard before the start, during a pause, in a hidden tab or after a stop" {
+  tab = open_bench()
+  wait(2s)
+  expect Speaker.play.calls.is_empty()
+  tab.click("Start them")
+  expect Speaker.wake.calls.size > 0
+  wait(5s)
+  match each("pause", "hide", "stop") {
+    "pause" => tab.click("Pause")
+    "hide" => tab.hide()
+    else => tab.click("Stop all")
+  }
+
+  heard = Speaker.play.calls.size
+  wait(10s)
+  expect heard > 30 and Speaker.play.calls.size == heard
+}
+
+test "a tab that comes back doesn't play the ticks that it missed" {
+  tab = open_bench()
+  tab.click("Start them")
+  wait(3s)
+  tab.hide()
+  wait(1m)
+  heard = cues(1).size
+  tab.show()
+  wait(1s)
+  expect 1 <= cues(1).size - heard <= 3
+}
+
+test "the voice and the speed are heard" {
+  tab = open_bench()
+  tab.click("All aboard")
+  wait(4s)
+  tab.type("Voice", "Bells")
+  (speed, gap) = each(("¼×", 2051.0), ("3×", 171.0))
+  tab.click(speed)
+  wait(6s)
+  [.., earlier, later] = cues(1) else panic("too few ticks")
+  expect later.voice == :bells and (later.at - earlier.at).is_near(gap, gap / 100.0)
+}

@@ -1,0 +1,78 @@
+// Plays ticks through the browser's Web Audio.
+import browser
+import ../rules/rig { Tick }
+import ./playback { Cue, Speaker }
+import ./schedule { Schedule }
+import ./voices { Voice }
+
+// `strokes` has a buffer for each voice.
+data Output { context: AudioContext, volume: GainNode, strokes: List<AudioBuffer> }
+
+var output: Output? = none
+var schedule = Schedule {}
+pub var is_muted = false
+
+action resume() {
+  overlap if running
+
+  if @output is none and window.supports("AudioContext") { @output = connect() }
+  context = (@output else return).context
+
+  // If the browser refuses, the next click tries again.
+  if context.state != :running {
+    await context.resume() catch _ {}
+  }
+}
+
+pub fn toggle_mute() {
+  @is_muted = not @is_muted
+  if @output is some(it) {
+    it.volume.gain.set_target_at_time(level(), it.context.current_time, 0.01)
+  }
+}
+
+fn level() -> F64 {
+  if @is_muted { 0.0 } else { 0.4 }
+}
+
+fn connect() -> Output {
+  context = AudioContext()
+  volume = GainNode(context, gain: level())
+
+  // Twelve ticks at once would clip without this.
+  limiter =
+    DynamicsCompressorNode(context, threshold: -8, knee: 6, ratio: 16, attack: 0, release: 0.08)
+  volume.connect(limiter)
+  limiter.connect(context.destination)
+  Output { context, volume, strokes: Voice.all.map(voice => record(context, voice)) }
+}
+
+fn record(context: AudioContext, voice: Voice) -> AudioBuffer {
+  samples = voice.samples(context.sample_rate)
+  buffer = context.create_buffer(1, samples.size, context.sample_rate)
+  buffer.copy_to_channel(samples, 0)
+  buffer
+}
+
+pub data WebSpeaker {}
+
+pub WebSpeaker is Speaker {
+  fn wake(self) { resume() }
+  fn play(self, tick: Tick, cue: Cue) { strike(tick, cue) }
+}
+
+fn strike(tick: Tick, cue: Cue) {
+  Output { context, volume, strokes } = @output else return
+
+  // A context that's asleep would save its ticks up, and play them all together when it woke.
+  if context.state != :running { return }
+  stroke = AudioBufferSourceNode(
+    context,
+    buffer: strokes[Int(cue.voice)],
+    playback_rate: cue.voice.pitch(tick),
+  )
+  panner = StereoPannerNode(context, pan: cue.pan)
+  stroke.connect(panner)
+  panner.connect(volume)
+  stroke.start(@schedule.place(cue.at / 1000.0, context.current_time))
+}

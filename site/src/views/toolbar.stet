@@ -1,0 +1,54 @@
+import icons { Icon }
+import ../bench
+import ../player { Speed }
+import ../sound/voices { Voice }
+import ../sound/web_speaker
+
+pub view Toolbar() {
+  <div class="toolbar">
+    <div class="row">
+      <button class="primary start" on.click={bench.scatter()}>
+        if bench.is_at_rest {
+          <Icon name={icons.play}/>"Start them"
+        } else {
+          <Icon name={icons.shuffle}/>"Scatter"
+        }
+      </button>
+      <button on.click={bench.stop_all()}><Icon name={icons.square}/>"Stop all"</button>
+    </div>
+    <Playing/>
+  </div>
+}
+
+view Playing() {
+  <div class="row">
+    <button
+      class="ghost icon"
+      aria-label="Pause"
+      data-tip="Pause"
+      aria-pressed={bench.is_paused}
+      on.click={bench.toggle_pause()}
+    >
+      <Icon name={icons.pause}/>
+    </button>
+    <div class="segmented" role="group" aria-label="Speed">
+      for speed in Speed.all {
+        <button aria-pressed={player.speed == speed} on.click={player.set_speed(speed)}>
+          {speed.label}
+        </button>
+      }
+    </div>
+    <select aria-label="Voice" value={player.voice} on.change={player.set_voice(value)}>
+      for voice in Voice.all { <option value={voice.name}>{voice.title}</option> }
+    </select>
+    <button
+      class="ghost icon"
+      aria-label="Mute"
+      data-tip="Mute"
+      aria-pressed={web_speaker.is_muted}
+      on.click={web_speaker.toggle_mute()}
+    >
+      <Icon name={if web_speaker.is_muted { icons.volume_x } else { icons.volume_2 }}/>
+    </button>
+  </div>
+}
