@@ -46,5 +46,12 @@ h1 { margin: 0; color: #f3e2c0; font-size: 1.55rem; font-weight: 500 }
   text-wrap: balance;
 }
 
-#stage { flex: 1 1 0; width: 100%; min-height: 0; user-select: none; -webkit-user-select: none }
+#stage {
+  flex: 1 1 0;
+  width: 100%;
+  min-height: 0;
+  touch-action: none;
+  user-select: none;
+  -webkit-user-select: none;
+}
 

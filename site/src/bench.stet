@@ -3,6 +3,7 @@ import ./sound/playback { Frame, Speaker }
 import ./sound/voices { Voice }
 import ./rules/experiments { Experiment }
 import ./rules/layout { Layout }
+import ./rules/rig { Rig }
 import ./rules/world { World }
 
 pub var experiment = Experiment.gather
@@ -16,11 +17,14 @@ pub live is_at_rest =
 
 pub fn advance(frame: Frame, voice: Voice) { playback.run_aloud(edit @world, frame, voice) }
 
+pub fn change(make_change: fn(edit Rig)) { make_change(edit @world.rig) }
+
+pub fn resume() { @is_paused = false }
 pub fn toggle_pause() { @is_paused = not @is_paused }
 
 pub fn scatter() {
   Speaker.wake()
-  @is_paused = false
+  resume()
   @world.scatter(Random.below(1_000_000_000))
 }
 

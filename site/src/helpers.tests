@@ -17,6 +17,22 @@ pub fn open_bench(address: Str = "/") -> BrowserTab {
   tab
 }
 
+pub const stage = "#stage"
+
+// Presses at a point of the picture and moves to another, without letting go.
+pub fn drag_from(tab: BrowserTab, from: (F64, F64), to: (F64, F64)) {
+  tab.point_at(css(stage), from.0, from.1)
+  tab.pointer_down()
+  tab.point_at(css(stage), to.0, to.1)
+}
+
+// Where the piece with this id is drawn standing.
+pub fn foot(tab: BrowserTab, id: Str) -> (F64, F64) {
+  transform = tab.attribute(css("g:has(> #{id})"), "transform") else panic("no such piece")
+  (x, y) = transform.replace("translate(", "").replace(")", "").cut(' ')
+  (x.to_float() else panic("no x"), y?.to_float() else panic("no y"))
+}
+
 // The degrees by which a metronome's arm is drawn leaning to the right.
 pub fn lean(tab: BrowserTab, number: Int) -> F64 {
   transform = tab.attribute(css("#metronome-{number} .arm"), "transform") else panic("no arm")

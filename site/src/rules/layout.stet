@@ -27,6 +27,19 @@ const margin = 60.0
 pub data Point { x: F64, y: F64 }
 pub data Area { left: F64, top: F64, width: F64, height: F64 }
 
+pub fn Area.has(self, point: Point) -> Bool {
+  @left <= point.x < @left + @width and @top <= point.y < @top + @height
+}
+
+// The point under a pixel, when this area is fitted to the bottom middle of a box of that size.
+pub fn Area.point_under(self, pixel: Point, box_width: F64, box_height: F64) -> Point {
+  scale = max(@width / box_width, @height / box_height)
+  Point {
+    x: @left + @width / 2.0 + (pixel.x - box_width / 2.0) * scale,
+    y: @top + @height + (pixel.y - box_height) * scale,
+  }
+}
+
 // `foot` is the middle of the piece's underside, which for a board is between its cans.
 pub data Stand { key piece: Piece, foot: Point, width: F64 }
 
@@ -88,4 +101,9 @@ const travel_per_beat: F64 = (highest_weight - lowest_weight) / F64(fastest - sl
 // How far up the arm the weight is, from the pivot. The higher it is, the slower the arm swings.
 pub fn weight_height(tempo: Tempo) -> F64 {
   highest_weight - F64(tempo - slowest) * travel_per_beat
+}
+
+pub fn tempo_at(height: F64) -> Tempo {
+  (F64(slowest) + (highest_weight - height) / travel_per_beat).round()
+    .to_int_clamped(slowest, fastest)
 }

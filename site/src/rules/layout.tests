@@ -18,3 +18,7 @@ test "the frame holds every piece" {
     expect stand.foot.y - metronome_height > layout.frame.top
   }
 }
+
+test "a weight's height gives back its tempo" (tempo: Tempo) {
+  expect tempo_at(weight_height(tempo)) == tempo
+}

@@ -1,9 +1,12 @@
 // The picture of the table and all that stands on it.
 import ../bench
+import ../hands
+import ../rules/handles
 import ../rules/layout { Stand }
 import ../rules/pieces { Number }
 import ./board_art { BoardArt }
 import ./metronome_art { MetronomeArt }
+import ./patch_view { PatchView }
 import ./scenery { Scenery }
 
 const spark_ms = 150.0
@@ -17,9 +20,14 @@ pub view Stage() {
     preserveAspectRatio="xMidYMax meet"
     role="group"
     aria-label="The table"
+    on.pointerdown={hands.press(event)}
+    on.pointermove={hands.move(event)}
+    on.pointerup={hands.lift(event.id)}
+    on.pointercancel={hands.cancel(event.id)}
   >
     <Scenery/>
     for stand in bench.layout.stands { <Standing stand={stand}/> }
+    for patch in handles.patches(bench.layout) { <PatchView patch={patch}/> }
   </svg>
 }
 
@@ -38,7 +46,9 @@ view Standing(stand: Stand) {
       :board(letter) => if bench.world.rig.board(letter) is some(board) {
         slip =
           layout.rolled(bench.world.rig, letter) - layout.rolled(bench.world.rig, board.place.base)
-        <BoardArt board={board} width={stand.width} slip={slip}/>
+        <g id="board-{letter.name}">
+          <BoardArt board={board} width={stand.width} slip={slip} altitude={-stand.foot.y}/>
+        </g>
       }
     }
   </g>

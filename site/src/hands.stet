@@ -1,0 +1,59 @@
+// The gestures that are under way. Each finger has its own, so one can hold a board while another
+// flicks an arm.
+import ./bench
+import ./rules/gesture { Gesture }
+import ./rules/handles { Handle }
+import ./rules/layout { Point }
+
+// The keys are the pointers' ids.
+var gestures = Map<Int, Gesture>()
+
+fn point_of(event: PointerEvent) -> Point {
+  bench.layout.frame.point_under(Point { x: event.x, y: event.y }, event.width, event.height)
+}
+
+pub fn press(event: PointerEvent) {
+  if event.button != 0 { return }
+  cancel(event.id)
+  at = point_of(event)
+  handle = handles.handle_at(bench.layout, at) else return
+  if @gestures.any((_, other) => other.handle.piece() == handle.piece()) { return }
+  bench.change(rig => @gestures[event.id] = Gesture.begin(edit rig, handle, at))
+}
+
+pub fn move(event: PointerEvent) {
+  var held = copy @gestures.get(event.id) else return
+  to = point_of(event)
+  bench.change(rig => held.move(edit rig, to))
+  if held.needs_time() { bench.resume() }
+  @gestures[event.id] = held
+}
+
+pub fn lift(id: Int) {
+  held = @gestures.swap_remove(id) else return
+  bench.change(rig => held.finish(edit rig))
+  if held.doing is :pressing and held.handle is :arm(_) { bench.resume() }
+}
+
+pub fn cancel(id: Int) {
+  held = @gestures.swap_remove(id) else return
+  bench.change(rig => held.cancel(edit rig))
+}
+
+pub fn cancel_all() {
+  for id in @gestures.keys() { cancel(id) }
+}
+
+// A tap that comes from a key or a button.
+pub fn tap(handle: Handle) {
+  bench.change(rig => gesture.tap(edit rig, handle))
+  if handle is :arm(_) { bench.resume() }
+}
+
+// A button that's let go in another window is never reported.
+task let_go_on_leaving {
+  loop {
+    await Window.wait_for(["blur"])
+    cancel_all()
+  }
+}

@@ -1,0 +1,92 @@
+// In the first experiment, metronome 3 stands in the middle of the picture, on a board whose top is
+// at y = -64. Its neighbors are 122 to each side.
+import test_tabs { css, wait }
+import ./helpers { FakeSpeaker, drag_from, drawn_camps, foot, lean, open_bench, stage }
+import ./sound/playback { Speaker }
+
+with test_tabs, Speaker = FakeSpeaker {}
+
+test "a tap starts one arm, and its recoil only reaches the rest once the board is let go" {
+  tab = open_bench()
+  tab.click("Hold board A")
+  tab.click("Flick metronome 3")
+  wait(2s)
+  expect Speaker.play.calls.map(call => call.args.tick.number) == [3, 3, 3, 3]
+  expect lean(tab, 2) == 0.0 and foot(tab, "board-a") == (0.0, 0.0)
+  tab.click("Let go of board A")
+  wait(1s)
+  expect lean(tab, 2) != 0.0 and foot(tab, "board-a").0 != 0.0
+}
+
+test "an arm that's pulled aside waits in silence, and swings when it's let go" {
+  tab = open_bench()
+  tab.click("Pause")
+  drag_from(tab, (0.0, -198.0), (50.0, -198.0))
+  wait(1s)
+
+  // The pointer is 50 across and 100 up from the pivot.
+  expect lean(tab, 3).is_near(26.57, 0.7) and Speaker.play.calls.is_empty()
+  tab.pointer_up()
+  wait(400ms)
+  expect Speaker.play.calls.size == 1
+}
+
+test "sliding a weight down quickens it, as far as the end of its scale" {
+  tab = open_bench()
+  tempo = css("#metronome-3 .tempo")
+  drag_from(tab, (0.0, -200.0), (0.0, -180.0))
+  expect tab.texts(tempo) == ["150"]
+  tab.point_at(css(stage), 90.0, 0.0)
+  expect tab.texts(tempo) == ["200"]
+  tab.point_at(css(stage), 0.0, -280.0)
+  tab.pointer_up()
+  wait(500ms)
+  expect tab.texts(tempo) == ["60"] and lean(tab, 3) == 0.0
+  expect tab.attribute(css("#metronome-3 .weight"), "transform") == "translate(0 -138)"
+}
+
+test "a board follows the hand that rolls it, and shakes its arms" {
+  tab = open_bench()
+  drag_from(tab, (150.0, -50.0), (164.0, -50.0))
+  wait(700ms)
+  expect foot(tab, "board-a").0.is_near(14.0, 1.0) and lean(tab, 1) != 0.0
+  expect foot(tab, "metronome-3").0 == foot(tab, "board-a").0
+  expect tab.count(css(".clamp")) == 1
+  tab.pointer_up()
+  expect tab.count(css(".clamp")) == 0
+}
+
+test "fingers work at the same time, and an interruption lets go of everything" {
+  tab = open_bench()
+  tab.finger_down(css(stage), 150.0, -50.0, finger: 1)
+  tab.finger_down(css(stage), -150.0, -50.0, finger: 2)
+  tab.finger_up(finger: 2)
+  tab.finger_down(css(stage), -122.0, -200.0, finger: 2)
+  tab.finger_up(finger: 2)
+  tab.finger_down(css(stage), 0.0, -200.0, finger: 3)
+  tab.finger_move(css(stage), 50.0, -200.0, finger: 3)
+  wait(1s)
+  expect foot(tab, "board-a").0 == 0.0
+  expect Speaker.play.calls.map(call => call.args.tick.number) == [2, 2]
+  tab.cancel_touch()
+  wait(1s)
+  expect foot(tab, "board-a").0 != 0.0
+    and Speaker.play.calls.any(call => call.args.tick.number == 3)
+}
+
+test "a press that slides off the Hold button does nothing" {
+  tab = open_bench()
+  drag_from(tab, (0.0, -20.0), (200.0, -20.0))
+  tab.pointer_up()
+  expect tab.is_visible("Hold board A")
+}
+
+test "holding the bridge, by the keyboard, splits one camp into two" {
+  tab = open_bench()
+  tab.click("The bridge")
+  wait(35s)
+  expect drawn_camps(tab) == [[1, 2, 3, 4, 5, 6]]
+  tab.press_in("Hold board A", "enter")
+  wait(12s)
+  expect drawn_camps(tab) == [[1, 2, 3], [4, 5, 6]]
+}

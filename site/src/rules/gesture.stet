@@ -1,0 +1,84 @@
+// What one finger, or the mouse, does to the rig between going down and coming up.
+import ./arm { Grip, Tempo }
+import ./handles { Handle }
+import ./layout { Layout, Point, lean_scale, pivot_height, roll_scale, tempo_at, weight_height }
+import ./pieces { Letter, Number }
+import ./rig { Rig }
+
+// A press that strays less than this is a tap.
+const tap_slack = 7.0
+
+pub type Doing =
+  | pressing
+  | pulling(Number)
+  | sliding(Number, from: Tempo)
+  | rolling(Letter, from: F64)
+
+pub data Gesture { handle: Handle, start: Point, at: Point, doing: Doing = :pressing }
+
+pub fn Gesture.begin(edit rig: Rig, handle: Handle, at: Point) -> Gesture {
+  if handle is :plank(letter) and edit rig.board(letter) is some(board) { board.grab() }
+  Gesture { handle, start: at, at }
+}
+
+pub fn Gesture.travel(self) -> Point { Point { x: @at.x - @start.x, y: @at.y - @start.y } }
+
+pub fn Gesture.move(edit self, edit rig: Rig, to: Point) {
+  @at = to
+  travel = @travel()
+  if @doing is :pressing and travel.x.hypot(travel.y) > tap_slack {
+    @doing = @intent(rig) else :pressing
+  }
+
+  match @doing {
+    :pressing => {}
+    :pulling(number) => pull(edit rig, number, to)
+    :sliding(number, from) => if edit rig.metronome(number) is some(it) {
+      it.tempo = tempo_at(weight_height(from) - travel.y)
+    }
+    :rolling(letter, from) => if edit rig.board(letter) is some(it) {
+      it.roll_to(from + travel.x / roll_scale)
+    }
+  }
+}
+
+// A drag on an arm is settled by the way that it sets out: sideways pulls it, and up or down slides
+// its weight.
+fn Gesture.intent(self, rig: Rig) -> Doing? {
+  match @handle {
+    :arm(number) if @travel().x.abs() > @travel().y.abs() => :pulling(number)
+    :arm(number) => :sliding(number, (try rig.metronome(number)).tempo)
+    :plank(letter) => :rolling(letter, (try rig.board(letter)).motion.position)
+    :clamp(_) => none
+  }
+}
+
+fn pull(edit rig: Rig, number: Number, to: Point) {
+  foot = Layout.of(rig).stand(:metronome(number))?.foot else return
+  lean = (to.x - foot.x).atan2(foot.y - pivot_height - to.y)
+  if edit rig.metronome(number) is some(it) { it.arm.grip = Grip { toward: lean / lean_scale } }
+}
+
+pub fn Gesture.finish(self, edit rig: Rig) {
+  @cancel(edit rig)
+  if @doing is :pressing and handles.handle_at(Layout.of(rig), @at) == @handle {
+    tap(edit rig, @handle)
+  }
+}
+
+// Lets go, and does nothing more.
+pub fn Gesture.cancel(self, edit rig: Rig) {
+  if @handle is :plank(letter) and edit rig.board(letter) is some(board) { board.let_go() }
+  if @doing is :pulling(number) and edit rig.metronome(number) is some(it) { it.arm.grip = none }
+}
+
+// Whether this gesture only shows if time is passing.
+pub fn Gesture.needs_time(self) -> Bool { @doing is :pulling(_) | :rolling(_, _) }
+
+pub fn tap(edit rig: Rig, handle: Handle) {
+  match handle {
+    :arm(number) => if edit rig.metronome(number) is some(it) { it.arm.flick(it.tempo) }
+    :clamp(letter) => if edit rig.board(letter) is some(it) { it.clamp(not it.is_clamped) }
+    :plank(_) => {}
+  }
+}

@@ -1,0 +1,8 @@
+rect { fill: transparent; outline: none; -webkit-tap-highlight-color: transparent }
+rect:focus-visible { stroke: #f5cf86; stroke-width: 2 }
+.handle { cursor: pointer }
+.plank { cursor: ew-resize }
+
+@media (hover: hover) {
+  .handle:hover { fill: #ffffff0a }
+}

@@ -1,0 +1,36 @@
+// The invisible shapes that give each handle its cursor, its name and its keys.
+import ../bench
+import ../hands
+import ../rules/handles { Handle, Patch }
+
+pub view PatchView(patch: Patch) {
+  live area = patch.area
+
+  if label(patch.handle) is some(name) {
+    <rect
+      class="handle"
+      x={@area.left}
+      y={@area.top}
+      width={@area.width}
+      height={@area.height}
+      rx="8"
+      role="button"
+      tabindex="0"
+      aria-label={name}
+      on.keydown.enter={hands.tap(patch.handle)}
+      on.keydown.space.prevent={hands.tap(patch.handle)}
+    />
+  } else {
+    <rect class="plank" x={@area.left} y={@area.top} width={@area.width} height={@area.height}/>
+  }
+}
+
+fn label(handle: Handle) -> Text? {
+  match handle {
+    :arm(number) => "Flick metronome {number}"
+    :clamp(letter) if bench.world.rig.board(letter)?.is_clamped == true =>
+      "Let go of board {letter.label}"
+    :clamp(letter) => "Hold board {letter.label}"
+    :plank(_) => none
+  }
+}
