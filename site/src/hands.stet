@@ -1,12 +1,27 @@
 // The gestures that are under way. Each finger has its own, so one can hold a board while another
 // flicks an arm.
 import ./bench
+import ./rules/arrange
 import ./rules/gesture { Gesture }
 import ./rules/handles { Handle }
 import ./rules/layout { Point }
+import ./rules/pieces { Piece }
 
 // The keys are the pointers' ids.
 var gestures = Map<Int, Gesture>()
+
+pub live landings = @gestures.values().filter_map(it => it.landing(bench.world.rig))
+
+// How far a piece has been carried, by its own label or on a board.
+pub fn carried_by(piece: Piece) -> Point? {
+  for _, held in @gestures {
+    if held.doing is :carrying(carrier) and arrange.carries(bench.world.rig, carrier, piece) {
+      return held.travel()
+    }
+  }
+
+  none
+}
 
 fn point_of(event: PointerEvent) -> Point {
   bench.layout.frame.point_under(Point { x: event.x, y: event.y }, event.width, event.height)

@@ -90,3 +90,21 @@ test "holding the bridge, by the keyboard, splits one camp into two" {
   wait(12s)
   expect drawn_camps(tab) == [[1, 2, 3], [4, 5, 6]]
 }
+
+test "a metronome is carried to where the arrow points" {
+  tab = open_bench()
+  drag_from(tab, (0.0, -88.0), (380.0, -30.0))
+  expect foot(tab, "metronome-3").0.is_near(380.0, 1.0)
+  expect tab.attribute(css(".landing"), "d")?.starts_with("M 327 0 ") == true
+  tab.pointer_up()
+  expect foot(tab, "metronome-3") == (288.0, 0.0) and tab.count(css(".landing")) == 0
+}
+
+test "a board carries its riders, and goes back if the carrying is interrupted" {
+  tab = open_bench()
+  tab.finger_down(css(stage), -305.0, -52.0)
+  tab.finger_move(css(stage), -305.0, -82.0)
+  expect foot(tab, "metronome-3").1.is_near(-94.0, 1.0)
+  tab.cancel_touch()
+  expect foot(tab, "metronome-3") == (0.0, -64.0)
+}

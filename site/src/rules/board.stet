@@ -10,8 +10,10 @@ const can_inertia = 5.0
 const rolling_friction = 0.6
 const centering = 2.0
 
-// How far a hand can roll a board from its middle.
-pub const farthest_roll = 0.3
+// How far a hand can roll a board from its middle, and how far one can be thrown before it hits a
+// stop.
+const farthest_roll = 0.3
+const farthest_throw = 0.45
 
 // A board's movement as seen from the table, starting from the board's own resting place.
 pub data Motion { position: F64 = 0.0, speed: F64 = 0.0, acceleration: F64 = 0.0 }
@@ -55,7 +57,7 @@ fn can_inertia_on(place: Place) -> F64 {
 }
 
 // The force that one surface puts on another through the cans between them. The cans lie in shallow
-// hollows with steep ends, so a board never rolls off.
+// hollows with steep ends, so a board stays near its middle.
 fn pull(from: Motion, to: Motion) -> F64 {
   gap = from.position - to.position
   steepness = 1.0 + (gap / 0.2).powi(4)
@@ -65,7 +67,9 @@ fn pull(from: Motion, to: Motion) -> F64 {
 
 fn Motion.accelerated(self, acceleration: F64) -> Motion {
   speed = @speed + acceleration * step_seconds
-  Motion { position: @position + speed * step_seconds, speed, acceleration }
+  position = @position + speed * step_seconds
+  if position.abs() > farthest_throw { return Motion { position: @position } }
+  Motion { position, speed, acceleration }
 }
 
 pub fn Board.clamp(edit self, is_clamped: Bool) {

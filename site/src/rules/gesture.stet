@@ -1,8 +1,10 @@
 // What one finger, or the mouse, does to the rig between going down and coming up.
 import ./arm { Grip, Tempo }
+import ./arrange
 import ./handles { Handle }
+import ./landing { Landing }
 import ./layout { Layout, Point, lean_scale, pivot_height, roll_scale, tempo_at, weight_height }
-import ./pieces { Letter, Number }
+import ./pieces { Letter, Number, Piece }
 import ./rig { Rig }
 
 // A press that strays less than this is a tap.
@@ -13,6 +15,7 @@ pub type Doing =
   | pulling(Number)
   | sliding(Number, from: Tempo)
   | rolling(Letter, from: F64)
+  | carrying(Piece)
 
 pub data Gesture { handle: Handle, start: Point, at: Point, doing: Doing = :pressing }
 
@@ -32,6 +35,7 @@ pub fn Gesture.move(edit self, edit rig: Rig, to: Point) {
 
   match @doing {
     :pressing => {}
+    :carrying(piece) => arrange.set_lifted(edit rig, piece, true)
     :pulling(number) => pull(edit rig, number, to)
     :sliding(number, from) => if edit rig.metronome(number) is some(it) {
       it.tempo = tempo_at(weight_height(from) - travel.y)
@@ -49,6 +53,7 @@ fn Gesture.intent(self, rig: Rig) -> Doing? {
     :arm(number) if @travel().x.abs() > @travel().y.abs() => :pulling(number)
     :arm(number) => :sliding(number, (try rig.metronome(number)).tempo)
     :plank(letter) => :rolling(letter, (try rig.board(letter)).motion.position)
+    :label(piece) => :carrying(piece)
     :clamp(_) => none
   }
 }
@@ -59,8 +64,14 @@ fn pull(edit rig: Rig, number: Number, to: Point) {
   if edit rig.metronome(number) is some(it) { it.arm.grip = Grip { toward: lean / lean_scale } }
 }
 
+pub fn Gesture.landing(self, rig: Rig) -> Landing? {
+  :carrying(piece) = @doing else return none
+  landing.find(rig, piece, @travel())
+}
+
 pub fn Gesture.finish(self, edit rig: Rig) {
   @cancel(edit rig)
+  if @landing(rig) is some(it) { arrange.move(edit rig, @handle.piece(), it.spot) }
   if @doing is :pressing and handles.handle_at(Layout.of(rig), @at) == @handle {
     tap(edit rig, @handle)
   }
@@ -69,6 +80,7 @@ pub fn Gesture.finish(self, edit rig: Rig) {
 // Lets go, and does nothing more.
 pub fn Gesture.cancel(self, edit rig: Rig) {
   if @handle is :plank(letter) and edit rig.board(letter) is some(board) { board.let_go() }
+  if @doing is :carrying(piece) { arrange.set_lifted(edit rig, piece, false) }
   if @doing is :pulling(number) and edit rig.metronome(number) is some(it) { it.arm.grip = none }
 }
 
@@ -79,6 +91,6 @@ pub fn tap(edit rig: Rig, handle: Handle) {
   match handle {
     :arm(number) => if edit rig.metronome(number) is some(it) { it.arm.flick(it.tempo) }
     :clamp(letter) => if edit rig.board(letter) is some(it) { it.clamp(not it.is_clamped) }
-    :plank(_) => {}
+    :plank(_) | :label(_) => {}
   }
 }

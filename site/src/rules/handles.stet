@@ -4,17 +4,19 @@ import ./layout {
 }
 import ./pieces { Letter, Number, Piece }
 
-// A moving arm is hard to catch, so `arm` is all of the space that it sweeps.
-pub type Handle = arm(Number) | plank(Letter) | clamp(Letter)
+// A moving arm is hard to catch, so `arm` is all of the space that it sweeps. A piece is carried by
+// its `label`, which has its number or its letter.
+pub type Handle = arm(Number) | plank(Letter) | clamp(Letter) | label(Piece)
 
 pub data Patch { key handle: Handle, area: Area }
 
-pub const clamp_button_width = 104.0
+const clamp_button_width = 104.0
 
 pub fn Handle.piece(self) -> Piece {
   match self {
     :arm(number) => :metronome(number)
     :plank(letter) | :clamp(letter) => :board(letter)
+    :label(piece) => piece
   }
 }
 
@@ -27,9 +29,11 @@ fn patches_of(stand: Stand) -> List<Patch> {
   match stand.piece {
     :metronome(number) => [
       patch(:arm(number), left, y - metronome_height, width, metronome_height - plinth_height),
+      patch(:label(stand.piece), left + 6.0, y - plinth_height, width - 12.0, plinth_height),
     ]
     :board(letter) => [
       patch(:plank(letter), left, y - deck_height, width, deck_height),
+      patch(:label(stand.piece), left - 12.0, y - deck_height, 60.0, deck_height),
       patch(
         :clamp(letter),
         x - clamp_button_width / 2.0,

@@ -69,3 +69,13 @@ test "a lifted metronome doesn't move its board" {
   expect run(edit rig, 2).size >= 7
   expect rig.boards[0].motion == Motion {}
 }
+
+test "yanking a board doesn't throw off the one above it" {
+  var rig = Rig { boards: [Board { letter: :a }, Board { letter: :b, place: Place { base: :a } }] }
+  rig.boards[0].roll_to(5.0)
+  for step in 0..1000 {
+    if step == 30 { rig.boards[0].let_go() }
+    rig = rig.stepped()
+    expect rig.boards[1].motion.position.abs() <= 0.45
+  }
+}

@@ -1,6 +1,7 @@
 rect { fill: transparent; outline: none; -webkit-tap-highlight-color: transparent }
 rect:focus-visible { stroke: #f5cf86; stroke-width: 2 }
 .handle { cursor: pointer }
+.label { cursor: grab }
 .plank { cursor: ew-resize }
 
 @media (hover: hover) {

@@ -9,6 +9,7 @@ pub view PatchView(patch: Patch) {
   if label(patch.handle) is some(name) {
     <rect
       class="handle"
+      class.label={patch.handle is :label(_)}
       x={@area.left}
       y={@area.top}
       width={@area.width}
@@ -31,6 +32,7 @@ fn label(handle: Handle) -> Text? {
     :clamp(letter) if bench.world.rig.board(letter)?.is_clamped == true =>
       "Let go of board {letter.label}"
     :clamp(letter) => "Hold board {letter.label}"
+    :label(piece) => piece.title()
     :plank(_) => none
   }
 }

@@ -13,6 +13,7 @@ const spark_ms = 150.0
 
 pub view Stage() {
   live frame = bench.layout.frame
+  live back_to_front = bench.layout.stands.sorted_by(it => hands.carried_by(it.piece) is not none)
 
   <svg
     id="stage"
@@ -26,13 +27,23 @@ pub view Stage() {
     on.pointercancel={hands.cancel(event.id)}
   >
     <Scenery/>
-    for stand in bench.layout.stands { <Standing stand={stand}/> }
+    for stand in @back_to_front { <Standing stand={stand}/> }
+    for i, landing in hands.landings key i {
+      <path
+        class="landing"
+        d="M {landing.marker.x} {landing.marker.y} l -13 -18 h 9 v -150 h 8 v 150 h 9 Z"
+      />
+    }
     for patch in handles.patches(bench.layout) { <PatchView patch={patch}/> }
   </svg>
 }
 
 view Standing(stand: Stand) {
-  <g transform="translate({stand.foot.x.to_fixed(2)} {stand.foot.y})">
+  live travel = hands.carried_by(stand.piece)
+  live x = stand.foot.x + (@travel?.x else 0.0)
+  live y = stand.foot.y + (@travel?.y else 0.0)
+
+  <g class.carried={@travel is not none} transform="translate({@x.to_fixed(2)} {@y.to_fixed(2)})">
     match stand.piece {
       :metronome(number) => if bench.world.rig.metronome(number) is some(metronome) {
         <g id="metronome-{number}">
