@@ -55,3 +55,25 @@ h1 { margin: 0; color: #f3e2c0; font-size: 1.55rem; font-weight: 500 }
   -webkit-user-select: none;
 }
 
+
+.panels {
+  display: grid;
+  grid-template-columns: 22rem minmax(0, 1fr) 21rem;
+  gap: 0.75rem;
+  padding: 0 var(--gutter) 1rem;
+}
+
+.panel {
+  display: flex;
+  flex-direction: column;
+  gap: 0.4rem;
+  min-height: 12.5rem;
+  padding: 0.6rem 0.9rem 0.8rem;
+  border: 1px solid #ffffff12;
+  border-radius: 0.7rem;
+  outline: none;
+  background: #1e1a15;
+}
+
+.panel > header { display: flex; align-items: center; gap: 0.25rem; min-height: 1.8rem }
+.panel h2 { margin: 0 auto 0 0; color: #f3e2c0; font-size: 1.15rem; font-weight: 500 }

@@ -1,10 +1,12 @@
 import widgets/tooltips
-import ./views/toolbar { Toolbar }
+import ./bench
+import ./editing
+import ./rules/experiments { Experiment }
 import ./sound/playback { Speaker }
 import ./sound/web_speaker { WebSpeaker }
-import ./bench
-import ./rules/experiments { Experiment }
+import ./views/inspector { Inspector }
 import ./views/stage { Stage }
+import ./views/toolbar { Toolbar }
 
 with Speaker = WebSpeaker {}
 
@@ -20,7 +22,7 @@ view Page() {
           <button
             class="ghost small"
             aria-pressed={bench.experiment == experiment}
-            on.click={bench.set_up(experiment)}
+            on.click={editing.set_up(experiment)}
           >
             {experiment.title}
           </button>
@@ -32,6 +34,9 @@ view Page() {
       <Stage/>
     </section>
     <Toolbar/>
+    <div class="panels">
+      <Inspector/>
+    </div>
     <tooltips.Tooltips/>
   </main>
 }

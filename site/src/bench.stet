@@ -1,24 +1,35 @@
-// The page's state: the world that's running, and the ways to change it.
-import ./sound/playback { Frame, Speaker }
-import ./sound/voices { Voice }
+// The page's state: the world that's running, the piece that's selected, and the steps to undo.
+import extra/undo
+import ./rules/arrange
 import ./rules/experiments { Experiment }
 import ./rules/layout { Layout }
+import ./rules/notation
+import ./rules/pieces { Piece }
 import ./rules/rig { Rig }
 import ./rules/world { World }
+import ./sound/playback { Frame, Speaker }
+import ./sound/voices { Voice }
+
+data Setup { experiment: Experiment, rig: Rig }
 
 pub var experiment = Experiment.gather
 pub var world = World { rig: Experiment.gather.rig() }
+pub var selected: Piece? = none
 pub var is_paused = false
 
+// `settled` is the setup as the last finished change left it.
+var settled = Setup { experiment: @experiment, rig: @world.rig }
+var history = undo.History<Setup>.new(max_steps: 100)
+
 pub live layout = Layout.of(@world.rig)
+pub live can_undo = @history.can_undo()
 
 pub live is_at_rest =
   @world.rig.metronomes.all(it => it.arm.grip is none and not it.arm.is_swinging(it.tempo))
 
 pub fn advance(frame: Frame, voice: Voice) { playback.run_aloud(edit @world, frame, voice) }
 
-pub fn change(make_change: fn(edit Rig)) { make_change(edit @world.rig) }
-
+pub fn select(piece: Piece?) { @selected = piece }
 pub fn resume() { @is_paused = false }
 pub fn toggle_pause() { @is_paused = not @is_paused }
 
@@ -29,11 +40,41 @@ pub fn scatter() {
 }
 
 pub fn stop_all() {
+  resume()
   for edit metronome in @world.rig.metronomes { metronome.arm.stop() }
+}
+
+// Makes part of a change, such as one move of a drag. `settle` finishes it.
+pub fn change(make_change: fn(edit Rig)) { make_change(edit @world.rig) }
+
+pub fn rearrange(make_change: fn(edit Rig)) {
+  change(make_change)
+  settle()
+}
+
+// Makes a step for Undo, if the arrangement has changed since the last one.
+pub fn settle() {
+  if notation.write(@world.rig) != notation.write(@settled.rig) { @history.record(@settled) }
+  tidy_up()
+}
+
+fn tidy_up() {
+  @settled = Setup { experiment: @experiment, rig: @world.rig }
+  @world.forget_the_missing()
+  if @selected is some(piece) and arrange.place_of(@world.rig, piece) is none { @selected = none }
 }
 
 pub fn set_up(experiment: Experiment) {
   @experiment = experiment
   @world = World { rig: experiment.rig() }
+  @selected = none
+  settle()
   scatter()
+}
+
+pub fn go_back() {
+  if not @history.undo(edit @settled) { return }
+  @experiment = @settled.experiment
+  @world.restore(@settled.rig)
+  tidy_up()
 }

@@ -33,6 +33,7 @@ pub fn press(event: PointerEvent) {
   at = point_of(event)
   handle = handles.handle_at(bench.layout, at) else return
   if @gestures.any((_, other) => other.handle.piece() == handle.piece()) { return }
+  bench.select(handle.piece())
   bench.change(rig => @gestures[event.id] = Gesture.begin(edit rig, handle, at))
 }
 
@@ -46,13 +47,13 @@ pub fn move(event: PointerEvent) {
 
 pub fn lift(id: Int) {
   held = @gestures.swap_remove(id) else return
-  bench.change(rig => held.finish(edit rig))
+  bench.rearrange(rig => held.finish(edit rig))
   if held.doing is :pressing and held.handle is :arm(_) { bench.resume() }
 }
 
 pub fn cancel(id: Int) {
   held = @gestures.swap_remove(id) else return
-  bench.change(rig => held.cancel(edit rig))
+  bench.rearrange(rig => held.cancel(edit rig))
 }
 
 pub fn cancel_all() {
@@ -61,7 +62,8 @@ pub fn cancel_all() {
 
 // A tap that comes from a key or a button.
 pub fn tap(handle: Handle) {
-  bench.change(rig => gesture.tap(edit rig, handle))
+  bench.select(handle.piece())
+  bench.rearrange(rig => gesture.tap(edit rig, handle))
   if handle is :arm(_) { bench.resume() }
 }
 

@@ -1,7 +1,9 @@
 // A rig that's running, with its clock and its camps.
 import random
-import ./arm { step_ms }
+import ./arm { Arm, step_ms, usual_swing }
+import ./board { Motion }
 import ./camps { Camps }
+import ./pieces { most_metronomes }
 import ./rig { Kick, Rig, Tick, after, cause, kicks_in }
 
 pub data World { rig: Rig, camps: Camps = Camps() }
@@ -39,4 +41,29 @@ pub spec fn kicks_during(rig: Rig, start: Int, steps: Int) -> [Kick] {
 pub fn World.scatter(edit self, seed: Int) {
   var rng = random.new(seed)
   for edit it in @rig.metronomes { it.arm.restart(it.tempo, rng.float()) }
+}
+
+// Goes back to an earlier arrangement, without disturbing what's moving. A metronome that returns
+// is started.
+pub fn World.restore(edit self, take earlier: Rig) {
+  for edit it in earlier.metronomes {
+    it.place.is_lifted = false
+    it.arm = @rig.metronome(it.number)?.arm else Arm { angle: usual_swing }
+  }
+
+  for edit it in earlier.boards {
+    it.place.is_lifted = false
+    it.hand = none
+    it.motion = @rig.board(it.letter)?.motion else Motion {}
+    if it.is_clamped { it.clamp(true) }
+  }
+
+  @rig = earlier
+}
+
+// A new metronome mustn't inherit the ticks, or the color, of one that had its number.
+pub fn World.forget_the_missing(edit self) {
+  for number in 1..=most_metronomes {
+    if @rig.metronome(number) is none { @camps.forget(number) }
+  }
 }

@@ -1,5 +1,6 @@
 import icons { Icon }
 import ../bench
+import ../editing
 import ../player { Speed }
 import ../sound/voices { Voice }
 import ../sound/web_speaker
@@ -16,7 +17,32 @@ pub view Toolbar() {
       </button>
       <button on.click={bench.stop_all()}><Icon name={icons.square}/>"Stop all"</button>
     </div>
+    <Building/>
     <Playing/>
+  </div>
+}
+
+view Building() {
+  <div class="row">
+    <button
+      class="ghost"
+      aria-label="Add a metronome"
+      disabled={not editing.can_add_metronome}
+      on.click={editing.add_metronome()}
+    >
+      <Icon name={icons.plus}/>"Metronome"
+    </button>
+    <button
+      class="ghost"
+      aria-label="Add a board"
+      disabled={not editing.can_add_board}
+      on.click={editing.add_board()}
+    >
+      <Icon name={icons.plus}/>"Board"
+    </button>
+    <button class="ghost" disabled={not bench.can_undo} on.click={editing.undo()}>
+      <Icon name={icons.undo_2}/>"Undo"
+    </button>
   </div>
 }
 

@@ -1,0 +1,79 @@
+import test_tabs { BrowserTab, css, role, wait }
+import ./helpers { FakeSpeaker, drag_from, drawn_camps, foot, lean, open_bench }
+import ./sound/playback { Speaker }
+
+with test_tabs, Speaker = FakeSpeaker {}
+
+fn select(tab: BrowserTab, piece: Str) { tab.press_in(role(:button, piece), "enter") }
+
+fn tempos(tab: BrowserTab) -> Text { tab.texts(css("#stage .tempo")).join(" ") }
+
+test "a selected metronome is tuned, started and stopped, and its real tempo is reported" {
+  tab = open_bench()
+  select(tab, "Metronome 2")
+  tab.type("Stands on", "On the table")
+  tab.type("Weight", "75")
+  expect tempos(tab) == "119 120 122 118 75" and tab.is_visible("It isn't ticking.")
+  tab.click("Flick")
+  wait(10s)
+  expect tab.is_visible("It's really ticking at 75.") and lean(tab, 1) == 0.0
+  tab.click("Stop")
+  wait(2s)
+  expect tab.is_visible("It isn't ticking.")
+}
+
+test "a stack is built, and a board isn't offered a place on its own rider" {
+  tab = open_bench()
+  tab.click("Add a board")
+  tab.type("Stands on", "On board A")
+  tab.click("Add a metronome")
+  expect foot(tab, "metronome-6").1 == -128.0
+  select(tab, "Board A")
+  expect tab.count(css("[aria-label='Stands on'] option")) == 1
+  tab.click("Hold it still")
+  expect tab.is_visible("It's held, so nothing passes through it.")
+  tab.click("Remove")
+  expect foot(tab, "metronome-6").1 == -64.0 and foot(tab, "metronome-1").1 == 0.0
+  expect tab.is_visible("Meddle with it")
+}
+
+test "there are twelve metronomes and five boards" {
+  tab = open_bench()
+  for _ in 0..7 { tab.click("Add a metronome") }
+  for _ in 0..4 { tab.click("Add a board") }
+  expect tab.is_disabled("Add a metronome") and tab.is_disabled("Add a board")
+}
+
+test "a new metronome doesn't inherit the color of the one that it replaces" {
+  tab = open_bench()
+  tab.click("Start them")
+  wait(30s)
+  select(tab, "Metronome 3")
+  tab.click("Remove")
+  tab.click(each("Add a metronome", "Undo"))
+  expect tab.count(css("#metronome-3")) == 1 and drawn_camps(tab) == [[1, 2, 4, 5]]
+}
+
+test "Undo takes back each change to the table, and a flick isn't one" {
+  tab = open_bench()
+  select(tab, "Flick metronome 1")
+  expect tab.is_disabled("Undo")
+  tab.type("Weight", "90")
+  tab.click("Remove")
+  tab.click("The rebel")
+  for expected in ["121 120 122 118", "90 121 120 122 118", "119 121 120 122 118"] {
+    tab.click("Undo")
+    expect tempos(tab) == expected
+  }
+
+  expect tab.is_disabled("Undo") and tab.attribute("Falling into step", "aria-pressed") == "true"
+}
+
+test "changing the experiment in the middle of a drag ends the drag" {
+  tab = open_bench()
+  drag_from(tab, (0.0, -88.0), (380.0, -30.0))
+  tab.press_in("The rebel", "enter")
+  expect tab.count(css(".landing")) == 0
+  tab.pointer_up()
+  expect tempos(tab) == "120 121 168 119 120"
+}
