@@ -4,8 +4,10 @@ import ./editing
 import ./rules/experiments { Experiment }
 import ./sound/playback { Speaker }
 import ./sound/web_speaker { WebSpeaker }
+import ./views/camp_list { CampList }
 import ./views/inspector { Inspector }
 import ./views/stage { Stage }
+import ./views/tick_roll { TickRoll }
 import ./views/toolbar { Toolbar }
 
 with Speaker = WebSpeaker {}
@@ -36,6 +38,8 @@ view Page() {
     <Toolbar/>
     <div class="panels">
       <Inspector/>
+      <TickRoll/>
+      <CampList/>
     </div>
     <tooltips.Tooltips/>
   </main>

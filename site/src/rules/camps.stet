@@ -13,6 +13,9 @@ pub table Color | label: Str | paint: Literal {
   lime          | "Lime"     | "#b4e05a"
 }
 
+// The paint of a metronome that's in no camp.
+pub const plain_paint: Literal = "#d9cfba"
+
 pub type Camps { pub readonly timing: Timing, pub readonly members: Map<Color, List<Number>> }
   // It isn't enough that two metronomes are each close to a third.
   claim every _, camp in @members { are_all_close(@timing, camp) }

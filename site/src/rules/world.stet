@@ -2,11 +2,16 @@
 import random
 import ./arm { Arm, step_ms, usual_swing }
 import ./board { Motion }
-import ./camps { Camps }
+import ./camps { Camps, Color }
 import ./pieces { most_metronomes }
 import ./rig { Kick, Rig, Tick, after, cause, kicks_in }
 
-pub data World { rig: Rig, camps: Camps = Camps() }
+pub const marks_kept_ms = 6000
+
+// A recent tick, with the color that its metronome had at the time.
+pub data Mark { tick: Tick, color: Color? }
+
+pub data World { rig: Rig, camps: Camps = Camps(), marks: List<Mark> = [] }
 
 // The milliseconds for which this world has run.
 pub fn World.now(self) -> Int { @camps.timing.now }
@@ -28,6 +33,8 @@ pub fn World.advance(edit self, steps: Size) -> List<Tick> {
   }
 
   @camps.hear(ticks, now)
+  @marks.append(ticks.map(tick => Mark { tick, color: @camps.color_of(tick.number) }))
+  @marks.retain(mark => now - mark.tick.at < marks_kept_ms)
   ticks
 }
 
@@ -66,4 +73,6 @@ pub fn World.forget_the_missing(edit self) {
   for number in 1..=most_metronomes {
     if @rig.metronome(number) is none { @camps.forget(number) }
   }
+
+  @marks.retain(mark => @rig.metronome(mark.tick.number) is not none)
 }

@@ -1,5 +1,5 @@
 // The drawing of a metronome, which stands on the origin.
-import ../rules/camps { Color }
+import ../rules/camps { Color, plain_paint }
 import ../rules/layout { lean_scale, pivot_height, weight_height }
 import ../rules/rig { Metronome }
 
@@ -7,7 +7,7 @@ import ../rules/rig { Metronome }
 pub view MetronomeArt(metronome: Metronome, color: Color?, ring: F64) {
   live lean = (metronome.arm.angle * lean_scale).to_degrees().to_fixed(2)
 
-  <g class="art" class.in-camp={color is not none} color={color?.paint else "#d9cfba"}>
+  <g class="art" class.in-camp={color is not none} color={color?.paint else plain_paint}>
     <radialGradient id="glow-{metronome.number}">
       <stop offset="0.25" stop-color="currentColor"/>
       <stop offset="1" stop-color="currentColor" stop-opacity="0"/>
