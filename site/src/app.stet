@@ -1,3 +1,4 @@
+import widgets/toasts
 import widgets/tooltips
 import ./bench
 import ./editing
@@ -41,6 +42,7 @@ view Page() {
       <TickRoll/>
       <CampList/>
     </div>
+    <toasts.ToastList/>
     <tooltips.Tooltips/>
   </main>
 }

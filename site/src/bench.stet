@@ -7,18 +7,19 @@ import ./rules/notation
 import ./rules/pieces { Piece }
 import ./rules/rig { Rig }
 import ./rules/world { World }
+import ./sharing
 import ./sound/playback { Frame, Speaker }
 import ./sound/voices { Voice }
 
-data Setup { experiment: Experiment, rig: Rig }
+pub data Setup { experiment: Experiment, rig: Rig }
 
-pub var experiment = Experiment.gather
-pub var world = World { rig: Experiment.gather.rig() }
+// This is the setup as the last finished change left it.
+pub var settled = sharing.opening_setup()
+
+pub var experiment = @settled.experiment
+pub var world = World { rig: @settled.rig }
 pub var selected: Piece? = none
 pub var is_paused = false
-
-// `settled` is the setup as the last finished change left it.
-var settled = Setup { experiment: @experiment, rig: @world.rig }
 var history = undo.History<Setup>.new(max_steps: 100)
 
 pub live layout = Layout.of(@world.rig)

@@ -1,12 +1,8 @@
-import test_tabs { BrowserTab, css, role, wait }
-import ./helpers { FakeSpeaker, drag_from, drawn_camps, foot, lean, open_bench }
+import test_tabs { css, wait }
+import ./helpers { FakeSpeaker, drag_from, drawn_camps, foot, lean, open_bench, select, tempos }
 import ./sound/playback { Speaker }
 
 with test_tabs, Speaker = FakeSpeaker {}
-
-fn select(tab: BrowserTab, piece: Str) { tab.press_in(role(:button, piece), "enter") }
-
-fn tempos(tab: BrowserTab) -> Text { tab.texts(css("#stage .tempo")).join(" ") }
 
 test "a selected metronome is tuned, started and stopped, and its real tempo is reported" {
   tab = open_bench()

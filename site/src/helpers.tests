@@ -1,5 +1,5 @@
 // Ways to read the page, which the page tests share.
-import test_tabs { BrowserTab, css, open_tab }
+import test_tabs { BrowserTab, css, open_tab, role }
 import ./rules/rig { Tick }
 import ./sound/playback { Cue, Speaker }
 
@@ -32,6 +32,11 @@ pub fn foot(tab: BrowserTab, id: Str) -> (F64, F64) {
   (x, y) = transform.replace("translate(", "").replace(")", "").cut(' ')
   (x.to_float() else panic("no x"), y?.to_float() else panic("no y"))
 }
+
+pub fn select(tab: BrowserTab, piece: Str) { tab.press_in(role(:button, piece), "enter") }
+
+// The tempos that are written on the metronomes, from left to right.
+pub fn tempos(tab: BrowserTab) -> Text { tab.texts(css("#stage .tempo")).join(" ") }
 
 // The degrees by which a metronome's arm is drawn leaning to the right.
 pub fn lean(tab: BrowserTab, number: Int) -> F64 {

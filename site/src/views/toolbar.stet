@@ -2,6 +2,7 @@ import icons { Icon }
 import ../bench
 import ../editing
 import ../player { Speed }
+import ../sharing
 import ../sound/voices { Voice }
 import ../sound/web_speaker
 
@@ -42,6 +43,14 @@ view Building() {
     </button>
     <button class="ghost" disabled={not bench.can_undo} on.click={editing.undo()}>
       <Icon name={icons.undo_2}/>"Undo"
+    </button>
+    <button
+      class="ghost icon"
+      aria-label="Copy a link"
+      data-tip="Copy a link"
+      on.click={sharing.copy_link()}
+    >
+      <Icon name={icons.link}/>
     </button>
   </div>
 }
