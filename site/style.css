@@ -19,12 +19,11 @@ main > header {
   display: flex;
   flex-wrap: wrap;
   align-items: center;
-  justify-content: space-between;
-  gap: 0.4rem 1.5rem;
+  gap: 0.3rem 0.5rem;
   padding: 0.6rem var(--gutter);
 }
 
-h1 { margin: 0; color: #f3e2c0; font-size: 1.55rem; font-weight: 500 }
+h1 { margin: 0 auto 0 0; color: #f3e2c0; font-size: 1.55rem; font-weight: 500 }
 
 .experiments { display: flex; gap: 0.15rem; max-width: 100%; padding: 3px; overflow-x: auto }
 .experiments button { flex: none }

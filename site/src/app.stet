@@ -1,10 +1,13 @@
+import icons { Icon }
 import widgets/toasts
 import widgets/tooltips
 import ./bench
+import ./commands
 import ./editing
 import ./rules/experiments { Experiment }
 import ./sound/playback { Speaker }
 import ./sound/web_speaker { WebSpeaker }
+import ./views/about { About }
 import ./views/camp_list { CampList }
 import ./views/inspector { Inspector }
 import ./views/stage { Stage }
@@ -17,20 +20,11 @@ with Speaker = WebSpeaker {}
 claim never uses Speaker.play except [playback.run_aloud]
 
 view Page() {
-  <main class="dark" on.pointerup={Speaker.wake()} on.keydown={Speaker.wake()}>
+  <main class="dark" on.pointerup={Speaker.wake()} on.keydown={Speaker.wake(); commands.hear(event)}>
     <header>
       <h1>"Metronomes on a Board"</h1>
-      <div class="experiments" role="group" aria-label="Experiments">
-        for experiment in Experiment.all {
-          <button
-            class="ghost small"
-            aria-pressed={bench.experiment == experiment}
-            on.click={editing.set_up(experiment)}
-          >
-            {experiment.title}
-          </button>
-        }
-      </div>
+      <Experiments/>
+      <button class="ghost icon" aria-label="How it works" data-tip="How it works" on.click={commands.explain(true)}><Icon name={icons.info}/></button>
     </header>
     <section class="room">
       <p class="hint">{bench.experiment.hint()}</p>
@@ -42,7 +36,22 @@ view Page() {
       <TickRoll/>
       <CampList/>
     </div>
+    if commands.is_explaining { <About on.close={commands.explain(false)}/> }
     <toasts.ToastList/>
     <tooltips.Tooltips/>
   </main>
+}
+
+view Experiments() {
+  <div class="experiments" role="group" aria-label="Experiments">
+    for experiment in Experiment.all {
+      <button
+        class="ghost small"
+        aria-pressed={bench.experiment == experiment}
+        on.click={editing.set_up(experiment)}
+      >
+        {experiment.title}
+      </button>
+    }
+  </div>
 }

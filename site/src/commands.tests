@@ -1,0 +1,47 @@
+import test_tabs { wait }
+import ./helpers { FakeSpeaker, drag_from, foot, lean, open_bench, select, tempos }
+import ./sound/playback { Speaker }
+
+with test_tabs, Speaker = FakeSpeaker {}
+
+test "keys start, pause, stop and mute" {
+  tab = open_bench()
+  tab.press("s")
+  wait(2s)
+  tab.press("p")
+  paused_at = lean(tab, 1)
+  wait(300ms)
+  expect paused_at != 0.0 and lean(tab, 1) == paused_at
+  tab.press("x")
+  wait(2s)
+  expect tab.is_visible("Start them")
+  tab.press("m")
+  expect tab.attribute("Mute", "aria-pressed") == "true"
+}
+
+test "keys remove the selected piece once, and bring it back" {
+  tab = open_bench()
+  select(tab, "Metronome 2")
+  tab.press("delete")
+  tab.press("delete")
+  expect tempos(tab) == "119 120 122 118"
+  tab.press("ctrl+z")
+  tab.press("ctrl+z")
+  expect tempos(tab) == "119 121 120 122 118"
+}
+
+test "Escape puts back what's being carried" {
+  tab = open_bench()
+  drag_from(tab, (0.0, -88.0), (380.0, -30.0))
+  tab.press("escape")
+  tab.pointer_up()
+  expect foot(tab, "metronome-3") == (0.0, -64.0) and tab.is_disabled("Undo")
+}
+
+test "the explanation opens and closes" {
+  tab = open_bench()
+  if each(true, false) { tab.press("?") } else { tab.click("How it works") }
+  expect tab.is_visible("Why do they fall into step?")
+  tab.click("Back to the table")
+  expect not tab.is_visible("Why do they fall into step?")
+}
