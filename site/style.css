@@ -11,7 +11,7 @@ body { background: #16120e }
 
 main {
   display: grid;
-  grid-template: auto minmax(22rem, 1fr) auto auto / minmax(0, 1fr);
+  grid-template: auto minmax(min(22rem, 72dvh), 1fr) auto auto / minmax(0, 1fr);
   min-height: 100dvh;
 }
 
@@ -76,3 +76,16 @@ h1 { margin: 0 auto 0 0; color: #f3e2c0; font-size: 1.55rem; font-weight: 500 }
 
 .panel > header { display: flex; align-items: center; gap: 0.25rem; min-height: 1.8rem }
 .panel h2 { margin: 0 auto 0 0; color: #f3e2c0; font-size: 1.15rem; font-weight: 500 }
+
+@media (width < 68rem) {
+  .experiments { order: 1; width: 100% }
+  .panels { grid-template-columns: repeat(2, minmax(0, 1fr)) }
+  .panel[aria-label="Ticks"] { grid-column: 1 / -1; order: 1 }
+}
+
+@media (width < 42rem) {
+  main { grid-template-rows: auto auto auto 1fr }
+  .hint { font-size: 1rem }
+  #stage { flex: none; height: 44vw }
+  .panels { grid-template-columns: minmax(0, 1fr); align-content: start }
+}

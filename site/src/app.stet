@@ -20,11 +20,25 @@ with Speaker = WebSpeaker {}
 claim never uses Speaker.play except [playback.run_aloud]
 
 view Page() {
-  <main class="dark" on.pointerup={Speaker.wake()} on.keydown={Speaker.wake(); commands.hear(event)}>
+  <main
+    class="dark"
+    on.pointerup={Speaker.wake()}
+    on.keydown={
+      Speaker.wake()
+      commands.hear(event)
+    }
+  >
     <header>
       <h1>"Metronomes on a Board"</h1>
       <Experiments/>
-      <button class="ghost icon" aria-label="How it works" data-tip="How it works" on.click={commands.explain(true)}><Icon name={icons.info}/></button>
+      <button
+        class="ghost icon"
+        aria-label="How it works"
+        data-tip="How it works"
+        on.click={commands.explain(true)}
+      >
+        <Icon name={icons.info}/>
+      </button>
     </header>
     <section class="room">
       <p class="hint">{bench.experiment.hint()}</p>

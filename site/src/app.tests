@@ -28,3 +28,16 @@ test "two camps get two colors, which go when the arms are stopped" {
   expect drawn_camps(tab).is_empty() and lean(tab, 2).abs() < 1.0
   expect tab.is_visible("Start them")
 }
+
+test "the page fits a phone and a tablet" {
+  tab = open_bench("/?experiment=crowd")
+  for width in [340, 390, 800] {
+    tab.resize(width, 800)
+    expect not tab.overflows_horizontally(css("html"))
+  }
+}
+
+test "random use doesn't break the page" {
+  set_time_limit(180s)
+  open_bench().run_random_steps(60)
+}

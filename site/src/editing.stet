@@ -13,7 +13,10 @@ pub fn add_metronome() {
   (base, tempo) = (base_for_new(), tempo_for_new())
   var added: Number? = none
   bench.rearrange(rig => added = arrange.add_metronome(edit rig, base, tempo))
-  if added is some(number) { hands.tap(:arm(number)) }
+  if added is some(number) {
+    bench.select(some(:metronome(number)))
+    hands.tap(:arm(number))
+  }
 }
 
 // A new metronome joins the piece that's selected, or else the first board.

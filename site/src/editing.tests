@@ -52,7 +52,8 @@ test "a new metronome doesn't inherit the color of the one that it replaces" {
 
 test "Undo takes back each change to the table, and a flick isn't one" {
   tab = open_bench()
-  select(tab, "Flick metronome 1")
+  select(tab, "Metronome 1")
+  tab.click("Flick")
   expect tab.is_disabled("Undo")
   tab.type("Weight", "90")
   tab.click("Remove")

@@ -31,10 +31,17 @@ pub fn press(event: PointerEvent) {
   if event.button != 0 { return }
   cancel(event.id)
   at = point_of(event)
-  handle = handles.handle_at(bench.layout, at) else return
+  handle = handles.handle_at(bench.layout, at) else return bench.select(none)
   if @gestures.any((_, other) => other.handle.piece() == handle.piece()) { return }
-  bench.select(handle.piece())
-  bench.change(rig => @gestures[event.id] = Gesture.begin(edit rig, handle, at))
+  if handle is :label(piece) { bench.select(piece) }
+  slack = tap_slack(event)
+  bench.change(rig => @gestures[event.id] = Gesture.begin(edit rig, handle, at, slack))
+}
+
+// A finger wobbles more than a mouse, however small the picture is drawn.
+fn tap_slack(event: PointerEvent) -> F64 {
+  pixels = if event.touch { 8.0 } else { 4.0 }
+  pixels * bench.layout.frame.pixel_size(event.width, event.height)
 }
 
 pub fn move(event: PointerEvent) {
@@ -62,7 +69,7 @@ pub fn cancel_all() {
 
 // A tap that comes from a key or a button.
 pub fn tap(handle: Handle) {
-  bench.select(handle.piece())
+  if handle is :label(piece) { bench.select(piece) }
   bench.rearrange(rig => gesture.tap(edit rig, handle))
   if handle is :arm(_) { bench.resume() }
 }

@@ -108,3 +108,31 @@ test "a board carries its riders, and goes back if the carrying is interrupted" 
   tab.cancel_touch()
   expect foot(tab, "metronome-3") == (0.0, -64.0)
 }
+
+test "a tap on a label selects its piece, and one on the wall brings back the guide" {
+  tab = open_bench()
+  tab.click("Flick metronome 2")
+  expect tab.is_visible("Meddle with it")
+  tab.click("Metronome 4")
+  expect tab.value("Weight") == "122" and tab.name_of(css(".selected")) == "Metronome 4"
+  drag_from(tab, (370.0, -200.0), (370.0, -200.0))
+  expect tab.is_visible("Meddle with it")
+}
+
+test "a wobbly tap on a phone is still a flick" {
+  tab = open_bench()
+  tab.resize(390, 800)
+  tab.finger_down(css(stage), 0.0, -200.0)
+  tab.finger_move(css(stage), 0.0, -188.0)
+  tab.finger_up()
+  wait(500ms)
+  expect tab.texts(css("#metronome-3 .tempo")) == ["120"] and Speaker.play.calls.size == 1
+}
+
+test "a long board is stacked on the short one that the pointer is over" {
+  tab = open_bench()
+  tab.click("Add a board")
+  drag_from(tab, (-470.0, -52.0), (350.0, -120.0))
+  tab.pointer_up()
+  expect foot(tab, "board-b") == (0.0, 0.0) and foot(tab, "board-a") == (0.0, -64.0)
+}

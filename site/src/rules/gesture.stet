@@ -7,9 +7,6 @@ import ./layout { Layout, Point, lean_scale, pivot_height, roll_scale, tempo_at,
 import ./pieces { Letter, Number, Piece }
 import ./rig { Rig }
 
-// A press that strays less than this is a tap.
-const tap_slack = 7.0
-
 pub type Doing =
   | pressing
   | pulling(Number)
@@ -17,11 +14,12 @@ pub type Doing =
   | rolling(Letter, from: F64)
   | carrying(Piece)
 
-pub data Gesture { handle: Handle, start: Point, at: Point, doing: Doing = :pressing }
+// A press that strays no further than `slack` is a tap.
+pub data Gesture { handle: Handle, start: Point, at: Point, slack: F64, doing: Doing = :pressing }
 
-pub fn Gesture.begin(edit rig: Rig, handle: Handle, at: Point) -> Gesture {
+pub fn Gesture.begin(edit rig: Rig, handle: Handle, at: Point, slack: F64) -> Gesture {
   if handle is :plank(letter) and edit rig.board(letter) is some(board) { board.grab() }
-  Gesture { handle, start: at, at }
+  Gesture { handle, start: at, at, slack }
 }
 
 pub fn Gesture.travel(self) -> Point { Point { x: @at.x - @start.x, y: @at.y - @start.y } }
@@ -29,7 +27,7 @@ pub fn Gesture.travel(self) -> Point { Point { x: @at.x - @start.x, y: @at.y - @
 pub fn Gesture.move(edit self, edit rig: Rig, to: Point) {
   @at = to
   travel = @travel()
-  if @doing is :pressing and travel.x.hypot(travel.y) > tap_slack {
+  if @doing is :pressing and travel.x.hypot(travel.y) > @slack {
     @doing = @intent(rig) else :pressing
   }
 
@@ -66,7 +64,7 @@ fn pull(edit rig: Rig, number: Number, to: Point) {
 
 pub fn Gesture.landing(self, rig: Rig) -> Landing? {
   :carrying(piece) = @doing else return none
-  landing.find(rig, piece, @travel())
+  landing.find(rig, piece, @at.x, @travel().y)
 }
 
 pub fn Gesture.finish(self, edit rig: Rig) {

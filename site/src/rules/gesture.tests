@@ -10,8 +10,12 @@ test "no rough handling leaves a piece held, or throws one off" (
   for stroke in strokes {
     patches = handles.patches(Layout.of(rig))
     patch = patches[stroke.patch % patches.size]
-    var held =
-      Gesture.begin(edit rig, patch.handle, Point { x: patch.area.left + 5.0, y: patch.area.top })
+    var held = Gesture.begin(
+      edit rig,
+      patch.handle,
+      Point { x: patch.area.left + 5.0, y: patch.area.top },
+      7.0,
+    )
     for (x, y) in stroke.moves {
       held.move(edit rig, Point { x: F64(x) * 9.0, y: F64(y) * 9.0 })
       for _ in 0..30 { rig = rig.stepped() }

@@ -10,10 +10,11 @@ pub data Landing { spot: Spot, marker: Point }
 // The top of the table, or of a board.
 data Surface { base: Letter?, middle: Point }
 
-pub fn find(rig: Rig, piece: Piece, travel: Point) -> Landing? {
+// A board is carried by one end, so what counts is the pointer, and not the piece's middle.
+// `lowered` is how far the piece is below where it stood.
+pub fn find(rig: Rig, piece: Piece, pointer_x: F64, lowered: F64) -> Landing? {
   layout = Layout.of(rig)
-  home = (try layout.stand(piece)).foot
-  foot = Point { x: home.x + travel.x, y: home.y + travel.y }
+  foot = Point { x: pointer_x, y: (try layout.stand(piece)).foot.y + lowered }
   surface = nearest_surface(rig, layout, piece, foot)
   row = arrange.riders(rig, surface.base)
     .filter(it => it != piece)

@@ -33,11 +33,15 @@ pub fn Area.has(self, point: Point) -> Bool {
 
 // The point under a pixel, when this area is fitted to the bottom middle of a box of that size.
 pub fn Area.point_under(self, pixel: Point, box_width: F64, box_height: F64) -> Point {
-  scale = max(@width / box_width, @height / box_height)
+  scale = @pixel_size(box_width, box_height)
   Point {
     x: @left + @width / 2.0 + (pixel.x - box_width / 2.0) * scale,
     y: @top + @height + (pixel.y - box_height) * scale,
   }
+}
+
+pub fn Area.pixel_size(self, box_width: F64, box_height: F64) -> F64 {
+  max(@width / box_width, @height / box_height)
 }
 
 // `foot` is the middle of the piece's underside, which for a board is between its cans.

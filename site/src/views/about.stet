@@ -1,6 +1,6 @@
-import ../commands
 import widgets/dialog
 import widgets/shortcuts
+import ../commands
 
 pub view About(on.close) {
   <dialog.Dialog class="about" aria-label="About this page" on.close={on.close()}>

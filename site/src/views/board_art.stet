@@ -22,12 +22,12 @@ pub view BoardArt(board: Board, width: F64, slip: F64, altitude: F64) {
       if board.is_clamped { "Let go" } else { "Hold" }
     </text>
   </g>
-  if board.is_held() {
+  if board.is_held() and not board.place.is_lifted {
     <Clamp x={-@left} drop={altitude + deck_height}/>
   }
 }
 
-// A clamp grips the board's end, from a post that stands on the table behind any lower boards.
+// A clamp grips the board's end, from a post that stands on the table, clear of any lower boards.
 view Clamp(x: F64, drop: F64) {
   <g class="clamp" transform="translate({x} {-deck_height})">
     <path class="post" d="M 9 12 V {drop - 3.0} m -14 0 h 28"/>

@@ -36,12 +36,16 @@ view Guide() {
       <Icon name={icons.hand}/>
       <span><b>"Press a board"</b>" to hold it, and drag to roll it."</span>
     </li>
-    <li><Icon name={icons.move}/><span><b>"Drag a number"</b>" to carry its metronome."</span></li>
     <li>
       <Icon name={icons.layers}/>
-      <span><b>"Drag a letter"</b>" to stack its board on another."</span>
+      <span><b>"Drag a number or letter"</b>" to move or stack it."</span>
+    </li>
+    <li>
+      <Icon name={icons.sliders_horizontal}/>
+      <span><b>"Tap a number or letter"</b>" for its controls."</span>
     </li>
   </ul>
+  <small class="narrow-only muted">"Turn your phone sideways for a bigger table."</small>
 }
 
 view MetronomeControls(metronome: Metronome) {

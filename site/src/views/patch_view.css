@@ -2,6 +2,7 @@ rect { fill: transparent; outline: none; -webkit-tap-highlight-color: transparen
 rect:focus-visible { stroke: #f5cf86; stroke-width: 2 }
 .handle { cursor: pointer }
 .label { cursor: grab }
+.selected { stroke: #f5cf86; stroke-width: 1.5; stroke-dasharray: 5 4 }
 .plank { cursor: ew-resize }
 
 @media (hover: hover) {

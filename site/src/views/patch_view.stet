@@ -9,6 +9,7 @@ pub view PatchView(patch: Patch) {
   if label(patch.handle) is some(name) {
     <rect
       class="handle"
+      class.selected={patch.handle is :label(piece) and bench.selected == piece}
       class.label={patch.handle is :label(_)}
       x={@area.left}
       y={@area.top}

@@ -64,7 +64,7 @@ view Playing() {
       aria-pressed={bench.is_paused}
       on.click={bench.toggle_pause()}
     >
-      <Icon name={icons.pause}/>
+      <Icon name={if bench.is_paused { icons.play } else { icons.pause }}/>
     </button>
     <div class="segmented" role="group" aria-label="Speed">
       for speed in Speed.all {
