@@ -32,7 +32,7 @@ pub fn toggle_mute() {
 }
 
 fn level() -> F64 {
-  if @is_muted { 0.0 } else { 0.4 }
+  if @is_muted { 0.0 } else { 0.3 }
 }
 
 fn connect() -> Output {
