@@ -1,4 +1,5 @@
 import test_tabs { css, wait }
+import ./rules/rig { Tick }
 import ./helpers { FakeSpeaker, drawn_camps, lean, open_bench }
 
 with test_tabs, Speaker = FakeSpeaker {}
@@ -40,4 +41,35 @@ test "the page fits a phone and a tablet" {
 test "random use doesn't break the page" {
   set_time_limit(180s)
   open_bench().run_random_steps(60)
+}
+
+// Whether each of one's eight ticks before its newest was heard within 40 ms of one of the other's.
+fn sounded_together(heard: [Tick], one: Int, other: Int) -> Bool {
+  ticks = heard.filter(it => it.number == one)
+  ticks.size > 8
+    and ticks[ticks.size - 9..ticks.size - 1].all(
+      tick => heard.any(it => it.number == other and (it.at - tick.at).abs() <= 40)
+    )
+}
+
+test "metronomes that are drawn in one color have been heard ticking together" {
+  set_time_limit(120s)
+  tab = open_bench()
+  tab.click("The crowd")
+  var pairs = 0
+  for second in 0..30 {
+    if second == 15 { tab.press_in("Hold board B", "enter") }
+    if second == 22 { tab.click("Scatter") }
+    wait(1s)
+    heard = Speaker.play.calls.map(call => call.args.tick)
+    for camp in drawn_camps(tab) {
+      for one in camp {
+        expect camp.all(other => sounded_together(heard, one, other))
+      }
+
+      pairs += camp.size * (camp.size - 1) / 2
+    }
+  }
+
+  expect pairs > 100
 }

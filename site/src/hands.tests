@@ -82,6 +82,7 @@ test "a press that slides off the Hold button does nothing" {
 }
 
 test "holding the bridge, by the keyboard, splits one camp into two" {
+  set_time_limit(120s)
   tab = open_bench()
   tab.click("The bridge")
   wait(35s)

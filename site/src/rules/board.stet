@@ -34,6 +34,10 @@ pub fn Board.is_held(self) -> Bool { @is_clamped or @hand is not none }
 
 // The board one step later, given the motion of what it stands on.
 pub fn Board.stepped(self, below: Motion, load: Load) -> Board {
+  claim if @is_clamped {
+    identical(result.motion, Motion { position: @motion.position })
+  }
+
   motion = if @is_clamped {
     Motion { position: @motion.position }
   } else if @hand is some(position) {

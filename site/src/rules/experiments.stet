@@ -19,7 +19,7 @@ pub table Experiment.hint(self) -> Str {
   :tower     => "The recoil climbs three floors. Hold board B, and the top is cut off from the bottom."
   :outsiders => "The table doesn't budge, so these four never settle. Drag each by its number onto the board."
   :rebel     => "One is far too quick to be won over. Slide its weight up a little at a time, and find where it gives in."
-  :crowd     => "Twelve at once, like rain that turns into a march. Drag a board from side to side to shake them up."
+  :crowd     => "Twelve at once, like rain that turns into a march. Hold board B, and its six drift while the rest march on."
 }
 
 pub fn Experiment.rig(self) -> Rig {

@@ -68,7 +68,10 @@ test "the rebel holds out until its weight is raised" {
   expect camps_after(edit world, 30) == [[1, 2, 3, 4, 5]]
 }
 
-test "the crowd becomes one camp" {
+test "the crowd becomes one camp, and only half of it stays so when the upper board is held" {
   var world = started(:crowd, each(0..4))
   expect camps_after(edit world, 35).map(camp => camp.size) == [12]
+  world.rig.boards[1].clamp(true)
+  found = camps_after(edit world, 15)
+  expect found.filter(camp => camp.size >= 6) == [[1, 2, 3, 10, 11, 12]]
 }

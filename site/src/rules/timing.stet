@@ -19,6 +19,16 @@ pub fn Timing.new() -> Timing { Timing { tracks: Map(), now: 0 } }
 pub fn Timing.track(self, number: Number) -> [Tick] { @tracks.get(number) else return [] }
 
 pub fn Timing.hear(edit self, ticks: [Tick], now: Int) {
+  // No tick is made up, or credited to the wrong metronome.
+  claim every number, track in @tracks {
+    every tick in track {
+      (old self).track(number).has(tick) or (ticks.has(tick) and tick.number == number)
+    }
+  }
+
+  // A metronome that has fallen silent has no ticks to be judged by.
+  claim every _, track in @tracks { track.last() is some(tick) and now - tick.at <= 1300 }
+
   @now = now
   for tick in ticks {
     edit track = @tracks.get_or_insert(tick.number, [])
