@@ -24,13 +24,12 @@ pub fn Gesture.begin(edit rig: Rig, handle: Handle, at: Point, slack: F64) -> Ge
 
 pub fn Gesture.travel(self) -> Point { Point { x: @at.x - @start.x, y: @at.y - @start.y } }
 
+fn Gesture.has_strayed(self) -> Bool { @travel().x.hypot(@travel().y) > @slack }
+
 pub fn Gesture.move(edit self, edit rig: Rig, to: Point) {
   @at = to
   travel = @travel()
-  if @doing is :pressing and travel.x.hypot(travel.y) > @slack {
-    @doing = @intent(rig) else :pressing
-  }
-
+  if @doing is :pressing and @has_strayed() { @doing = @intent(rig) else :pressing }
   match @doing {
     :pressing => {}
     :carrying(piece) => arrange.set_lifted(edit rig, piece, true)
@@ -70,9 +69,7 @@ pub fn Gesture.landing(self, rig: Rig) -> Landing? {
 pub fn Gesture.finish(self, edit rig: Rig) {
   @cancel(edit rig)
   if @landing(rig) is some(it) { arrange.move(edit rig, @handle.piece(), it.spot) }
-  if @doing is :pressing and handles.handle_at(Layout.of(rig), @at) == @handle {
-    tap(edit rig, @handle)
-  }
+  if @doing is :pressing and not @has_strayed() { tap(edit rig, @handle) }
 }
 
 // Lets go, and does nothing more.

@@ -32,3 +32,11 @@ test "no rough handling leaves a piece held, or throws one off" (
     expect Layout.of(rig).stands.size == arrange.all_pieces(experiment.rig()).size
   }
 }
+
+test "a tap counts even if the board has rolled its button out from under the pointer" {
+  var rig = Experiment.gather.rig()
+  held = Gesture.begin(edit rig, :clamp(:a), Point { x: -50.0, y: -20.0 }, 7.0)
+  rig.boards[0].motion.position = 0.2
+  held.finish(edit rig)
+  expect rig.boards[0].is_clamped
+}

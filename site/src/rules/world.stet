@@ -25,6 +25,8 @@ pub fn World.advance(edit self, steps: Size) -> List<Tick> {
   var ticks = List<Tick>(), now = @now()
   for step in 0..steps {
     invariant identical(@rig, after(old @rig, step)) and now == old @now() + step * step_ms
+
+    // The ticks so far are the kicks of the steps so far.
     invariant ticks.map(cause) == kicks_during(old @rig, old @now(), step)
 
     @rig = @rig.stepped()
