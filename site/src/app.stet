@@ -4,6 +4,7 @@ import widgets/tooltips
 import ./bench
 import ./commands
 import ./editing
+import ./rules/arm { Arm }
 import ./rules/experiments { Experiment }
 import ./sound/playback { Speaker }
 import ./sound/web_speaker { WebSpeaker }
@@ -18,6 +19,12 @@ with Speaker = WebSpeaker {}
 
 // Only the function that's proved to play one tick for each kick may use the speaker.
 claim never uses Speaker.play except [playback.run_aloud]
+
+// Nor may anything else swing an arm, since its kicks would go unheard.
+claim never uses Arm.stepped except [playback.run_aloud]
+
+// The world that's heard is the one on the bench.
+claim never uses playback.run_aloud except [bench.advance]
 
 view Page() {
   <main

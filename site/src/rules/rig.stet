@@ -20,6 +20,13 @@ pub fn Rig.board(self, letter: Letter) -> edit Board? {
 }
 
 pub fn Rig.stepped(self) -> Rig {
+  // Each arm takes exactly one step, so no kick is passed over, or left to be reported again.
+  claim result.metronomes.size == @metronomes.size
+  claim every i, it in @metronomes {
+    jolt = @motion_under(it.place).acceleration
+    identical(result.metronomes[i], Metronome { ..it, arm: it.arm.stepped(it.tempo, jolt) })
+  }
+
   Rig {
     metronomes: @metronomes.map(metronome => @swung(metronome)),
     boards: @boards.map(board => board.stepped(@motion_under(board.place), @load_on(board))),

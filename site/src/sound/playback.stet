@@ -1,6 +1,7 @@
 // Runs the world for a frame, and sounds its ticks. app.stet claims that nothing else plays one.
+import ../rules/arm { step_ms }
 import ../rules/layout { Layout }
-import ../rules/rig { Tick, cause }
+import ../rules/rig { Tick, after, cause }
 import ../rules/world { World, kicks_during }
 import ./voices { Voice }
 
@@ -20,6 +21,10 @@ pub fn run_aloud(edit world: World, frame: Frame, voice: Voice) {
   // The speaker gets one tick for each kick, in order, and no others.
   claim Speaker.play.calls.map(call => cause(call.args.tick))
     == kicks_during(old world.rig, old world.now(), frame.steps)
+
+  // The world takes just those steps, so it has no other kicks.
+  claim identical(world.rig, after(old world.rig, frame.steps))
+  claim world.now() == old world.now() + frame.steps * step_ms
 
   ticks = world.advance(frame.steps)
   for tick in ticks { Speaker.play(tick, cue_for(tick, world, frame, voice)) }
