@@ -42,8 +42,12 @@ fn connect() -> Output {
   // Twelve ticks at once would clip without this.
   limiter =
     DynamicsCompressorNode(context, threshold: -8, knee: 6, ratio: 16, attack: 0, release: 0.08)
+
+  // The limiter lets the sharp start of twelve clockwork ticks just past full scale.
+  headroom = GainNode(context, gain: 0.85)
   volume.connect(limiter)
-  limiter.connect(context.destination)
+  limiter.connect(headroom)
+  headroom.connect(context.destination)
   Output { context, volume, strokes: Voice.all.map(voice => record(context, voice)) }
 }
 

@@ -1,7 +1,7 @@
 import test_tabs { wait }
 import ../helpers { lean, open_bench }
 
-// A test can't hear the page, but it fails if the browser refuses any of the calls.
+// This fails if a live AudioContext refuses any of the calls. test/listen.mjs hears what they make.
 test "a real browser takes every voice, muted or not" with test_tabs {
   set_time_limit(120s)
   tab = open_bench()

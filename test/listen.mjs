@@ -1,0 +1,139 @@
+#!/usr/bin/env node
+// Listens to the built page, to see that each kick makes one tick on the far side of the Speaker
+// port. The steps that are given to `visit` run in the page, where support/studio.js is `studio`.
+import assert from "node:assert/strict"
+import { readFile } from "node:fs/promises"
+import { after, test } from "node:test"
+import { openBrowser } from "./support/chromium.mjs"
+
+const preload = await readFile(new URL("support/studio.js", import.meta.url), "utf8")
+const browser = await openBrowser(process.env.SITE, preload)
+after(() => browser.close())
+
+// These are shares of full scale.
+const silent = 0.001, clearlyHeard = 0.05
+
+const peak = (levels, from = 0, to = Infinity) =>
+  Math.max(0, ...levels.slice(Math.max(from, 0), to))
+const bothEars = take => take.left.map((level, ms) => Math.max(level, take.right[ms]))
+const times = kicks => kicks.map(kick => kick.at)
+
+// The moments when the sound jumps well above what was ringing just before.
+function onsets(take) {
+  const levels = bothEars(take), found = []
+  for (let ms = 0; ms < levels.length; ms++) {
+    if (levels[ms] > silent + 1.3 * peak(levels, ms - 15, ms)) {
+      found.push(ms)
+      ms += 10
+    }
+  }
+
+  return found
+}
+
+// The page plays 40 ms after the frame that found the first kick, and its limiter adds 6.
+function expectOneEach(sounds, kicks) {
+  assert.equal(sounds.length, kicks.length, `sounds at ${sounds}, for kicks at ${times(kicks)}`)
+  const delays = sounds.map((at, i) => at - kicks[i].at)
+  assert(delays.every(delay => 39 < delay && delay < 64), `the delays are ${delays}`)
+  return delays
+}
+
+function expectTicks(take, kicks) {
+  assert(kicks.length >= 3, `there were only ${kicks.length} kicks`)
+  expectOneEach(onsets(take), kicks)
+  const peaks = onsets(take).map(at => peak(bothEars(take), at, at + 20))
+  assert(peaks.every(level => level > clearlyHeard), `the ticks peak at ${peaks}`)
+}
+
+test("each kick is heard once, in the voice that's chosen", async () => {
+  const ringing = []
+  for (const voice of ["clockwork", "marimba", "bells"]) {
+    const take = await browser.visit("/?table=120", async voice => {
+      await studio.choose("Voice", voice)
+      await studio.flick(1)
+      await studio.play(3000)
+      return studio.finish()
+    }, voice)
+    expectTicks(take, take.kicks)
+    expectOneEach(take.starts, take.kicks)
+    ringing.push(bothEars(take).findLastIndex(level => level > silent) - take.starts.at(-1))
+  }
+
+  const [clockwork, marimba, bells] = ringing
+  assert(2 * clockwork < marimba && 2 * marimba < bells && bells < 1510, `they ring for ${ringing}`)
+})
+
+test("a crowd's ticks are each struck once, and keep their spacing", async () => {
+  const take = await browser.visit("/?experiment=crowd", async () => {
+    for (let number = 1; number <= 12; number++) {
+      await studio.flick(number)
+      await studio.play(16 * (number % 3))
+    }
+
+    await studio.play(3000)
+    return studio.finish()
+  })
+  assert(take.kicks.length > 80)
+  const delays = expectOneEach(take.starts, take.kicks)
+  assert(Math.max(...delays) - Math.min(...delays) < 0.01, `the delays are ${delays}`)
+})
+
+test("twelve kicks at the same moment are all struck, and don't clip", async () => {
+  for (const voice of ["clockwork", "marimba", "bells"]) {
+    const take = await browser.visit(`/?table=${"200%20".repeat(12)}`, async voice => {
+      await studio.choose("Voice", voice)
+      for (let number = 1; number <= 12; number++) await studio.flick(number)
+      await studio.play(1600)
+      return studio.finish()
+    }, voice)
+    assert.equal(take.kicks.length, 12 * new Set(times(take.kicks)).size)
+    expectOneEach(take.starts, take.kicks)
+    const loudest = peak(bothEars(take))
+    assert(clearlyHeard < loudest && loudest < 1, `${voice} peaks at ${loudest}`)
+  }
+})
+
+test("a metronome is heard from its own side", async () => {
+  for (const [number, near, far] of [[1, "left", "right"], [4, "right", "left"]]) {
+    const take = await browser.visit("/?table=120%20120%20120%20120", async number => {
+      await studio.flick(number)
+      await studio.play(1000)
+      return studio.finish()
+    }, number)
+    assert(peak(take[near]) > 2 * peak(take[far]), `metronome ${number} isn't on the ${near}`)
+  }
+})
+
+test("Mute silences the kicks until it's pressed again, even before the first one", async () => {
+  for (const parts of [["heard", "muted", "heard"], ["muted", "heard", "muted"]]) {
+    const take = await browser.visit("/?table=120", async parts => {
+      if (parts[0] === "muted") await studio.click("Mute")
+      await studio.flick(1)
+      for (const part of parts) {
+        await studio.play(1500, part)
+        await studio.click("Mute")
+      }
+
+      return studio.finish()
+    }, parts)
+    assert.equal(take.kicks.length, 9)
+    expectTicks(take, take.kicks.filter(kick => kick.part === "heard"))
+  }
+})
+
+test("kicks aren't saved up while the browser forbids sound", async () => {
+  const take = await browser.visit("/?table=120", async () => {
+    for (const part of ["asleep", "heard", "asleep", "heard"]) {
+      studio.allowSound(part === "heard")
+      await studio.flick(1)
+      await studio.play(1500, part)
+    }
+
+    return studio.finish()
+  })
+  const heard = take.kicks.filter(kick => kick.part === "heard")
+  assert.deepEqual([take.kicks.length, heard.length], [12, 6])
+  expectTicks(take, heard)
+  expectOneEach(take.starts, heard)
+})
