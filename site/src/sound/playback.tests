@@ -61,3 +61,17 @@ test "the voice and the speed are heard" {
   [.., earlier, later] = cues(1) else panic("too few ticks")
   expect later.voice == :bells and (later.at - earlier.at).is_near(gap, gap / 100.0)
 }
+
+test "a flick wakes the speaker before its first tick, by mouse, finger or key" {
+  tab = open_bench()
+  expect Speaker.wake.calls.is_empty()
+  match each("mouse", "finger", "key") {
+    "mouse" => tab.click("Flick metronome 3")
+    "finger" => tab.tap("Flick metronome 3")
+    else => tab.press_in("Flick metronome 3", "enter")
+  }
+
+  expect Speaker.wake.calls.size > 0 and Speaker.play.calls.is_empty()
+  wait(1s)
+  expect not cues(3).is_empty()
+}

@@ -62,7 +62,11 @@ pub data WebSpeaker {}
 
 pub WebSpeaker is Speaker {
   fn wake(self) { resume() }
-  fn play(self, tick: Tick, cue: Cue) { strike(tick, cue) }
+  fn play(self, tick: Tick, cue: Cue) {
+    claim strike.calls.size == 1 and strike(tick, cue) called
+
+    strike(tick, cue)
+  }
 }
 
 fn strike(tick: Tick, cue: Cue) {
