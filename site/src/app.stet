@@ -6,6 +6,7 @@ import ./commands
 import ./editing
 import ./rules/arm { Arm }
 import ./rules/experiments { Experiment }
+import ./rules/timing { Timing }
 import ./sound/playback { Speaker }
 import ./sound/web_speaker { WebSpeaker }
 import ./views/about { About }
@@ -27,6 +28,9 @@ claim never uses Arm.stepped except [playback.run_aloud]
 
 // The world that's heard is the one on the bench.
 claim never uses playback.run_aloud except [bench.advance]
+
+// No tick counts toward a color unless it's played.
+claim never uses Timing.hear except [playback.run_aloud]
 
 view Page() {
   <main

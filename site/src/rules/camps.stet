@@ -1,7 +1,7 @@
 // Sorts the metronomes that are keeping time into camps, and gives each camp a color.
 import ./pieces { Number, most_metronomes }
 import ./rig { Tick }
-import ./timing { Timing, have_stayed_close }
+import ./timing { Timing, have_stayed_close, is_shadowed, is_still_ticking, ticks_of }
 
 // A camp has at least two metronomes, so there are enough of these.
 pub table Color | label: Str | paint: Literal {
@@ -32,6 +32,16 @@ pub proof fn a_shared_color_is_earned(camps: Camps, one: Number, other: Number) 
   claim have_stayed_close(camps.timing, one, other)
 }
 
+// The same, by all the ticks that were heard, whatever the page has kept of them.
+pub proof fn a_shared_color_was_heard(camps: Camps, one: Number, other: Number) {
+  require one != other, camps.color_of(one) is not none
+  require camps.color_of(one) == camps.color_of(other)
+
+  spec ticks = ticks_of(camps.timing.heard, one)
+  claim is_shadowed(ticks, ticks_of(camps.timing.heard, other), camps.timing.now)
+  claim is_still_ticking(ticks, camps.timing.now)
+}
+
 spec fn are_all_close(timing: Timing, group: [Number]) -> Bool {
   every one in group {
     every other in group { one == other or have_stayed_close(timing, one, other) }
@@ -40,12 +50,16 @@ spec fn are_all_close(timing: Timing, group: [Number]) -> Bool {
 
 pub fn Camps.hear(edit self, ticks: [Tick], now: Int) {
   claim @timing.now == now
+  claim @timing.heard == old @timing.heard + ticks
 
   @timing.hear(ticks, now)
   @members = regrouped(@timing, @members)
 }
 
 pub fn Camps.forget(edit self, number: Number) {
+  claim @timing.heard == old @timing.heard and @timing.now == old @timing.now
+  claim @timing.track(number).is_empty()
+
   @timing.forget(number)
   @members = regrouped(@timing, @members)
 }

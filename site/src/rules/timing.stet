@@ -11,10 +11,35 @@ const longest_pause_ms = 1300
 // This is more than the swings that are judged, so the oldest of those can still find its answer.
 const ticks_remembered = 12
 
-// Each metronome's latest ticks, oldest first, since it last stopped.
-pub type Timing { tracks: Map<Number, List<Tick>>, pub readonly now: Int }
+pub type Timing {
+  // Each metronome's latest ticks, oldest first, since it last stopped.
+  tracks: Map<Number, List<Tick>>,
+  pub readonly now: Int,
+  // Every tick so far. Only the proofs keep this.
+  pub readonly heard: ProofOnly<List<Tick>>,
+}
+  // A track is the end of what was heard, with no tick added, moved, repeated or skipped.
+  claim every number, track in @tracks { is_end_of(ticks_of(@heard, number), track) }
+  // A metronome that has fallen silent has no ticks to be judged by.
+  claim every _, track in @tracks { is_still_ticking(track, @now) }
 
-pub fn Timing.new() -> Timing { Timing { tracks: Map(), now: 0 } }
+pub spec fn ticks_of(heard: [Tick], number: Number) -> [Tick] {
+  heard.filter(tick => tick.number == number)
+}
+
+spec fn is_end_of(ticks: [Tick], end: [Tick]) -> Bool {
+  end.size <= ticks.size and ticks[ticks.size - end.size..] == end
+}
+
+pub spec fn is_still_ticking(ticks: [Tick], now: Int) -> Bool {
+  ticks.last() is some(tick) and now - tick.at <= 1300
+}
+
+pub fn Timing.new() -> Timing {
+  claim result.heard.is_empty()
+
+  Timing { tracks: Map(), now: 0, heard: proof_only([]) }
+}
 
 pub fn Timing.track(self, number: Number) -> [Tick] { @tracks.get(number) else return [] }
 
@@ -26,11 +51,18 @@ pub fn Timing.hear(edit self, ticks: [Tick], now: Int) {
     }
   }
 
-  // A metronome that has fallen silent has no ticks to be judged by.
-  claim every _, track in @tracks { track.last() is some(tick) and now - tick.at <= 1300 }
+  claim @heard == old @heard + ticks
 
   @now = now
   for tick in ticks {
+    invariant every number, track in @tracks { is_end_of(ticks_of(@heard, number), track) }
+    invariant every number, track in @tracks {
+      every kept in track {
+        (old self).track(number).has(kept) or (ticks.has(kept) and kept.number == number)
+      }
+    }
+
+    @heard = proof_only(@heard + [tick])
     edit track = @tracks.get_or_insert(tick.number, [])
     if has_stopped(track, tick.at) { track.clear() }
     if track.size == ticks_remembered { track.remove(0) }
@@ -79,7 +111,7 @@ pub spec fn have_stayed_close(timing: Timing, one: Number, other: Number) -> Boo
 
 // Each of the last nine ticks had one of the other's within 40 ms, toward the same side. Only the
 // newest may still be waiting for it.
-spec fn is_shadowed(ticks: [Tick], others: [Tick], now: Int) -> Bool {
+pub spec fn is_shadowed(ticks: [Tick], others: [Tick], now: Int) -> Bool {
   ticks.size >= 9 and every i in ticks.size - 9..ticks.size {
     (any other in others {
       other.side == ticks[i].side and -40 <= other.at - ticks[i].at <= 40

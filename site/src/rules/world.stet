@@ -21,6 +21,7 @@ pub fn World.advance(edit self, steps: Size) -> List<Tick> {
   claim result.map(cause) == kicks_during(old @rig, old @now(), steps)
   claim identical(@rig, after(old @rig, steps))
   claim @now() == old @now() + steps * step_ms
+  claim @camps.timing.heard == old @camps.timing.heard + result
 
   var ticks = List<Tick>(), now = @now()
   for step in 0..steps {

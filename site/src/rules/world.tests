@@ -14,3 +14,18 @@ test "an arrangement that was saved in the middle of gestures comes back with no
   world.restore(earlier)
   expect world.rig == Experiment.tower.rig()
 }
+
+// A frame is 8 steps at 60 a second, and 180 at the very most.
+test "the record, the roll and the colors follow the ticks, however short the frames are" {
+  steps: Size = each(1, 2, 8, 50, 180)
+  var world = World { rig: Experiment.gather.rig() }, heard = List<Tick>()
+  world.scatter(0)
+  while world.now() < 28_800 { heard.append(world.advance(0) + world.advance(steps)) }
+  for number in 1..=5 {
+    own = heard.filter(it => it.number == number)
+    expect world.camps.timing.track(number) == own[own.size - 12..]
+  }
+
+  expect world.marks.map(it => it.tick) == heard.filter(it => it.at > 22_800)
+  expect world.camps.members.values() == [[1, 2, 3, 4, 5]]
+}

@@ -26,6 +26,10 @@ pub fn run_aloud(edit world: World, frame: Frame, voice: Voice) {
   claim identical(world.rig, after(old world.rig, frame.steps))
   claim world.now() == old world.now() + frame.steps * step_ms
 
+  // The colors are judged by the very ticks that the speaker gets.
+  claim world.camps.timing.heard
+    == old world.camps.timing.heard + Speaker.play.calls.map(call => call.args.tick)
+
   ticks = world.advance(frame.steps)
   for tick in ticks { Speaker.play(tick, cue_for(tick, world, frame, voice)) }
 }
