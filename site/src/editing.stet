@@ -43,8 +43,7 @@ pub fn add_board() {
 }
 
 pub fn remove(piece: Piece) {
-  hands.cancel_all()
-  bench.rearrange(rig => arrange.remove(edit rig, piece))
+  hands.interrupt(() => bench.rearrange(rig => arrange.remove(edit rig, piece)))
 }
 
 pub fn stand_on(piece: Piece, base: Letter?) {
@@ -68,7 +67,4 @@ pub fn set_up(experiment: Experiment) {
   bench.set_up(experiment)
 }
 
-pub fn undo() {
-  hands.cancel_all()
-  bench.go_back()
-}
+pub fn undo() { hands.interrupt(() => bench.go_back()) }

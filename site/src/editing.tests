@@ -74,3 +74,13 @@ test "changing the experiment in the middle of a drag ends the drag" {
   tab.pointer_up()
   expect tempos(tab) == "120 121 168 119 120"
 }
+
+test "Undo and Remove each end a drag" {
+  tab = open_bench()
+  tab.press_in("Hold board A", "enter")
+  drag_from(tab, (0.0, -88.0), (380.0, -30.0))
+  select(tab, "Metronome 1")
+  expect tab.count(css(".landing")) == 1
+  tab.press(each("ctrl+z", "delete"))
+  expect tab.count(css(".landing")) == 0 and foot(tab, "metronome-3").1 == -64.0
+}

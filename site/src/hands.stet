@@ -7,14 +7,18 @@ import ./rules/handles { Handle }
 import ./rules/layout { Point }
 import ./rules/pieces { Piece }
 
-// The keys are the pointers' ids.
-var gestures = Map<Int, Gesture>()
+// `pixel` is where on the screen it went down, and `pixel_size` is the picture's scale at the time.
+data Finger { gesture: Gesture, pixel: Point, pixel_size: F64 }
 
-pub live landings = @gestures.values().filter_map(it => it.landing(bench.world.rig))
+// The keys are the pointers' ids.
+var fingers = Map<Int, Finger>()
+
+pub live landings = @fingers.values().filter_map(it => it.gesture.landing(bench.world.rig))
 
 // How far a piece has been carried, by its own label or on a board.
 pub fn carried_by(piece: Piece) -> Point? {
-  for _, held in @gestures {
+  for _, finger in @fingers {
+    held = finger.gesture
     if held.doing is :carrying(carrier) and arrange.carries(bench.world.rig, carrier, piece) {
       return held.travel()
     }
@@ -27,44 +31,68 @@ fn point_of(event: PointerEvent) -> Point {
   bench.layout.frame.point_under(Point { x: event.x, y: event.y }, event.width, event.height)
 }
 
+fn Finger.is_holding_board(self) -> Bool { @gesture.handle is :plank(_) }
+
+// Changing the arrangement rescales the picture, which mustn't roll a board that's held still.
+fn Finger.point_of(self, event: PointerEvent) -> Point {
+  if not @is_holding_board() { return point_of(event) }
+  Point {
+    x: @gesture.start.x + (event.client_x - @pixel.x) * @pixel_size,
+    y: @gesture.start.y + (event.client_y - @pixel.y) * @pixel_size,
+  }
+}
+
 pub fn press(event: PointerEvent) {
   if event.button != 0 { return }
   cancel(event.id)
   at = point_of(event)
   handle = handles.handle_at(bench.layout, at) else return bench.select(none)
-  if @gestures.any((_, other) => other.handle.piece() == handle.piece()) { return }
+  if @fingers.any((_, other) => other.gesture.handle.piece() == handle.piece()) { return }
   if handle is :label(piece) { bench.select(piece) }
-  slack = tap_slack(event)
-  bench.change(rig => @gestures[event.id] = Gesture.begin(edit rig, handle, at, slack))
-}
+  pixel = Point { x: event.client_x, y: event.client_y }
+  pixel_size = bench.layout.frame.pixel_size(event.width, event.height)
 
-// A finger wobbles more than a mouse, however small the picture is drawn.
-fn tap_slack(event: PointerEvent) -> F64 {
-  pixels = if event.touch { 8.0 } else { 4.0 }
-  pixels * bench.layout.frame.pixel_size(event.width, event.height)
+  // A finger wobbles more than a mouse, however small the picture is drawn.
+  slack = pixel_size * (if event.touch { 8.0 } else { 4.0 })
+  bench.change(rig => {
+    held = Gesture.begin(edit rig, handle, at, slack)
+    @fingers[event.id] = Finger { gesture: held, pixel, pixel_size }
+  })
 }
 
 pub fn move(event: PointerEvent) {
-  var held = copy @gestures.get(event.id) else return
-  to = point_of(event)
-  bench.change(rig => held.move(edit rig, to))
-  if held.needs_time() { bench.resume() }
-  @gestures[event.id] = held
+  var finger = copy @fingers.get(event.id) else return
+  to = finger.point_of(event)
+  bench.change(rig => finger.gesture.move(edit rig, to))
+  if finger.gesture.needs_time() { bench.resume() }
+  @fingers[event.id] = finger
 }
 
 pub fn lift(id: Int) {
-  held = @gestures.swap_remove(id) else return
+  held = @fingers.swap_remove(id)?.gesture else return
   bench.rearrange(rig => held.finish(edit rig))
   if held.doing is :pressing and held.handle is :arm(_) { bench.resume() }
 }
 
 pub fn cancel(id: Int) {
-  held = @gestures.swap_remove(id) else return
+  held = @fingers.swap_remove(id)?.gesture else return
   bench.rearrange(rig => held.cancel(edit rig))
 }
 
 pub fn cancel_all() {
-  for id in @gestures.keys() { cancel(id) }
+  for id in @fingers.keys() { cancel(id) }
+}
+
+// Makes a change that may take pieces away. That ends each drag, but a finger goes on holding its
+// board for as long as the board is there.
+pub fn interrupt(make_change: fn()) {
+  for id, finger in copy @fingers {
+    if not finger.is_holding_board() { cancel(id) }
+  }
+
+  make_change()
+  remaining = arrange.all_pieces(bench.world.rig)
+  @fingers.retain((_, finger) => remaining.has(finger.gesture.handle.piece()))
 }
 
 // A tap that comes from a key or a button.

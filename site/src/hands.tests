@@ -1,7 +1,9 @@
 // In the first experiment, metronome 3 stands in the middle of the picture, on a board whose top is
 // at y = -64. Its neighbors are 122 to each side.
-import test_tabs { css, wait }
-import ./helpers { FakeSpeaker, drag_from, drawn_camps, foot, lean, open_bench, stage }
+import test_tabs { BrowserTab, css, wait }
+import ./helpers {
+  FakeSpeaker, drag_from, drawn_camps, foot, lean, open_bench, select, stage, tempos,
+}
 import ./sound/playback { Speaker }
 
 with test_tabs, Speaker = FakeSpeaker {}
@@ -136,4 +138,105 @@ test "a long board is stacked on the short one that the pointer is over" {
   drag_from(tab, (-470.0, -52.0), (350.0, -120.0))
   tab.pointer_up()
   expect foot(tab, "board-b") == (0.0, 0.0) and foot(tab, "board-a") == (0.0, -64.0)
+}
+
+// Those that change where the pieces are drawn come last.
+type Meddling =
+  | scatter
+  | stop
+  | pause
+  | flick
+  | pull
+  | slide
+  | share_board
+  | carry_board
+  | carry
+  | add
+  | move
+  | undo
+  | remove
+
+fn second_finger(tab: BrowserTab, from: (F64, F64), to: (F64, F64)) {
+  tab.finger_down(css(stage), from.0, from.1, finger: 2)
+  tab.finger_move(css(stage), to.0, to.1, finger: 2)
+  tab.finger_up(finger: 2)
+}
+
+fn meddle(tab: BrowserTab, meddling: Meddling) {
+  select(tab, "Metronome 1")
+  match meddling {
+    :scatter => tab.press("s")
+    :stop => tab.press("x")
+    :pause => for _ in 0..2 { tab.press("p") }
+    :flick => second_finger(tab, (0.0, -200.0), (0.0, -200.0))
+    :pull => second_finger(tab, (0.0, -200.0), (50.0, -200.0))
+    :slide => second_finger(tab, (0.0, -200.0), (0.0, -170.0))
+    :carry => second_finger(tab, (0.0, -88.0), (380.0, -30.0))
+    :share_board => second_finger(tab, (-150.0, -50.0), (-130.0, -50.0))
+    :carry_board => second_finger(tab, (-305.0, -52.0), (-305.0, -82.0))
+    :add => for label in ["Add a metronome", "Add a board"] { tab.press_in(label, "enter") }
+    :move => tab.type("Stands on", "On the table")
+    :remove => tab.press("delete")
+    :undo => {
+      tab.type("Weight", "90")
+      tab.press_in("Undo", "enter")
+    }
+  }
+}
+
+// The clamp is drawn for a finger's hold too.
+fn is_held(tab: BrowserTab) -> Bool { tab.count(css("#board-a .clamp")) == 1 }
+
+fn expect_held_throughout(tab: BrowserTab) {
+  for meddling in Meddling.all {
+    meddle(tab, meddling)
+    wait(500ms)
+    expect (meddling, is_held(tab)) == (meddling, true)
+  }
+
+  // The meddling did happen: 3 was tuned and carried off, 6 was added and 1 was removed.
+  expect tempos(tab) == "121 122 118 119 165"
+}
+
+test "a finger holds its board until it lifts, whatever else is done" {
+  set_time_limit(120s)
+  tab = open_bench()
+  tab.finger_down(css(stage), 150.0, -50.0)
+  tab.press_in("Hold board A", "enter")
+  tab.press_in("Let go of board A", "enter")
+  expect_held_throughout(tab)
+  tab.finger_up()
+  expect not is_held(tab)
+}
+
+test "a clamp holds its board until it's taken off, whatever else is done" {
+  set_time_limit(120s)
+  tab = open_bench()
+  tab.press_in("Hold board A", "enter")
+  expect_held_throughout(tab)
+  tab.press_in("Let go of board A", "enter")
+  expect not is_held(tab)
+}
+
+test "a finger whose board has gone has no hold on the next board with that letter" {
+  tab = open_bench("/?table=")
+  tab.click("Add a board")
+  tab.finger_down(css(stage), 100.0, -50.0)
+  tab.press(each("delete", "ctrl+z"))
+  expect tab.count(css("#board-a")) == 0
+  tab.press_in("Add a board", "enter")
+  tab.finger_move(css(stage), 120.0, -50.0)
+  expect tab.count(css("#board-a")) == 1 and tab.count(css(".clamp")) == 0
+}
+
+test "a board isn't rolled when the picture is rescaled under the finger that holds it" {
+  tab = open_bench()
+  tab.resize(390, 800)
+  tab.finger_down(css(stage), 150.0, -50.0)
+  tab.press_in("Add a metronome", "enter")
+
+  // The picture was 818 wide and is now 940, so this is within two pixels of where it went down.
+  tab.finger_move(css(stage), 176.0, -62.0)
+  wait(1s)
+  expect foot(tab, "board-a") == (0.0, 0.0)
 }

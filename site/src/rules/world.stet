@@ -53,8 +53,8 @@ pub fn World.scatter(edit self, seed: Int) {
   for edit it in @rig.metronomes { it.arm.restart(it.tempo, rng.float()) }
 }
 
-// Goes back to an earlier arrangement, without disturbing what's moving. A metronome that returns
-// is started.
+// Goes back to an earlier arrangement, without disturbing what's moving or in someone's hand. A
+// metronome that returns is started.
 pub fn World.restore(edit self, take earlier: Rig) {
   for edit it in earlier.metronomes {
     it.place.is_lifted = false
@@ -63,7 +63,7 @@ pub fn World.restore(edit self, take earlier: Rig) {
 
   for edit it in earlier.boards {
     it.place.is_lifted = false
-    it.hand = none
+    it.hand = @rig.board(it.letter)?.hand
     it.motion = @rig.board(it.letter)?.motion else Motion {}
     if it.is_clamped { it.clamp(true) }
   }
