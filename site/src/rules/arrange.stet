@@ -2,6 +2,7 @@
 // it.
 import ./arm { Tempo }
 import ./board { Board }
+import ./holds { keeps_holds, stays_held }
 import ./pieces { Letter, Number, Piece, Place, most_metronomes }
 import ./rig { Metronome, Rig }
 
@@ -51,6 +52,8 @@ pub fn right_end(rig: Rig, base: Letter?) -> Spot { Spot { base, index: riders(r
 
 // Does nothing if the piece can't stand there.
 pub fn move(edit rig: Rig, piece: Piece, spot: Spot) {
+  claim keeps_holds(old rig, rig)
+
   if not can_stand(rig, piece, spot.base) { return }
   var row = riders(rig, spot.base).filter(it => it != piece)
   row.insert(spot.index.clamp(0, row.size), piece)
@@ -58,17 +61,23 @@ pub fn move(edit rig: Rig, piece: Piece, spot: Spot) {
 }
 
 fn line_up(edit rig: Rig, row: [Piece], base: Letter?) {
+  claim keeps_holds(old rig, rig)
+
   for rank, piece in row {
     change_place(edit rig, piece, place => place = Place { ..place, base, rank })
   }
 }
 
 pub fn set_lifted(edit rig: Rig, piece: Piece, is_lifted: Bool) {
+  claim keeps_holds(old rig, rig)
+
   change_place(edit rig, piece, place => place.is_lifted = is_lifted)
 }
 
 // These two return none if every number, or every letter, is taken.
 pub fn add_metronome(edit rig: Rig, base: Letter?, tempo: Tempo) -> Number? {
+  claim keeps_holds(old rig, rig)
+
   for number in 1..=most_metronomes {
     if rig.metronome(number) is not none { continue }
     rig.metronomes.push(Metronome { number, tempo })
@@ -80,6 +89,8 @@ pub fn add_metronome(edit rig: Rig, base: Letter?, tempo: Tempo) -> Number? {
 }
 
 pub fn add_board(edit rig: Rig, base: Letter?) -> Letter? {
+  claim keeps_holds(old rig, rig)
+
   letter = try Letter.all.first_where(it => rig.board(it) is none)
   rig.boards.push(Board { letter })
   move(edit rig, :board(letter), right_end(rig, base))
@@ -88,6 +99,10 @@ pub fn add_board(edit rig: Rig, base: Letter?) -> Letter? {
 
 // What stood on a board is set down where the board was.
 pub fn remove(edit rig: Rig, piece: Piece) {
+  claim every board in old rig.boards {
+    piece == Piece.board(board.letter) or any it in rig.boards { stays_held(board, it, none) }
+  }
+
   base = (place_of(rig, piece) else return).base
   match piece {
     :metronome(number) => rig.metronomes.retain(it => it.number != number)

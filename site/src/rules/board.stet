@@ -30,7 +30,13 @@ pub data Board {
 // What the pieces that stand on a board add up to.
 pub data Load { force: F64 = 0.0, mass: F64 = 0.0 }
 
-pub fn Board.is_held(self) -> Bool { @is_clamped or @hand is not none }
+pub fn Board.is_held(self) -> Bool {
+  // The proof of isolation only covers the boards that this picks out.
+  claim if @is_clamped { result }
+  claim if @hand is not none { result }
+
+  @is_clamped or @hand is not none
+}
 
 // The board one step later, given the motion of what it stands on.
 pub fn Board.stepped(self, below: Motion, load: Load) -> Board {

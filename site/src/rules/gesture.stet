@@ -2,6 +2,7 @@
 import ./arm { Grip, Tempo }
 import ./arrange
 import ./handles { Handle }
+import ./holds { keeps_holds, keeps_other_holds }
 import ./landing { Landing }
 import ./layout { Layout, Point, lean_scale, pivot_height, roll_scale, tempo_at, weight_height }
 import ./pieces { Letter, Number, Piece }
@@ -18,6 +19,9 @@ pub type Doing =
 pub data Gesture { handle: Handle, start: Point, at: Point, slack: F64, doing: Doing = :pressing }
 
 pub fn Gesture.begin(edit rig: Rig, handle: Handle, at: Point, slack: F64) -> Gesture {
+  claim keeps_holds(old rig, rig)
+  claim if handle is :plank(letter) and rig.board(letter) is some(board) { board.hand is not none }
+
   if handle is :plank(letter) and edit rig.board(letter) is some(board) { board.grab() }
   Gesture { handle, start: at, at, slack }
 }
@@ -27,6 +31,8 @@ pub fn Gesture.travel(self) -> Point { Point { x: @at.x - @start.x, y: @at.y - @
 fn Gesture.has_strayed(self) -> Bool { @travel().x.hypot(@travel().y) > @slack }
 
 pub fn Gesture.move(edit self, edit rig: Rig, to: Point) {
+  claim keeps_holds(old rig, rig)
+
   @at = to
   travel = @travel()
   if @doing is :pressing and @has_strayed() { @doing = @intent(rig) else :pressing }
@@ -67,6 +73,9 @@ pub fn Gesture.landing(self, rig: Rig) -> Landing? {
 }
 
 pub fn Gesture.finish(self, edit rig: Rig) {
+  claim keeps_other_holds(old rig, rig, @handle)
+  claim if @handle is :plank(letter) { rig.board(letter)?.hand is none }
+
   @cancel(edit rig)
   if @landing(rig) is some(it) { arrange.move(edit rig, @handle.piece(), it.spot) }
   if @doing is :pressing and not @has_strayed() { tap(edit rig, @handle) }
@@ -74,6 +83,12 @@ pub fn Gesture.finish(self, edit rig: Rig) {
 
 // Lets go, and does nothing more.
 pub fn Gesture.cancel(self, edit rig: Rig) {
+  claim if @handle is :plank(letter) {
+    keeps_other_holds(old rig, rig, @handle) and rig.board(letter)?.hand is none
+  } else {
+    keeps_holds(old rig, rig)
+  }
+
   if @handle is :plank(letter) and edit rig.board(letter) is some(board) { board.let_go() }
   if @doing is :carrying(piece) { arrange.set_lifted(edit rig, piece, false) }
   if @doing is :pulling(number) and edit rig.metronome(number) is some(it) { it.arm.grip = none }
@@ -83,6 +98,13 @@ pub fn Gesture.cancel(self, edit rig: Rig) {
 pub fn Gesture.needs_time(self) -> Bool { @doing is :pulling(_) | :rolling(_, _) }
 
 pub fn tap(edit rig: Rig, handle: Handle) {
+  claim if handle is :clamp(letter) {
+    keeps_other_holds(old rig, rig, handle)
+      and rig.board(letter)?.is_clamped == (old rig).board(letter).map(it => not it.is_clamped)
+  } else {
+    keeps_holds(old rig, rig)
+  }
+
   match handle {
     :arm(number) => if edit rig.metronome(number) is some(it) { it.arm.flick(it.tempo) }
     :clamp(letter) => if edit rig.board(letter) is some(it) { it.clamp(not it.is_clamped) }

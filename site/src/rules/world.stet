@@ -3,6 +3,7 @@ import random
 import ./arm { Arm, step_ms, usual_swing }
 import ./board { Motion }
 import ./camps { Camps, Color }
+import ./holds { keeps_holds }
 import ./pieces { most_metronomes }
 import ./rig { Kick, Rig, Tick, after, cause, kicks_in }
 
@@ -22,6 +23,7 @@ pub fn World.advance(edit self, steps: Size) -> List<Tick> {
   claim identical(@rig, after(old @rig, steps))
   claim @now() == old @now() + steps * step_ms
   claim @camps.timing.heard == old @camps.timing.heard + result
+  claim keeps_holds(old @rig, @rig)
 
   var ticks = List<Tick>(), now = @now()
   for step in 0..steps {
@@ -49,6 +51,8 @@ pub spec fn kicks_during(rig: Rig, start: Int, steps: Int) -> [Kick] {
 
 // Starts every metronome afresh, each at its own moment.
 pub fn World.scatter(edit self, seed: Int) {
+  claim keeps_holds(old @rig, @rig)
+
   var rng = random.new(seed)
   for edit it in @rig.metronomes { it.arm.restart(it.tempo, rng.float()) }
 }
@@ -56,6 +60,15 @@ pub fn World.scatter(edit self, seed: Int) {
 // Goes back to an earlier arrangement, without disturbing what's moving or in someone's hand. A
 // metronome that returns is started.
 pub fn World.restore(edit self, take earlier: Rig) {
+  // The clamps go back to how they were, and the hands stay where they are.
+  claim @rig.boards.size == old earlier.boards.size
+  claim every i, board in @rig.boards {
+    was = (old earlier).boards[i]
+    board.letter == was.letter
+      and board.is_clamped == was.is_clamped
+      and identical(board.hand, (old @rig).board(board.letter)?.hand)
+  }
+
   for edit it in earlier.metronomes {
     it.place.is_lifted = false
     it.arm = @rig.metronome(it.number)?.arm else Arm { angle: usual_swing }
@@ -73,6 +86,8 @@ pub fn World.restore(edit self, take earlier: Rig) {
 
 // A new metronome mustn't inherit the ticks, or the color, of one that had its number.
 pub fn World.forget_the_missing(edit self) {
+  claim identical(@rig, old @rig)
+
   for number in 1..=most_metronomes {
     if @rig.metronome(number) is none { @camps.forget(number) }
   }
