@@ -5,8 +5,12 @@ import ./bench
 import ./commands
 import ./editing
 import ./rules/arm { Arm }
+import ./rules/board { Board }
 import ./rules/experiments { Experiment }
+import ./rules/gesture { Gesture }
+import ./rules/notation
 import ./rules/timing { Timing }
+import ./rules/world { World }
 import ./sound/playback { Speaker }
 import ./sound/web_speaker { WebSpeaker }
 import ./views/about { About }
@@ -31,6 +35,11 @@ claim never uses playback.run_aloud except [bench.advance]
 
 // No tick counts toward a color unless it's played.
 claim never uses Timing.hear except [playback.run_aloud]
+
+// A board is only let go when a gesture ends. A clamp only changes by its button or by Undo, or as
+// a new table is built.
+claim never uses Board.let_go except [Gesture.cancel]
+claim never uses Board.clamp except [gesture.tap, World.restore, notation.read]
 
 view Page() {
   <main

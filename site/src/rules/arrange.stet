@@ -92,7 +92,7 @@ pub fn add_board(edit rig: Rig, base: Letter?) -> Letter? {
   claim keeps_holds(old rig, rig)
 
   letter = try Letter.all.first_where(it => rig.board(it) is none)
-  rig.boards.push(Board { letter })
+  rig.boards.push(Board(letter))
   move(edit rig, :board(letter), right_end(rig, base))
   letter
 }

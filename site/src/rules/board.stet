@@ -18,14 +18,19 @@ const farthest_throw = 0.45
 // A board's movement as seen from the table, starting from the board's own resting place.
 pub data Motion { position: F64 = 0.0, speed: F64 = 0.0, acceleration: F64 = 0.0 }
 
-pub data Board {
-  key letter: Letter,
-  place: Place = Place {},
-  motion: Motion = Motion {},
-  is_clamped: Bool = false,
+// Only `clamp` and `let_go` can end a hold, and app.stet says who may call those.
+pub type Board {
+  pub key letter: Letter,
+  pub place: Place,
+  pub motion: Motion = Motion {},
+  pub readonly is_clamped: Bool = false,
   // The position at which a hand is keeping the board.
-  hand: F64? = none,
+  pub readonly hand: F64? = none,
 }
+  claim every method except [clamp] { @is_clamped == old @is_clamped }
+  claim every method except [let_go] { @hand is not none or old @hand is none }
+
+pub fn Board.new(letter: Letter, place: Place = Place {}) -> Board { Board { letter, place } }
 
 // What the pieces that stand on a board add up to.
 pub data Load { force: F64 = 0.0, mass: F64 = 0.0 }

@@ -15,7 +15,7 @@ fn pair_on(base: Letter?) -> Rig {
       Metronome { number: 1, tempo: 120, place, arm: Arm { angle: 0.6 } },
       Metronome { number: 2, tempo: 121, place, arm: Arm { speed: -3.5 } },
     ],
-    boards: [Board { letter: :a }],
+    boards: [Board(:a)],
   }
 }
 
@@ -71,7 +71,7 @@ test "a lifted metronome doesn't move its board" {
 }
 
 test "yanking a board doesn't throw off the one above it" {
-  var rig = Rig { boards: [Board { letter: :a }, Board { letter: :b, place: Place { base: :a } }] }
+  var rig = Rig { boards: [Board(:a), Board(:b, place: Place { base: :a })] }
   rig.boards[0].roll_to(5.0)
   for step in 0..1000 {
     if step == 30 { rig.boards[0].let_go() }

@@ -1,10 +1,10 @@
 // A rig that's running, with its clock and its camps.
 import random
 import ./arm { Arm, step_ms, usual_swing }
-import ./board { Motion }
+import ./board { Board }
 import ./camps { Camps, Color }
 import ./holds { keeps_holds }
-import ./pieces { most_metronomes }
+import ./pieces { Place, most_metronomes }
 import ./rig { Kick, Rig, Tick, after, cause, kicks_in }
 
 pub const marks_kept_ms = 6000
@@ -75,10 +75,10 @@ pub fn World.restore(edit self, take earlier: Rig) {
   }
 
   for edit it in earlier.boards {
-    it.place.is_lifted = false
-    it.hand = @rig.board(it.letter)?.hand
-    it.motion = @rig.board(it.letter)?.motion else Motion {}
-    if it.is_clamped { it.clamp(true) }
+    var board = @rig.board(it.letter) else Board(it.letter)
+    board.place = Place { ..it.place, is_lifted: false }
+    if board.is_clamped != it.is_clamped { board.clamp(it.is_clamped) }
+    it = board
   }
 
   @rig = earlier

@@ -1,3 +1,4 @@
+import ./board { Motion }
 import ./experiments { Experiment }
 import ./gesture { Gesture }
 import ./layout { Point }
@@ -28,4 +29,15 @@ test "the record, the roll and the colors follow the ticks, however short the fr
 
   expect world.marks.map(it => it.tick) == heard.filter(it => it.at > 22_800)
   expect world.camps.members.values() == [[1, 2, 3, 4, 5]]
+}
+
+test "going back leaves a free board rolling, and stops one that's clamped again" {
+  var world = World { rig: Experiment.tower.rig() }, earlier = Experiment.tower.rig()
+  earlier.boards[1].clamp(true)
+  world.scatter(0)
+  _ = world.advance(1500)
+  [free, caught, _] = world.rig.boards.map(it => it.motion) else panic("not three boards")
+  world.restore(earlier)
+  expect free.speed != 0.0 and world.rig.boards[0].motion == free
+  expect caught.speed != 0.0 and world.rig.boards[1].motion == Motion { position: caught.position }
 }
