@@ -240,3 +240,12 @@ test "a board isn't rolled when the picture is rescaled under the finger that ho
   wait(1s)
   expect foot(tab, "board-a") == (0.0, 0.0)
 }
+
+test "leaving the window lets go of a board, since the button's release won't be reported" {
+  tab = open_bench()
+  drag_from(tab, (150.0, -50.0), (150.0, -50.0))
+  expect is_held(tab)
+  tab.hide()
+  tab.show()
+  expect not is_held(tab)
+}

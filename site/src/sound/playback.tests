@@ -1,5 +1,6 @@
 import test_tabs { wait }
 import ../helpers { FakeSpeaker, open_bench }
+import ../rules/arm { Arm }
 
 with test_tabs, Speaker = FakeSpeaker {}
 
@@ -74,4 +75,33 @@ test "a flick wakes the speaker before its first tick, by mouse, finger or key" 
   expect Speaker.wake.calls.size > 0 and Speaker.play.calls.is_empty()
   wait(1s)
   expect not cues(3).is_empty()
+}
+
+// The milliseconds from a flicked arm's first kick to each of its first four, with no frames.
+fn plain_kicks() -> List<Int> {
+  var flicked = Arm {}, times = List<Int>(), now = 0
+  flicked.flick(200)
+  while times.size < 4 {
+    flicked = flicked.stepped(200, 0.0)
+    now += 2
+    if flicked.escapement is :kicked(_) { times.push(now) }
+  }
+
+  times.map(at => at - times[0])
+}
+
+test "each kick is cued once, at its own moment, on any screen and at any speed" {
+  set_time_limit(120s)
+  tab = open_bench("/?table=200")
+  tab.set_frame_rate(each(12, 60, 144))
+  (speed, factor, time) = each(("¼×", 0.25, 5400ms), ("1×", 1.0, 1350ms), ("3×", 3.0, 450ms))
+  tab.click(speed)
+  wait(500ms)
+  tab.press_in("Flick metronome 1", "enter")
+  wait(time)
+  heard = cues(1)
+  expect heard.size == 4
+  for i, at in plain_kicks() {
+    expect ((heard[i].at - heard[0].at) * factor).is_near(F64(at), 0.01)
+  }
 }
