@@ -77,12 +77,15 @@ test "a flick wakes the speaker before its first tick, by mouse, finger or key" 
   expect not cues(3).is_empty()
 }
 
+// At this tempo, each tick falls at a different point of its frame.
+const uneven_tempo = 187
+
 // The milliseconds from a flicked arm's first kick to each of its first four, with no frames.
 fn plain_kicks() -> List<Int> {
   var flicked = Arm {}, times = List<Int>(), now = 0
-  flicked.flick(200)
+  flicked.flick(uneven_tempo)
   while times.size < 4 {
-    flicked = flicked.stepped(200, 0.0)
+    flicked = flicked.stepped(uneven_tempo, 0.0)
     now += 2
     if flicked.escapement is :kicked(_) { times.push(now) }
   }
@@ -92,9 +95,9 @@ fn plain_kicks() -> List<Int> {
 
 test "each kick is cued once, at its own moment, on any screen and at any speed" {
   set_time_limit(120s)
-  tab = open_bench("/?table=200")
+  tab = open_bench("/?table={uneven_tempo}")
   tab.set_frame_rate(each(12, 60, 144))
-  (speed, factor, time) = each(("¼×", 0.25, 5400ms), ("1×", 1.0, 1350ms), ("3×", 3.0, 450ms))
+  (speed, factor, time) = each(("¼×", 0.25, 5760ms), ("1×", 1.0, 1440ms), ("3×", 3.0, 480ms))
   tab.click(speed)
   wait(500ms)
   tab.press_in("Flick metronome 1", "enter")
