@@ -29,39 +29,70 @@ A stopped metronome can be woken by the board under it. A hidden tab is paused.
 
 ## The rules
 
+The proofs are about calls that return, and none says what a view draws. Where the compiler checks
+who may do something, that's written in `app.stet` or `package.stet`, and covers code that's added
+later. No rule here rests on a check at run time.
+
 ### Every tick heard matches exactly one kick
 
 **Proved.** A step that reports a kick adds one kick to the arm's speed, and any other step of a free
 arm adds none. Only a cocked escapement kicks, and never while its arm is held (`rules/arm.stet`).
-The ticks that a frame sends to the speaker are the kicks of that frame's steps, once each and in
-order (`sound/playback.stet`). The compiler checks that nothing else sends it one (`app.stet`).
+A frame moves each arm by just its own steps, and sends the speaker the kicks of those steps, once
+each and in order (`sound/playback.stet`). The speaker hands each one to `strike` exactly once
+(`sound/web_speaker.stet`). The compiler checks that nothing else steps an arm, plays or strikes a
+tick, or replaces the speaker, and that no other file uses Web Audio.
 
-**Only tested.** Ticks are timed and panned rightly, each voice is a single stroke, and a pause or a
-hidden tab neither plays ticks nor saves them up. The Web Audio code is run in Chromium, but no test
-listens to it. While the page is muted, or the browser forbids sound, kicks go unheard.
+**Only tested.** The proof stops at `strike`. Past it, `test/listen.mjs` renders the built page's
+sound to memory in Chromium. It hears one stroke for each kick, on time, in the chosen voice and from
+the right side, and twelve at once don't clip. While the page is muted, or the browser forbids sound,
+kicks go unheard and aren't saved up. That test stands in for the sound card's clock and for the
+browser's permission, and no test uses a real loudspeaker.
+
+It's also only tested that each frame runs the world that's drawn, just once, at 12 to 144 frames a
+second and at every speed, that a flick wakes the speaker, and that a pause or a hidden tab neither
+plays ticks nor saves them up.
 
 ### Two metronomes share a color only after staying close for several swings
 
 Here that means eight whole swings. Each of either one's last nine ticks had a tick from the other
 within 40 ms, with both arms going the same way. The newest may still be waiting out its 40 ms. So
-arms that tick together but swing opposite ways don't share a color.
+arms that tick together but swing opposite ways don't share a color. These times are on the table's
+clock, so at ¼× they sound four times as long. Ticks count while the page is muted too.
 
-**Proved.** That holds for every pair with the same color, by the page's record of recent ticks.
-Being close to the same third metronome isn't enough (`rules/camps.stet`). The record invents no
-tick, and drops a metronome that has been silent for over 1.3 seconds (`rules/timing.stet`).
+**Proved.** That holds for every pair with the same color, by the very ticks that were sent to the
+speaker, and both have ticked in the last 1.3 seconds. Being close to the same third metronome isn't
+enough (`rules/camps.stet`). The camps are given just what the speaker is (`sound/playback.stet`),
+and their record of a metronome is its latest ticks, with none added, moved, repeated or skipped
+(`rules/timing.stet`). The compiler checks that nothing else gives them a tick.
 
-**Only tested.** The record has each recent tick once and in order. Metronomes that keep time do get
-a color, a camp keeps its color, and the picture shows those colors.
+**Only tested.** A page that never gave out a color would pass those proofs. So it's tested that the
+record keeps enough ticks, that metronomes that keep time do get a color, that a camp keeps its
+color, that a new metronome doesn't inherit one, and that the picture shows those colors.
 
 ### Holding a board still stops all influence through it
+
+A board stays held until its holder lets go. A clamp comes off by its button, or by an Undo of the
+clamping. A finger's hold ends when it lifts or the touch is interrupted, at Escape, or on leaving
+the window. A second finger on the same board is ignored. Both kinds of hold go with their board, if
+it's removed or an experiment replaces the table.
 
 **Proved.** Take any set of pieces that touches the rest only at held boards. However the rest are
 tuned and moving, that set moves in exactly the same way, for any number of steps
 (`rules/isolation.stet`). That covers neighbors on a held board, and the boards above and below it.
 A clamped board doesn't move (`rules/board.stet`).
 
-**Only tested.** The button and a finger really hold a board, and influence does pass through one
-that isn't held. Metronomes that are cut off keep their color until they've drifted apart.
+A press on a plank holds that board, and a tap on its button turns its clamp on or off. No gesture
+ends any hold but that of its own handle (`rules/gesture.stet`). Adding, moving or removing a piece
+lets go of no board that remains (`rules/arrange.stet`). Nor does Scatter or the passing of time, and
+going back to an earlier arrangement leaves each hand on its board (`rules/world.stet`). The compiler
+checks that a board is let go only by a gesture's end, and unclamped only by a tap, by going back or
+by reading a table.
+
+**Only tested.** A pointer finds the right handle, each finger ends only its own gesture, and Undo
+goes back to the right arrangement. Code outside those three files could still swap a held board for
+a new one, so a test holds a board through thirteen kinds of meddling. A board under a still finger
+doesn't move, even when the picture is rescaled, and influence does pass through one that isn't held.
+Metronomes that are cut off keep their color until they've drifted apart.
 
 ### The rest
 
@@ -74,6 +105,7 @@ figures are tested too.
 
 In site/src, rules/ has the physics, the camps, the layout and the gestures, with no vars or views.
 sound/ makes and schedules the ticks, and views/ draws. The files beside them hold the page's state.
+test/ has the script that listens to the page, which needs node and Chromium on the PATH.
 
 The page uses Stet's look, icons, dialog, toasts, tooltips, shortcuts and undo. It leaves out:
 

@@ -24,7 +24,6 @@ with Speaker = WebSpeaker {}
 
 // Only the function that's proved to play one tick for each kick may use the speaker.
 claim never uses Speaker.play except [playback.run_aloud]
-
 claim never uses web_speaker.strike except [Speaker.play]
 
 // Nor may anything else swing an arm, since its kicks would go unheard.
