@@ -88,9 +88,9 @@ going back to an earlier arrangement leaves each hand on its board (`rules/world
 checks that a board is let go only by a gesture's end, and unclamped only by a tap, by going back or
 by reading a table.
 
-**Only tested.** A pointer finds the right handle, each finger ends only its own gesture, and Undo
-goes back to the right arrangement. Code outside those three files could still swap a held board for
-a new one, so a test holds a board through thirteen kinds of meddling. A board under a still finger
+**Only tested.** A pointer or a key makes the right press or tap, each finger ends only its own
+gesture, and Undo goes back to the right arrangement. Other code could still swap a held board for
+another, so a test holds a board through thirteen kinds of meddling. A board under a still finger
 doesn't move, even when the picture is rescaled, and influence does pass through one that isn't held.
 Metronomes that are cut off keep their color until they've drifted apart.
 
