@@ -137,3 +137,17 @@ test("kicks aren't saved up while the browser forbids sound", async () => {
   expectTicks(take, heard)
   expectOneEach(take.starts, heard)
 })
+
+test("a bell that was struck while muted isn't heard when the sound comes back", async () => {
+  const take = await browser.visit("/?table=60", async () => {
+    await studio.choose("Voice", "bells")
+    await studio.click("Mute")
+    await studio.flick(1)
+    await studio.play(800, "muted")
+    await studio.click("Mute")
+    await studio.play(500, "heard")
+    return studio.finish()
+  })
+  assert.deepEqual(take.kicks.map(kick => kick.part), ["muted"])
+  expectOneEach(onsets(take), [])
+})
