@@ -151,3 +151,37 @@ test("a bell that was struck while muted isn't heard when the sound comes back",
   assert.deepEqual(take.kicks.map(kick => kick.part), ["muted"])
   expectOneEach(onsets(take), [])
 })
+
+test("however and whenever sound is cut off, it comes back with the next kick", async () => {
+  const cases = ["clockwork", "marimba", "bells"]
+    .flatMap(voice => ["Mute", "the browser"].map(cause => ({ voice, cause })))
+  for (const { voice, cause } of cases) {
+    const take = await browser.visit("/?table=120", async ({ voice, cause }) => {
+      async function turnSound(isOn) {
+        if (cause === "Mute") return studio.click("Mute")
+        studio.allowSound(isOn)
+        await studio.press("The table", "Shift")
+      }
+
+      await studio.choose("Voice", voice)
+      await studio.flick(1)
+      const returns = []
+      for (const [on, off] of [[480, 100], [480, 300], [700, 480], [620, 100], [900, 740]]) {
+        await studio.play(on)
+        await turnSound(false)
+        await studio.play(off)
+        await turnSound(true)
+        returns.push(studio.now())
+      }
+
+      await studio.play(600)
+      return { ...await studio.finish(), returns }
+    }, { voice, cause })
+    for (const back of take.returns) {
+      const next = take.kicks.find(kick => kick.at > back).at + 40
+      const gap = peak(bothEars(take), back, next), tick = peak(bothEars(take), next, next + 40)
+      assert(gap < silent, `${voice} peaks at ${gap} with no kick, after ${cause}`)
+      assert(tick > clearlyHeard, `${voice}'s first kick peaks at ${tick}, after ${cause}`)
+    }
+  }
+})

@@ -91,11 +91,9 @@
 
   window.studio = {
     click: label => fire(label, new MouseEvent("click", { bubbles: true })),
-
-    flick: number => fire(
-      `Flick metronome ${number}`,
-      new KeyboardEvent("keydown", { key: "Enter", bubbles: true }),
-    ),
+    press: (label, key) => fire(label, new KeyboardEvent("keydown", { key, bubbles: true })),
+    flick: number => studio.press(`Flick metronome ${number}`, "Enter"),
+    now: () => card.now,
 
     async choose(label, value) {
       (await control(label)).value = value
