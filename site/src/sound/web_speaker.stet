@@ -5,8 +5,17 @@ import ./playback { Cue, Speaker }
 import ./schedule { Schedule }
 import ./voices { Voice }
 
+// The limiter lets the sharp start of twelve clockwork ticks just past full scale.
+const headroom_gain = 0.85
+
 // `strokes` has a buffer for each voice.
-data Output { context: AudioContext, volume: GainNode, strokes: List<AudioBuffer> }
+data Output {
+  context: AudioContext,
+  volume: GainNode,
+  limiter: DynamicsCompressorNode,
+  headroom: GainNode,
+  strokes: List<AudioBuffer>,
+}
 
 var output: Output? = none
 var schedule = Schedule {}
@@ -20,14 +29,32 @@ action resume() {
 
   // If the browser refuses, the next click tries again.
   if context.state != :running {
+    // The sound card's clock has stood still, so the old lag no longer fits it.
+    @schedule = Schedule {}
+    drop_ringing_strokes()
     await context.resume() catch _ {}
   }
 }
 
 pub fn toggle_mute() {
   @is_muted = not @is_muted
-  if @output is some(it) {
+  if not @is_muted {
+    drop_ringing_strokes()
+  } else if @output is some(it) {
     it.volume.gain.set_target_at_time(level(), it.context.current_time, 0.01)
+  }
+}
+
+// A stroke that came back halfway through would be heard as a tick with no kick.
+fn drop_ringing_strokes() {
+  if edit @output is some(it) {
+    it.volume.disconnect()
+    it.volume = GainNode(it.context, gain: level())
+    it.volume.connect(it.limiter)
+
+    // Their last 6 ms are still inside the limiter.
+    it.headroom.gain.set_value_at_time(0.0, it.context.current_time)
+    it.headroom.gain.set_value_at_time(headroom_gain, it.context.current_time + 0.01)
   }
 }
 
@@ -42,13 +69,12 @@ fn connect() -> Output {
   // Twelve ticks at once would clip without this.
   limiter =
     DynamicsCompressorNode(context, threshold: -8, knee: 6, ratio: 16, attack: 0, release: 0.08)
-
-  // The limiter lets the sharp start of twelve clockwork ticks just past full scale.
-  headroom = GainNode(context, gain: 0.85)
+  headroom = GainNode(context, gain: headroom_gain)
   volume.connect(limiter)
   limiter.connect(headroom)
   headroom.connect(context.destination)
-  Output { context, volume, strokes: Voice.all.map(voice => record(context, voice)) }
+  strokes = Voice.all.map(voice => record(context, voice))
+  Output { context, volume, limiter, headroom, strokes }
 }
 
 fn record(context: AudioContext, voice: Voice) -> AudioBuffer {
@@ -70,7 +96,7 @@ pub WebSpeaker is Speaker {
 }
 
 fn strike(tick: Tick, cue: Cue) {
-  Output { context, volume, strokes } = @output else return
+  Output { context, volume, strokes, .. } = @output else return
 
   // A context that's asleep would save its ticks up, and play them all together when it woke.
   if context.state != :running { return }
