@@ -80,8 +80,12 @@ test("a crowd's ticks are each struck once, and keep their spacing", async () =>
 })
 
 test("twelve kicks at the same moment are all struck, and don't clip", async () => {
-  for (const voice of ["clockwork", "marimba", "bells"]) {
-    const take = await browser.visit(`/?table=${"200%20".repeat(12)}`, async voice => {
+  // Empty boards crowd them all toward one ear, and a faster sound card catches sharper peaks.
+  const twelve = "200%20".repeat(12), boards = "[]".repeat(5)
+  const cases = [twelve, boards + twelve, `${twelve + boards}&kHz=96`, `${boards + twelve}&kHz=192`]
+    .flatMap(table => ["clockwork", "marimba", "bells"].map(voice => ({ table, voice })))
+  for (const { table, voice } of cases) {
+    const take = await browser.visit(`/?table=${table}`, async voice => {
       await studio.choose("Voice", voice)
       for (let number = 1; number <= 12; number++) await studio.flick(number)
       await studio.play(1600)

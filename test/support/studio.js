@@ -2,7 +2,7 @@
 // to memory, in step with frames that a test asks for. So a slow machine hears just the same.
 // Times are in milliseconds on the sound card's clock, which stands still while it sleeps.
 {
-  const samplesPerMs = 48
+  const samplesPerMs = Number(new URLSearchParams(location.search).get("kHz") ?? 48)
   const longestRecording = 8000
 
   // This is a whole number of Web Audio's blocks of 128 samples.
