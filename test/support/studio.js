@@ -37,7 +37,7 @@
 
     async renderFrame() {
       // A stop is rounded up to a whole block, so this aims a little short.
-      const stopped = super.suspend((this.now + frameMs - 1) / 1000)
+      const stopped = super.suspend((this.now + frameMs - 0.1) / 1000)
       this.render()
       await stopped
     }

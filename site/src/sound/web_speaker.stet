@@ -5,8 +5,8 @@ import ./playback { Cue, Speaker }
 import ./schedule { Schedule }
 import ./voices { Voice }
 
-// The limiter lets the sharp start of twelve clockwork ticks just past full scale.
-const headroom_gain = 0.85
+// The limiter lets the sharp start of twelve clockwork ticks past full scale.
+const headroom_gain = 0.75
 
 // `strokes` has a buffer for each voice.
 data Output {
