@@ -1,5 +1,5 @@
-import test_tabs { wait }
-import ../helpers { FakeSpeaker, open_bench }
+import test_tabs { css, wait }
+import ../helpers { FakeSpeaker, drag_from, open_bench, stage }
 import ../rules/arm { Arm }
 
 with test_tabs, Speaker = FakeSpeaker {}
@@ -75,6 +75,18 @@ test "a flick wakes the speaker before its first tick, by mouse, finger or key" 
   expect Speaker.wake.calls.size > 0 and Speaker.play.calls.is_empty()
   wait(1s)
   expect not cues(3).is_empty()
+}
+
+test "arms that are shaken awake are heard, though the mouse has never been let go" {
+  tab = open_bench()
+  drag_from(tab, (150.0, -50.0), (170.0, -50.0))
+  for x in [130.0, 170.0, 130.0] {
+    wait(500ms)
+    tab.point_at(css(stage), x, -50.0)
+  }
+
+  expect Speaker.play.calls.size > 0
+  expect Speaker.wake.calls.size > 0
 }
 
 // At this tempo, each tick falls at a different point of its frame.
