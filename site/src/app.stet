@@ -4,6 +4,7 @@ import widgets/tooltips
 import ./bench
 import ./commands
 import ./editing
+import ./hands
 import ./rules/arm { Arm }
 import ./rules/board { Board }
 import ./rules/experiments { Experiment }
@@ -28,6 +29,9 @@ claim never uses web_speaker.strike except [Speaker.play]
 
 // Nor may anything else swing an arm, since its kicks would go unheard.
 claim never uses Arm.stepped except [playback.run_aloud]
+
+// Only the function that's proved to wake the speaker may begin a gesture.
+claim never uses Gesture.begin except [hands.press]
 
 // The world that's heard is the one on the bench.
 claim never uses playback.run_aloud except [bench.advance]

@@ -6,6 +6,7 @@ import ./rules/gesture { Gesture }
 import ./rules/handles { Handle }
 import ./rules/layout { Point }
 import ./rules/pieces { Piece }
+import ./sound/playback { Speaker }
 
 // `pixel` is where on the screen it went down, and `pixel_size` is the picture's scale at the time.
 data Finger { gesture: Gesture, pixel: Point, pixel_size: F64 }
@@ -43,6 +44,9 @@ fn Finger.point_of(self, event: PointerEvent) -> Point {
 }
 
 pub fn press(event: PointerEvent) {
+  // A gesture can set arms ticking long before it ends.
+  claim before Gesture.begin(_, _, _, _) { Speaker.wake called }
+
   if event.button != 0 { return }
   cancel(event.id)
   at = point_of(event)
