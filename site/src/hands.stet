@@ -58,6 +58,7 @@ pub fn press(event: PointerEvent) {
 
   // A finger wobbles more than a mouse, however small the picture is drawn.
   slack = pixel_size * (if event.touch { 8.0 } else { 4.0 })
+  Speaker.wake()
   bench.change(rig => {
     held = Gesture.begin(edit rig, handle, at, slack)
     @fingers[event.id] = Finger { gesture: held, pixel, pixel_size }
