@@ -33,6 +33,14 @@ test "an arm that's pulled aside waits in silence, and swings when it's let go" 
   expect Speaker.play.calls.size == 1
 }
 
+test "an arm stays in the finger that holds it, through a Scatter, a Stop or a flick" {
+  tab = open_bench("/?table=120")
+  drag_from(tab, (0.0, -134.0), (50.0, -134.0))
+  tab.press_in("Flick metronome 1", each("s", "x", "enter"))
+  wait(2s)
+  expect Speaker.play.calls.is_empty() and lean(tab, 1).is_near(26.57, 0.7)
+}
+
 test "sliding a weight down quickens it, as far as the end of its scale" {
   tab = open_bench()
   tempo = css("#metronome-3 .tempo")
