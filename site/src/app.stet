@@ -39,8 +39,9 @@ claim never uses playback.run_aloud except [bench.advance]
 // No tick counts toward a color unless it's played.
 claim never uses Timing.hear except [playback.run_aloud]
 
-// A board is only let go when a gesture ends. A clamp only changes by its button or by Undo, or as
-// a new table is built.
+// An arm or a board is only let go when a gesture ends. A clamp only changes by its button or by
+// Undo, or as a new table is built.
+claim never uses Arm.let_go except [Gesture.cancel]
 claim never uses Board.let_go except [Gesture.cancel]
 claim never uses Board.clamp except [gesture.tap, World.restore, notation.read]
 

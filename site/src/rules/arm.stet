@@ -39,14 +39,22 @@ pub type Escapement = slack | cocked(Side) | kicked(Side)
 // A finger that draws the arm toward an angle. With `ms_left`, it lets go by itself.
 pub data Grip { toward: F64, ms_left: Size? = none }
 
-pub data Arm {
-  angle: F64 = 0.0,
-  speed: F64 = 0.0,
-  escapement: Escapement = :slack,
-  grip: Grip? = none,
+pub type Arm {
+  pub readonly angle: F64 = 0.0,
+  pub readonly speed: F64 = 0.0,
+  pub readonly escapement: Escapement = :slack,
+  pub readonly grip: Grip? = none,
   // The sideways force on whatever the metronome stands on.
-  recoil: F64 = 0.0,
+  pub readonly recoil: F64 = 0.0,
 }
+  // Only `let_go` takes an arm out of someone's fingers, and app.stet says who may call that.
+  claim every method except [let_go] { @is_held() or not (old self).is_held() }
+  // Nothing but a step pushes an arm, so there's no other way to kick it.
+  claim every method { identical(@speed, old @speed) }
+
+pub fn Arm.new(angle: F64 = 0.0, speed: F64 = 0.0) -> Arm { Arm { angle, speed } }
+
+pub fn Arm.is_held(self) -> Bool { @grip is some(grip) and grip.ms_left is none }
 
 // The arm's natural frequency, in radians a second. The last factor makes up for the width of the
 // swing and for the early kick, so that a metronome on the table ticks at its marked tempo.
@@ -56,6 +64,7 @@ pub fn pace(tempo: Tempo) -> F64 { F64(tempo) / 60.0 * pi * 1.003 }
 pub fn Arm.stepped(self, tempo: Tempo, jolt: F64) -> Arm {
   // Only a cocked escapement kicks, which uses it up, and an arm in someone's fingers gets no kick.
   claim if result.escapement is :kicked(side) { @escapement == :cocked(side) and @grip is none }
+  claim result.is_held() == @is_held()
 
   // A step that reports a kick gives the arm exactly one, and any other step gives it none.
   spec coasting = @coasted(tempo, jolt).speed
@@ -136,3 +145,11 @@ pub fn Arm.restart(edit self, tempo: Tempo, fraction: F64) {
 }
 
 pub fn Arm.stop(edit self) { @grip = Grip { toward: 0.0, ms_left: 400 } }
+
+pub fn Arm.hold(edit self, toward: F64) {
+  claim @is_held()
+
+  @grip = Grip { toward }
+}
+
+pub fn Arm.let_go(edit self) { @grip = none }

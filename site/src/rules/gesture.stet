@@ -1,5 +1,5 @@
 // What one finger, or the mouse, does to the rig between going down and coming up.
-import ./arm { Grip, Tempo }
+import ./arm { Tempo }
 import ./arrange
 import ./handles { Handle }
 import ./holds { keeps_holds, keeps_other_holds }
@@ -64,7 +64,7 @@ fn Gesture.intent(self, rig: Rig) -> Doing? {
 fn pull(edit rig: Rig, number: Number, to: Point) {
   foot = Layout.of(rig).stand(:metronome(number))?.foot else return
   lean = (to.x - foot.x).atan2(foot.y - pivot_height - to.y)
-  if edit rig.metronome(number) is some(it) { it.arm.grip = Grip { toward: lean / lean_scale } }
+  if edit rig.metronome(number) is some(it) { it.arm.hold(lean / lean_scale) }
 }
 
 pub fn Gesture.landing(self, rig: Rig) -> Landing? {
@@ -91,7 +91,7 @@ pub fn Gesture.cancel(self, edit rig: Rig) {
 
   if @handle is :plank(letter) and edit rig.board(letter) is some(board) { board.let_go() }
   if @doing is :carrying(piece) { arrange.set_lifted(edit rig, piece, false) }
-  if @doing is :pulling(number) and edit rig.metronome(number) is some(it) { it.arm.grip = none }
+  if @doing is :pulling(number) and edit rig.metronome(number) is some(it) { it.arm.let_go() }
 }
 
 // Whether this gesture only shows if time is passing.

@@ -4,9 +4,9 @@ import ./notation
 // Whether pushing one metronome's arm makes any difference to another's, two seconds later.
 fn is_felt(arrangement: Str, pushed: Int, watched: Int) -> Bool {
   var calm = notation.read(arrangement) else panic("not an arrangement")
-  for edit metronome in calm.metronomes { metronome.arm = Arm { angle: 0.5 } }
+  for edit metronome in calm.metronomes { metronome.arm = Arm(angle: 0.5) }
   var disturbed = copy calm
-  disturbed.metronomes[pushed - 1].arm.angle = -0.8
+  disturbed.metronomes[pushed - 1].arm = Arm(angle: -0.8)
   for _ in 0..1000 {
     calm = calm.stepped()
     disturbed = disturbed.stepped()

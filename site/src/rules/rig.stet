@@ -4,7 +4,7 @@ import ./arm { Arm, Side, Tempo, step_ms }
 import ./board { Board, Load, Motion }
 import ./pieces { Letter, Number, Place }
 
-pub data Metronome { key number: Number, tempo: Tempo, place: Place = Place {}, arm: Arm = Arm {} }
+pub data Metronome { key number: Number, tempo: Tempo, place: Place = Place {}, arm: Arm = Arm() }
 
 // The sound of one kick, at a time in milliseconds.
 pub data Tick { number: Number, side: Side, at: Int }

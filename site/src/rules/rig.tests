@@ -12,8 +12,8 @@ fn pair_on(base: Letter?) -> Rig {
   place = Place { base }
   Rig {
     metronomes: [
-      Metronome { number: 1, tempo: 120, place, arm: Arm { angle: 0.6 } },
-      Metronome { number: 2, tempo: 121, place, arm: Arm { speed: -3.5 } },
+      Metronome { number: 1, tempo: 120, place, arm: Arm(angle: 0.6) },
+      Metronome { number: 2, tempo: 121, place, arm: Arm(speed: -3.5) },
     ],
     boards: [Board(:a)],
   }

@@ -71,7 +71,7 @@ pub fn World.restore(edit self, take earlier: Rig) {
 
   for edit it in earlier.metronomes {
     it.place.is_lifted = false
-    it.arm = @rig.metronome(it.number)?.arm else Arm { angle: usual_swing }
+    it.arm = @rig.metronome(it.number)?.arm else Arm(angle: usual_swing)
   }
 
   for edit it in earlier.boards {

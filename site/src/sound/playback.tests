@@ -94,7 +94,7 @@ const uneven_tempo = 187
 
 // The milliseconds from a flicked arm's first kick to each of its first four, with no frames.
 fn plain_kicks() -> List<Int> {
-  var flicked = Arm {}, times = List<Int>(), now = 0
+  var flicked = Arm(), times = List<Int>(), now = 0
   flicked.flick(uneven_tempo)
   while times.size < 4 {
     flicked = flicked.stepped(uneven_tempo, 0.0)
