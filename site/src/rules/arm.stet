@@ -135,16 +135,20 @@ pub fn Arm.is_swinging(self, tempo: Tempo) -> Bool { @grip is none and @swing(te
 pub fn Arm.flick(edit self, tempo: Tempo) {
   flick_ms = 180
   heading = (@phase(tempo) + pace(tempo) * F64(flick_ms) / 1000.0).sin()
-  @grip = Grip { toward: usual_swing.copysign(-heading), ms_left: flick_ms }
+  @draw_briefly(usual_swing.copysign(-heading), flick_ms)
 }
 
 // Draws the arm aside, and lets it go after a fraction of its cycle.
 pub fn Arm.restart(edit self, tempo: Tempo, fraction: F64) {
   cycle_ms = 120_000.0 / F64(tempo)
-  @grip = Grip { toward: usual_swing, ms_left: 250 + (fraction * cycle_ms).to_int_clamped(0, 2000) }
+  @draw_briefly(usual_swing, 250 + (fraction * cycle_ms).to_int_clamped(0, 2000))
 }
 
-pub fn Arm.stop(edit self) { @grip = Grip { toward: 0.0, ms_left: 400 } }
+pub fn Arm.stop(edit self) { @draw_briefly(0.0, 400) }
+
+fn Arm.draw_briefly(edit self, toward: F64, ms: Size) {
+  if not @is_held() { @grip = Grip { toward, ms_left: ms } }
+}
 
 pub fn Arm.hold(edit self, toward: F64) {
   claim @is_held()
