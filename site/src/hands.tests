@@ -257,3 +257,16 @@ test "leaving the window lets go of a board, since the button's release won't be
   tab.show()
   expect not is_held(tab)
 }
+
+test "a board stays held when one of two thumbs lifts, or if the other has tapped Hold" {
+  tab = open_bench()
+  tab.finger_down(css(stage), 150.0, -50.0)
+  if each(true, false) {
+    tab.finger_down(css(stage), -150.0, -50.0, finger: 2)
+  } else {
+    second_finger(tab, (0.0, -20.0), (0.0, -20.0))
+  }
+
+  tab.finger_up()
+  expect is_held(tab)
+}
