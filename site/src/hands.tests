@@ -270,3 +270,30 @@ test "a board stays held when one of two thumbs lifts, or if the other has tappe
   tab.finger_up()
   expect is_held(tab)
 }
+
+type Touch = plank | hold_button | letter
+
+test "a board is held just while it's clamped or has a finger on it, as fingers come and go" {
+  set_time_limit(120s)
+  tab = open_bench()
+  var touches = Map<Int, Touch>(), is_clamped = false
+  for step in 0..80 {
+    finger = 1 + Random.below(3)
+    if touches.swap_remove(finger) is some(touch) {
+      tab.finger_up(finger: finger)
+      if touch == :hold_button { is_clamped = not is_clamped }
+    } else {
+      touch = Touch.all[Random.below(3)]
+      (x, y) = match touch {
+        :plank => (70.0 * F64(finger), -50.0)
+        :hold_button => (10.0 * F64(finger), -20.0)
+        :letter => (-325.0 + 10.0 * F64(finger), -52.0)
+      }
+
+      tab.finger_down(css(stage), x, y, finger: finger)
+      touches[finger] = touch
+    }
+
+    expect (step, is_held(tab)) == (step, is_clamped or touches.values().has(:plank))
+  }
+}
