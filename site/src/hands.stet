@@ -11,7 +11,7 @@ import ./sound/playback { Speaker }
 // `pixel` is where on the screen it went down, and `pixel_size` is the picture's scale at the time.
 data Finger { gesture: Gesture, pixel: Point, pixel_size: F64 }
 
-// The keys are the pointers' ids.
+// The keys are the pointers' ids, in the order in which they went down.
 var fingers = Map<Int, Finger>()
 
 pub live landings = @fingers.values().filter_map(it => it.gesture.landing(bench.world.rig))
@@ -43,6 +43,16 @@ fn Finger.point_of(self, event: PointerEvent) -> Point {
   }
 }
 
+// Any number of fingers can hold a board, but none can pull or carry a piece that another is on.
+fn is_taken(handle: Handle) -> Bool {
+  if handle is :plank(_) | :clamp(_) { return false }
+  @fingers.any((_, other) => other.gesture.handle.piece() == handle.piece())
+}
+
+fn first_finger_on(handle: Handle) -> Int? {
+  @fingers.keys().first_where(id => @fingers.get(id)?.gesture.handle == handle)
+}
+
 pub fn press(event: PointerEvent) {
   // A gesture can set arms ticking long before it ends.
   claim before Gesture.begin(_, _, _, _) { Speaker.wake called }
@@ -51,7 +61,7 @@ pub fn press(event: PointerEvent) {
   cancel(event.id)
   at = point_of(event)
   handle = handles.handle_at(bench.layout, at) else return bench.select(none)
-  if @fingers.any((_, other) => other.gesture.handle.piece() == handle.piece()) { return }
+  if is_taken(handle) { return }
   if handle is :label(piece) { bench.select(piece) }
   pixel = Point { x: event.client_x, y: event.client_y }
   pixel_size = bench.layout.frame.pixel_size(event.width, event.height)
@@ -67,20 +77,34 @@ pub fn press(event: PointerEvent) {
 
 pub fn move(event: PointerEvent) {
   var finger = copy @fingers.get(event.id) else return
+
+  // Only the first finger on a board rolls it. The next takes over from wherever it has got to.
+  if first_finger_on(finger.gesture.handle) != event.id {
+    finger.pixel = Point { x: event.client_x, y: event.client_y }
+  }
+
   to = finger.point_of(event)
   bench.change(rig => finger.gesture.move(edit rig, to))
   if finger.gesture.needs_time() { bench.resume() }
   @fingers[event.id] = finger
 }
 
+// Returns the gesture that this ends, which is none if another finger still holds the same board.
+fn take_off(id: Int) -> Gesture? {
+  held = copy @fingers.get(id)?.gesture else return none
+  @fingers.retain((other, _) => other != id)
+  if held.handle is :plank(_) and first_finger_on(held.handle) is not none { return none }
+  held
+}
+
 pub fn lift(id: Int) {
-  held = @fingers.swap_remove(id)?.gesture else return
+  held = take_off(id) else return
   bench.rearrange(rig => held.finish(edit rig))
   if held.doing is :pressing and held.handle is :arm(_) { bench.resume() }
 }
 
 pub fn cancel(id: Int) {
-  held = @fingers.swap_remove(id)?.gesture else return
+  held = take_off(id) else return
   bench.rearrange(rig => held.cancel(edit rig))
 }
 

@@ -271,6 +271,20 @@ test "a board stays held when one of two thumbs lifts, or if the other has tappe
   expect is_held(tab)
 }
 
+test "a second finger can't roll a board until the first has lifted, and doesn't jerk it then" {
+  tab = open_bench()
+  tab.finger_down(css(stage), 150.0, -50.0)
+  tab.finger_down(css(stage), -150.0, -50.0, finger: 2)
+  tab.finger_move(css(stage), -100.0, -50.0, finger: 2)
+  tab.finger_up()
+  tab.finger_move(css(stage), -101.0, -50.0, finger: 2)
+  wait(700ms)
+  expect foot(tab, "board-a").0 == 0.0
+  tab.finger_move(css(stage), -114.0, -50.0, finger: 2)
+  wait(700ms)
+  expect foot(tab, "board-a").0.is_near(-14.0, 1.0)
+}
+
 type Touch = plank | hold_button | letter
 
 test "a board is held just while it's clamped or has a finger on it, as fingers come and go" {
