@@ -120,6 +120,17 @@ test "a board carries its riders, and goes back if the carrying is interrupted" 
   expect foot(tab, "metronome-3") == (0.0, -64.0)
 }
 
+test "a board that's held up by its letter passes nothing on" {
+  tab = open_bench()
+  drag_from(tab, (-305.0, -52.0), (-305.0, -92.0))
+  tab.press_in("Flick metronome 3", "enter")
+  wait(2s)
+  expect lean(tab, 3) != 0.0 and lean(tab, 2) == 0.0
+  tab.pointer_up()
+  wait(1s)
+  expect lean(tab, 2) != 0.0
+}
+
 test "a tap on a label selects its piece, and one on the wall brings back the guide" {
   tab = open_bench()
   tab.click("Flick metronome 2")
