@@ -39,13 +39,14 @@ pub fn Board.is_held(self) -> Bool {
   // The proof of isolation only covers the boards that this picks out.
   claim if @is_clamped { result }
   claim if @hand is not none { result }
+  claim if @place.is_lifted { result }
 
   @is_clamped or @hand is not none
 }
 
 // The board one step later, given the motion of what it stands on.
 pub fn Board.stepped(self, below: Motion, load: Load) -> Board {
-  claim if @is_clamped {
+  claim if @is_clamped or @place.is_lifted {
     identical(result.motion, Motion { position: @motion.position })
   }
 
