@@ -41,7 +41,7 @@ pub fn Board.is_held(self) -> Bool {
   claim if @hand is not none { result }
   claim if @place.is_lifted { result }
 
-  @is_clamped or @hand is not none
+  @is_clamped or @hand is not none or @place.is_lifted
 }
 
 // The board one step later, given the motion of what it stands on.
@@ -50,7 +50,7 @@ pub fn Board.stepped(self, below: Motion, load: Load) -> Board {
     identical(result.motion, Motion { position: @motion.position })
   }
 
-  motion = if @is_clamped {
+  motion = if @is_clamped or @place.is_lifted {
     Motion { position: @motion.position }
   } else if @hand is some(position) {
     @motion.accelerated(900.0 * (position - @motion.position) - 60.0 * @motion.speed)
