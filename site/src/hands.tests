@@ -260,6 +260,17 @@ test "a board isn't rolled when the picture is rescaled under the finger that ho
   expect foot(tab, "board-a") == (0.0, 0.0)
 }
 
+test "a weight isn't slid when the picture is rescaled under a finger that rests on it" {
+  tab = open_bench()
+  tab.resize(390, 800)
+  tab.finger_down(css(stage), 0.0, -200.0)
+  tab.press_in("Add a board", "enter")
+
+  // The picture was 818 wide and is now 1152, so this is within two pixels of where it went down.
+  tab.finger_move(css(stage), 0.0, -293.0)
+  expect tempos(tab) == "119 121 120 122 118"
+}
+
 test "leaving the window lets go of a board, since the button's release won't be reported" {
   tab = open_bench()
   drag_from(tab, (150.0, -50.0), (150.0, -50.0))
