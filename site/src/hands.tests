@@ -271,6 +271,27 @@ test "a weight isn't slid when the picture is rescaled under a finger that rests
   expect tempos(tab) == "119 121 120 122 118"
 }
 
+test "a tap on any handle is still a tap if the picture is rescaled in the middle of it" {
+  tab = open_bench()
+  tab.resize(390, 800)
+  (handle, x, y) = each(
+    ("number", 244.0, -88.0),
+    ("letter", -305.0, -52.0),
+    ("arm", 0.0, -200.0),
+    ("Hold", 40.0, -30.0),
+  )
+  tab.finger_down(css(stage), x, y)
+  tab.press_in("Add a board", "enter")
+
+  // It shrinks toward the middle of its bottom edge, which is at y = 34.
+  scale = 1152.0 / 818.0
+  tab.finger_move(css(stage), x * scale + 4.0, (y - 34.0) * scale + 34.0)
+  expect tab.count(css(".carried")) == 0
+  tab.finger_up()
+  expect tempos(tab) == "119 121 120 122 118"
+  expect tab.is_visible("Scatter") == (handle == "arm") and is_held(tab) == (handle == "Hold")
+}
+
 test "leaving the window lets go of a board, since the button's release won't be reported" {
   tab = open_bench()
   drag_from(tab, (150.0, -50.0), (150.0, -50.0))
