@@ -34,9 +34,10 @@ fn point_of(event: PointerEvent) -> Point {
 
 fn Finger.is_holding_board(self) -> Bool { @gesture.handle is :plank(_) }
 
-// Changing the arrangement rescales the picture, which mustn't roll a board that's held still.
+// Changing the arrangement rescales the picture, which mustn't count as a finger's move. But what's
+// already being pulled or carried follows the finger to its new place in the picture.
 fn Finger.point_of(self, event: PointerEvent) -> Point {
-  if not @is_holding_board() { return point_of(event) }
+  if @gesture.doing is :pulling(_) | :carrying(_) { return point_of(event) }
   Point {
     x: @gesture.start.x + (event.client_x - @pixel.x) * @pixel_size,
     y: @gesture.start.y + (event.client_y - @pixel.y) * @pixel_size,
@@ -79,7 +80,7 @@ pub fn move(event: PointerEvent) {
   var finger = copy @fingers.get(event.id) else return
 
   // Only the first finger on a board rolls it. The next takes over from wherever it has got to.
-  if first_finger_on(finger.gesture.handle) != event.id {
+  if finger.is_holding_board() and first_finger_on(finger.gesture.handle) != event.id {
     finger.pixel = Point { x: event.client_x, y: event.client_y }
   }
 
