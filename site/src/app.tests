@@ -30,6 +30,16 @@ test "two camps get two colors, which go when the arms are stopped" {
   expect tab.is_visible("Start them")
 }
 
+test "Stop all stops a slow metronome that shares its board with a quick camp" {
+  tab = open_bench("/?table=[200%20200%20200%20200%20200%20200%2060]")
+  tab.click("Start them")
+  wait(8300ms)
+  tab.click("Stop all")
+  heard = Speaker.play.calls.size
+  wait(5s)
+  expect Speaker.play.calls.size == heard
+}
+
 test "the page fits a phone and a tablet" {
   tab = open_bench("/?experiment=crowd")
   for width in [340, 390, 800] {
