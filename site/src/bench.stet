@@ -42,7 +42,7 @@ pub fn scatter() {
 
 pub fn stop_all() {
   resume()
-  for edit metronome in @world.rig.metronomes { metronome.arm.stop() }
+  @world.stop_all()
 }
 
 // Makes part of a change, such as one move of a drag. `settle` finishes it.

@@ -57,6 +57,12 @@ pub fn World.scatter(edit self, seed: Int) {
   for edit it in @rig.metronomes { it.arm.restart(it.tempo, rng.float()) }
 }
 
+pub fn World.stop_all(edit self) {
+  claim keeps_holds(old @rig, @rig)
+
+  for edit it in @rig.metronomes { it.arm.stop() }
+}
+
 // Goes back to an earlier arrangement, without disturbing what's moving or in someone's hand. A
 // metronome that returns is started.
 pub fn World.restore(edit self, take earlier: Rig) {

@@ -1,7 +1,11 @@
+import ./arm { Tempo }
+import ./arrange
 import ./board { Motion }
 import ./experiments { Experiment }
 import ./gesture { Gesture }
 import ./layout { Point }
+import ./notation
+import ./pieces { Letter }
 
 test "an arrangement that was saved in the middle of gestures comes back with nothing held" {
   var earlier = Experiment.tower.rig()
@@ -40,4 +44,19 @@ test "going back leaves a free board rolling, and stops one that's clamped again
   world.restore(earlier)
   expect free.speed != 0.0 and world.rig.boards[0].motion == free
   expect caught.speed != 0.0 and world.rig.boards[1].motion == Motion { position: caught.position }
+}
+
+// A quick camp throws its board hardest, and the slowest arm is the easiest to wake.
+test "nothing ticks after Stop all, on any table and at any moment" (
+  camp_tempo: Tempo,
+  camp: List<Letter>,
+  moment: u8,
+) {
+  var rig = notation.read("[60] [60 [60 [60]] [60]]") else panic("not an arrangement")
+  for base in camp { _ = arrange.add_metronome(edit rig, base, camp_tempo) }
+  var world = World { rig }
+  world.scatter(moment)
+  _ = world.advance(4000 + Int(moment))
+  world.stop_all()
+  expect world.advance(2500).is_empty()
 }
