@@ -107,4 +107,4 @@ pub fn Board.let_go(edit self) {
   @halt()
 }
 
-fn Board.halt(edit self) { @motion = Motion { position: @motion.position } }
+pub fn Board.halt(edit self) { @motion = Motion { position: @motion.position } }

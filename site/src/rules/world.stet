@@ -61,6 +61,9 @@ pub fn World.stop_all(edit self) {
   claim keeps_holds(old @rig, @rig)
 
   for edit it in @rig.metronomes { it.arm.stop() }
+
+  // A board that was left flying would rebound, and start a slow arm again.
+  for edit it in @rig.boards { it.halt() }
 }
 
 // Goes back to an earlier arrangement, without disturbing what's moving or in someone's hand. A
