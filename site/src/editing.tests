@@ -50,6 +50,15 @@ test "a new metronome doesn't inherit the color of the one that it replaces" {
   expect tab.count(css("#metronome-3")) == 1 and drawn_camps(tab) == [[1, 2, 4, 5]]
 }
 
+test "a table that comes back by Undo doesn't wear the colors of the experiment that replaced it" {
+  tab = open_bench("/?table=60%20130%20200")
+  tab.click("Falling into step")
+  wait(30s)
+  expect drawn_camps(tab) == [[1, 2, 3, 4, 5]]
+  tab.click("Undo")
+  expect tempos(tab) == "60 130 200" and drawn_camps(tab).is_empty()
+}
+
 test "Undo takes back each change to the table, and a flick isn't one" {
   tab = open_bench()
   select(tab, "Metronome 1")
