@@ -59,6 +59,18 @@ test "a table that comes back by Undo doesn't wear the colors of the experiment 
   expect tempos(tab) == "60 130 200" and drawn_camps(tab).is_empty()
 }
 
+test "however a table is replaced, the new one has none of its ticks, and isn't in step" {
+  set_time_limit(120s)
+  tab = open_bench(each("/", "/?table=120%20120%20120%20120%20120", "/?experiment=rebel"))
+  for label in ["3×", "Add a board", "Falling into step"] { tab.click(label) }
+  wait(10s)
+  expect tab.is_visible("All in step")
+  tab.click(each("Undo", "Falling into step", "The tower"))
+  expect tab.is_visible("All quiet") and tab.count(css(".marks")) == 0
+  wait(2s)
+  expect drawn_camps(tab).all(camp => camp.size < 4)
+}
+
 test "Undo takes back each change to the table, and a flick isn't one" {
   tab = open_bench()
   select(tab, "Metronome 1")
