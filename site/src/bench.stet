@@ -11,7 +11,8 @@ import ./sharing
 import ./sound/playback { Frame, Speaker }
 import ./sound/voices { Voice }
 
-pub data Setup { experiment: Experiment, rig: Rig }
+// `generation` goes up when the whole table is replaced, and its numbers pass to other metronomes.
+pub data Setup { experiment: Experiment, rig: Rig, generation: Int = 0 }
 
 // This is the setup as the last finished change left it.
 pub var settled = sharing.opening_setup()
@@ -20,6 +21,7 @@ pub var experiment = @settled.experiment
 pub var world = World { rig: @settled.rig }
 pub var selected: Piece? = none
 pub var is_paused = false
+var generation = 0
 var history = undo.History<Setup>.new(max_steps: 100)
 
 pub live layout = Layout.of(@world.rig)
@@ -60,13 +62,14 @@ pub fn settle() {
 }
 
 fn tidy_up() {
-  @settled = Setup { experiment: @experiment, rig: @world.rig }
+  @settled = Setup { experiment: @experiment, rig: @world.rig, generation: @generation }
   @world.forget_the_missing()
   if @selected is some(piece) and arrange.place_of(@world.rig, piece) is none { @selected = none }
 }
 
 pub fn set_up(experiment: Experiment) {
   @experiment = experiment
+  @generation += 1
   @world = World { rig: experiment.rig() }
   @selected = none
   settle()
@@ -77,5 +80,11 @@ pub fn go_back() {
   if not @history.undo(edit @settled) { return }
   @experiment = @settled.experiment
   @world.restore(@settled.rig)
+  if @generation != @settled.generation {
+    @generation = @settled.generation
+    @world = World { rig: @world.rig }
+    scatter()
+  }
+
   tidy_up()
 }

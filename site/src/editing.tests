@@ -71,6 +71,19 @@ test "however a table is replaced, the new one has none of its ticks, and isn't 
   expect drawn_camps(tab).all(camp => camp.size < 4)
 }
 
+test "Undo of a change to the same table leaves its camp alone" {
+  tab = open_bench()
+  tab.click("Falling into step")
+  tab.click("Add a board")
+  if each(true, false) {
+    for label in ["The tower", "Undo"] { tab.click(label) }
+  }
+
+  wait(30s)
+  tab.click("Undo")
+  expect tab.count(css("#board-b")) == 0 and drawn_camps(tab) == [[1, 2, 3, 4, 5]]
+}
+
 test "Undo takes back each change to the table, and a flick isn't one" {
   tab = open_bench()
   select(tab, "Metronome 1")
