@@ -1,4 +1,4 @@
-import test_tabs { css, wait }
+import test_tabs { BrowserTab, css, wait }
 import ./helpers { FakeSpeaker, drag_from, drawn_camps, foot, lean, open_bench, select, tempos }
 import ./sound/playback { Speaker }
 
@@ -98,6 +98,34 @@ test "Undo takes back each change to the table, and a flick isn't one" {
   }
 
   expect tab.is_disabled("Undo") and tab.attribute("Falling into step", "aria-pressed") == "true"
+}
+
+test "Undo takes back a swap of two metronomes that are set alike" {
+  tab = open_bench("/?table=120%20120")
+  drag_from(tab, (-61.0, -20.0), (150.0, -20.0))
+  tab.pointer_up()
+  expect foot(tab, "metronome-1").0 == 61.0
+  tab.press("ctrl+z")
+  expect foot(tab, "metronome-1").0 == -61.0
+}
+
+test "a weight whose slider is closed in the middle of a drag is kept, and can be undone" {
+  tab = open_bench("/?table=120")
+  drag_weight(tab)
+  tab.press("escape")
+  tab.pointer_up()
+  wait(1s)
+  expect tab.address().ends_with("table=60")
+  tab.press("ctrl+z")
+  expect tempos(tab) == "120"
+}
+
+// Drags metronome 1's slider to its slow end, without letting go.
+fn drag_weight(tab: BrowserTab) {
+  select(tab, "Metronome 1")
+  tab.point_at("Weight", 40.0, 8.0)
+  tab.pointer_down()
+  tab.point_at("Weight", 0.0, 8.0)
 }
 
 test "changing the experiment in the middle of a drag ends the drag" {
