@@ -128,6 +128,41 @@ fn drag_weight(tab: BrowserTab) {
   tab.point_at("Weight", 0.0, 8.0)
 }
 
+test "whichever key cuts a slider's drag short, Undo goes back through it as a step of its own" {
+  tab = open_bench("/?table=120")
+  tab.click("Add a metronome")
+  drag_weight(tab)
+  for key in each("", "escape", "delete ctrl+z").words() { tab.press(key) }
+  expect tempos(tab) == "60 120"
+  tab.press("ctrl+z")
+  expect tempos(tab) == "120 120"
+}
+
+// Where each piece of a table of look-alikes stands.
+fn feet(tab: BrowserTab) -> List<(F64, F64)> {
+  ["metronome-1", "metronome-2", "metronome-3", "board-a", "board-b"].map(id => foot(tab, id))
+}
+
+test "Undo retraces random moves one at a time, even among look-alikes" {
+  set_time_limit(120s)
+  tab = open_bench("/?table=120%20120%20120[][]")
+  var seen: List<List<(F64, F64)>> = [feet(tab)]
+  for _ in 0..20 {
+    piece = Random.below(5)
+    (x, y) = feet(tab)[piece]
+    label = (if piece < 3 { x } else { x - 125.0 }, y - 20.0)
+    drag_from(tab, label, (F64(Random.below(1000) - 500), -F64(20 + Random.below(40))))
+    tab.pointer_up()
+    if seen.last() != feet(tab) { seen.push(feet(tab)) }
+  }
+
+  expect seen.size > 10
+  for earlier in reverse seen {
+    expect feet(tab) == earlier
+    tab.press("ctrl+z")
+  }
+}
+
 test "changing the experiment in the middle of a drag ends the drag" {
   tab = open_bench()
   drag_from(tab, (0.0, -88.0), (380.0, -30.0))
