@@ -32,7 +32,12 @@ pub live is_at_rest =
 
 pub fn advance(frame: Frame, voice: Voice) { playback.run_aloud(edit @world, frame, voice) }
 
-pub fn select(piece: Piece?) { @selected = piece }
+pub fn select(piece: Piece?) {
+  // A slider that's taken away in the middle of a drag never reports its end.
+  settle()
+  @selected = piece
+}
+
 pub fn resume() { @is_paused = false }
 pub fn toggle_pause() { @is_paused = not @is_paused }
 
@@ -47,18 +52,25 @@ pub fn stop_all() {
   @world.stop_all()
 }
 
-// Makes part of a change, such as one move of a drag. `settle` finishes it.
+// Makes part of a change, such as one move of a drag. `settle` finishes it, and so does the
+// start of any other change.
 pub fn change(make_change: fn(edit Rig)) { make_change(edit @world.rig) }
 
 pub fn rearrange(make_change: fn(edit Rig)) {
+  settle()
   change(make_change)
   settle()
 }
 
 // Makes a step for Undo, if the arrangement has changed since the last one.
 pub fn settle() {
-  if notation.write(@world.rig) != notation.write(@settled.rig) { @history.record(@settled) }
+  if arrangement(@world.rig) != arrangement(@settled.rig) { @history.record(@settled) }
   tidy_up()
+}
+
+// The notation has no names, so by itself it would miss a swap of two pieces that look alike.
+fn arrangement(rig: Rig) -> (Text, List<Piece>) {
+  (notation.write(rig), Layout.of(rig).stands.map(it => it.piece))
 }
 
 fn tidy_up() {
@@ -68,6 +80,7 @@ fn tidy_up() {
 }
 
 pub fn set_up(experiment: Experiment) {
+  settle()
   @experiment = experiment
   @generation += 1
   @world = World { rig: experiment.rig() }
@@ -77,6 +90,7 @@ pub fn set_up(experiment: Experiment) {
 }
 
 pub fn go_back() {
+  settle()
   if not @history.undo(edit @settled) { return }
   @experiment = @settled.experiment
   @world.restore(@settled.rig)
