@@ -45,3 +45,11 @@ test "the explanation opens and closes" {
   tab.click("Back to the table")
   expect not tab.is_visible("Why do they fall into step?")
 }
+
+test "a board stays clamped while the key that clamped it is kept down" {
+  tab = open_bench()
+  tab.focus("Hold board A")
+  tab.key_down("space")
+  tab.key_repeat("space")
+  expect tab.is_visible("Let go of board A")
+}
