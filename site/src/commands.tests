@@ -1,4 +1,4 @@
-import test_tabs { wait }
+import test_tabs { css, wait }
 import ./helpers { FakeSpeaker, drag_from, foot, lean, open_bench, select, tempos }
 import ./sound/playback { Speaker }
 
@@ -52,4 +52,20 @@ test "a board stays clamped while the key that clamped it is kept down" {
   tab.key_down("space")
   tab.key_repeat("space")
   expect tab.is_visible("Let go of board A")
+}
+
+test "a key that's kept down throws any switch just once" {
+  tab = open_bench()
+  select(tab, "Board A")
+  (target, key) = if each(true, false) {
+    (each("Hold board A", "Hold it still", "Pause", "Mute"), each("enter", "space"))
+  } else {
+    ("Stop all", each("p", "m"))
+  }
+
+  tab.focus(target)
+  tab.key_down(key)
+  for _ in 0..3 { tab.key_repeat(key) }
+  tab.key_up(key)
+  expect tab.count(css(".clamp, .icon[aria-pressed=true]")) == 1
 }
