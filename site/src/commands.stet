@@ -24,7 +24,10 @@ pub var is_explaining = false
 pub fn explain(is_shown: Bool) { @is_explaining = is_shown }
 
 pub fn hear(event: KeyEvent) {
+  // A key that's kept down mustn't turn a switch on and off, as Enter would on any button.
+  if event.repeat and event.key == "Enter" { event.prevent_default() }
   match @listener.press(event, all) else return {
+    :pause | :mute if event.repeat => {}
     :scatter => bench.scatter()
     :stop => bench.stop_all()
     :pause => bench.toggle_pause()

@@ -19,8 +19,8 @@ pub view PatchView(patch: Patch) {
       role="button"
       tabindex="0"
       aria-label={name}
-      on.keydown.enter={hands.tap(patch.handle)}
-      on.keydown.space.prevent={hands.tap(patch.handle)}
+      on.keydown.enter={if not event.repeat { hands.tap(patch.handle) }}
+      on.keydown.space.prevent={if not event.repeat { hands.tap(patch.handle) }}
     />
   } else {
     <rect class="plank" x={@area.left} y={@area.top} width={@area.width} height={@area.height}/>
