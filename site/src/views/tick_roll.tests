@@ -38,3 +38,18 @@ test "a camp's ticks take its color, and old ticks leave the roll" {
   // Five metronomes at about 130 a minute make 13 ticks each in six seconds.
   expect 60 <= path.bytes.count(it => it == 'M') <= 70
 }
+
+test "a tick that comes too early isn't left on the roll in its old camp's color" {
+  tab = open_bench("/?table=120%20120")
+  for number in 1..=2 { tab.press_in("Flick metronome {number}", "enter") }
+  wait(6s)
+  tab.set_frame_rate(60)
+  tab.press_in(role(:button, "Metronome 1"), "enter")
+  tab.type("Weight", "200")
+  wait(1s)
+  path = tab.attribute(css(".marks[stroke='{Color.coral.paint}']"), "d") else panic("no strokes")
+
+  // While they were a camp, their ticks came in pairs.
+  colored = path.bytes.count(it => it == 'M')
+  expect colored > 0 and colored % 2 == 0
+}
