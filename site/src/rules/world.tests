@@ -35,6 +35,24 @@ test "the record, the roll and the colors follow the ticks, however short the fr
   expect world.camps.members.values() == [[1, 2, 3, 4, 5]]
 }
 
+test "a tick keeps a color on the roll only if another was within 40 ms of it" {
+  steps: Size = each(3, 8, 50)
+  var world = World { rig: notation.read("118 120 120 121 122") else panic("not an arrangement") }
+  var heard = List<Tick>(), judged = Set<Tick>()
+  world.scatter(each(0..3))
+  while world.now() < 40_000 {
+    heard.append(world.advance(steps))
+    for mark in world.marks {
+      tick = mark.tick
+      if mark.color is none or world.now() < tick.at + 40 or judged.has(tick) { continue }
+      expect heard.any(it => it.number != tick.number and (it.at - tick.at).abs() <= 40)
+      judged.add(tick)
+    }
+  }
+
+  expect judged.size > 10
+}
+
 test "going back leaves a free board rolling, and stops one that's clamped again" {
   var world = World { rig: Experiment.tower.rig() }, earlier = Experiment.tower.rig()
   earlier.boards[1].clamp(true)
