@@ -6,10 +6,11 @@ import ./camps { Camps, Color }
 import ./holds { keeps_holds }
 import ./pieces { Place, most_metronomes }
 import ./rig { Kick, Rig, Tick, after, cause, kicks_in }
+import ./timing { closeness_ms }
 
 pub const marks_kept_ms = 6000
 
-// A recent tick, with the color that its metronome had at the time.
+// A recent tick, with the color that its metronome had once the tick could be judged.
 pub data Mark { tick: Tick, color: Color? }
 
 pub data World { rig: Rig, camps: Camps = Camps(), marks: List<Mark> = [] }
@@ -37,8 +38,13 @@ pub fn World.advance(edit self, steps: Size) -> List<Tick> {
     ticks.append(@rig.ticks(now))
   }
 
+  judged_until = @now() - closeness_ms
   @camps.hear(ticks, now)
-  @marks.append(ticks.map(tick => Mark { tick, color: @camps.color_of(tick.number) }))
+  @marks.append(ticks.map(tick => Mark { tick, color: none }))
+  for edit mark in @marks {
+    if mark.tick.at > judged_until { mark.color = @camps.color_of(mark.tick.number) }
+  }
+
   @marks.retain(mark => now - mark.tick.at < marks_kept_ms)
   ticks
 }
