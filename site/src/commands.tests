@@ -69,3 +69,34 @@ test "a key that's kept down throws any switch just once" {
   tab.key_up(key)
   expect tab.count(css(".clamp, .icon[aria-pressed=true]")) == 1
 }
+
+test "an arrow key rolls a board, and holds it there until the key is let go" {
+  tab = open_bench()
+  tab.focus("Hold board A")
+  tab.key_down("right")
+  wait(700ms)
+  expect foot(tab, "board-a").0 == 21.0 and lean(tab, 1) != 0.0
+
+  // Someone who rocks it presses the next key before letting go of the last.
+  tab.key_down("left")
+  tab.key_up("right")
+  wait(700ms)
+  expect foot(tab, "board-a").0 == -21.0 and tab.count(css(".clamp")) == 1
+  tab.key_up("left")
+  expect tab.count(css(".clamp")) == 0
+}
+
+test "an arrow key holds an arm aside, until the key is let go or the focus leaves" {
+  tab = open_bench("/?table=120")
+  tab.focus("Flick metronome 1")
+  tab.key_down("left")
+  wait(2s)
+  expect lean(tab, 1) < -20.0 and Speaker.play.calls.is_empty()
+  match each("left", "tab", "escape", "?") {
+    "left" => tab.key_up("left")
+    key => tab.press(key)
+  }
+
+  wait(400ms)
+  expect Speaker.play.calls.size == 1
+}
