@@ -31,7 +31,7 @@ claim never uses web_speaker.strike except [Speaker.play]
 claim never uses Arm.stepped except [playback.run_aloud]
 
 // Only the function that's proved to wake the speaker may begin a gesture.
-claim never uses Gesture.begin except [hands.press]
+claim never uses Gesture.begin except [hands.begin]
 
 // The world that's heard is the one on the bench.
 claim never uses playback.run_aloud except [bench.advance]
@@ -53,6 +53,7 @@ view Page() {
       Speaker.wake()
       commands.hear(event)
     }
+    on.keyup={hands.lift_key(event)}
   >
     <header>
       <h1>"Metronomes on a Board"</h1>

@@ -54,7 +54,7 @@ pub fn stop_all() {
 
 // Makes part of a change, such as one move of a drag. `settle` finishes it, and so does the
 // start of any other change.
-pub fn change(make_change: fn(edit Rig)) { make_change(edit @world.rig) }
+pub fn change<T>(make_change: fn(edit Rig) -> T) -> T { make_change(edit @world.rig) }
 
 pub fn rearrange(make_change: fn(edit Rig)) {
   settle()

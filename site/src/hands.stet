@@ -1,12 +1,20 @@
 // The gestures that are under way. Each finger has its own, so one can hold a board while another
 // flicks an arm.
 import ./bench
+import ./rules/arm { Side }
 import ./rules/arrange
 import ./rules/gesture { Gesture }
 import ./rules/handles { Handle }
 import ./rules/layout { Point }
 import ./rules/pieces { Piece }
 import ./sound/playback { Speaker }
+
+// An arrow key counts as one more finger, under an id that no pointer has.
+const keyboard = -2
+
+// Its drag is enough for an arm's usual swing, or to roll a board from one end to the other.
+const key_height = 134.0
+const key_travel = 45.0
 
 // `pixel` is where on the screen it went down, and `pixel_size` is the picture's scale at the time.
 data Finger { gesture: Gesture, pixel: Point, pixel_size: F64 }
@@ -54,10 +62,15 @@ fn first_finger_on(handle: Handle) -> Int? {
   @fingers.keys().first_where(id => @fingers.get(id)?.gesture.handle == handle)
 }
 
-pub fn press(event: PointerEvent) {
+fn begin(handle: Handle, at: Point, slack: F64) -> Gesture {
   // A gesture can set arms ticking long before it ends.
   claim before Gesture.begin(_, _, _, _) { Speaker.wake called }
 
+  Speaker.wake()
+  bench.change(rig => Gesture.begin(edit rig, handle, at, slack))
+}
+
+pub fn press(event: PointerEvent) {
   if event.button != 0 { return }
   cancel(event.id)
   at = point_of(event)
@@ -69,11 +82,7 @@ pub fn press(event: PointerEvent) {
 
   // A finger wobbles more than a mouse, however small the picture is drawn.
   slack = pixel_size * (if event.touch { 8.0 } else { 4.0 })
-  Speaker.wake()
-  bench.change(rig => {
-    held = Gesture.begin(edit rig, handle, at, slack)
-    @fingers[event.id] = Finger { gesture: held, pixel, pixel_size }
-  })
+  @fingers[event.id] = Finger { gesture: begin(handle, at, slack), pixel, pixel_size }
 }
 
 pub fn move(event: PointerEvent) {
@@ -131,6 +140,40 @@ pub fn tap(handle: Handle) {
   bench.rearrange(rig => gesture.tap(edit rig, handle))
   if handle is :arm(_) { bench.resume() }
 }
+
+table arrow_side(key: Str) -> Side? {
+  "ArrowLeft"  => :left
+  "ArrowRight" => :right
+  else         => none
+}
+
+// An arrow key drags a metronome's arm, or a board, to its side for as long as the key is down.
+pub fn press_key(piece: Piece, event: KeyEvent) {
+  side = arrow_side(event.key) else return
+  if event.alt or event.ctrl or event.meta { return }
+  event.prevent_default()
+  if event.repeat { return }
+  cancel_key()
+  handle: Handle = match piece {
+    :metronome(number) => :arm(number)
+    :board(letter) => :plank(letter)
+  }
+
+  if first_finger_on(handle) is not none { return }
+  foot = bench.layout.stand(piece)?.foot else return
+  at = Point { x: foot.x, y: foot.y - key_height }
+  var held = begin(handle, at, 0.0)
+  bench.change(rig => held.move(edit rig, Point { x: at.x + side.sign * key_travel, y: at.y }))
+  @fingers[keyboard] = Finger { gesture: held, pixel: at, pixel_size: 1.0 }
+  bench.resume()
+}
+
+pub fn lift_key(event: KeyEvent) {
+  side = arrow_side(event.key) else return
+  if @fingers.get(keyboard)?.gesture.travel().x.sign() == side.sign { cancel_key() }
+}
+
+pub fn cancel_key() { cancel(keyboard) }
 
 // A button that's let go in another window is never reported.
 task let_go_on_leaving {

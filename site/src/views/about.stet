@@ -20,6 +20,7 @@ pub view About(on.close) {
       "unless they're set exactly alike."
     </p>
     <shortcuts.Sheet class="wide-only" commands={commands.all}/>
+    <p class="wide-only">"Tab to an arm or a board, and keep ← or → down to pull it aside."</p>
     <button class="primary" on.click={on.close()}>"Back to the table"</button>
   </dialog.Dialog>
 }
