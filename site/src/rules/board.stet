@@ -22,15 +22,21 @@ pub data Motion { position: F64 = 0.0, speed: F64 = 0.0, acceleration: F64 = 0.0
 pub type Board {
   pub key letter: Letter,
   pub place: Place,
-  pub motion: Motion = Motion {},
+  pub readonly motion: Motion = Motion {},
   pub readonly is_clamped: Bool = false,
   // The position at which a hand is keeping the board.
   pub readonly hand: F64? = none,
 }
   claim every method except [clamp] { @is_clamped == old @is_clamped }
   claim every method except [let_go] { @hand is not none or old @hand is none }
+  // Nothing but a step moves a board, so there's no other way for influence to get through one.
+  claim every method {
+    identical(@motion, old @motion) or identical(@motion, Motion { position: old @motion.position })
+  }
 
-pub fn Board.new(letter: Letter, place: Place = Place {}) -> Board { Board { letter, place } }
+pub fn Board.new(letter: Letter, place: Place = Place {}, position: F64 = 0.0) -> Board {
+  Board { letter, place, motion: Motion { position } }
+}
 
 // What the pieces that stand on a board add up to.
 pub data Load { force: F64 = 0.0, mass: F64 = 0.0 }
@@ -44,10 +50,19 @@ pub fn Board.is_held(self) -> Bool {
   @is_clamped or @hand is not none or @place.is_lifted
 }
 
+spec fn Board.is_caught(self) -> Bool {
+  identical(@hand, some(@motion.position)) and @motion.speed == 0.0
+}
+
 // The board one step later, given the motion of what it stands on.
 pub fn Board.stepped(self, below: Motion, load: Load) -> Board {
   claim if @is_clamped or @place.is_lifted {
     identical(result.motion, Motion { position: @motion.position })
+  }
+
+  // Nor does a board move from where a hand caught it, whatever pushes it.
+  claim if @is_caught() and @motion.position.is_finite() {
+    result.motion == Motion { position: @motion.position }
   }
 
   motion = if @is_clamped or @place.is_lifted {
@@ -94,6 +109,8 @@ pub fn Board.clamp(edit self, is_clamped: Bool) {
 }
 
 pub fn Board.grab(edit self) {
+  claim @is_caught()
+
   @hand = @motion.position
   @halt()
 }

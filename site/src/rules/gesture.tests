@@ -1,3 +1,4 @@
+import ./board { Board }
 import ./experiments { Experiment }
 
 type Stroke { patch: u8, moves: List<(i8, i8)>, is_canceled: Bool }
@@ -36,7 +37,7 @@ test "no rough handling leaves a piece held, or throws one off" (
 test "a tap counts even if the board has rolled its button out from under the pointer" {
   var rig = Experiment.gather.rig()
   held = Gesture.begin(edit rig, :clamp(:a), Point { x: -50.0, y: -20.0 }, 7.0)
-  rig.boards[0].motion.position = 0.2
+  rig.boards[0] = Board(:a, position: 0.2)
   held.finish(edit rig)
   expect rig.boards[0].is_clamped
 }

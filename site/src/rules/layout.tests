@@ -1,3 +1,4 @@
+import ./board { Board }
 import ./notation
 
 fn feet(rig: Rig) -> List<(F64, F64)> { Layout.of(rig).stands.map(it => (it.foot.x, it.foot.y)) }
@@ -5,7 +6,7 @@ fn feet(rig: Rig) -> List<(F64, F64)> { Layout.of(rig).stands.map(it => (it.foot
 test "pieces stand side by side, and roll with the board that's directly under them" {
   var rig = notation.read("[100 [110]]") else panic("not an arrangement")
   expect feet(rig) == [(0.0, 0.0), (-167.0, -64.0), (61.0, -64.0), (61.0, -128.0)]
-  rig.boards[0].motion.position = 0.1
+  rig.boards[0] = Board(:a, position: 0.1)
   expect feet(rig) == [(7.0, 0.0), (-160.0, -64.0), (61.0, -64.0), (61.0, -128.0)]
 }
 

@@ -33,5 +33,8 @@ pub data Place {
 
 // The board that a piece's weight rests on.
 pub fn Place.support(self) -> Letter? {
+  // The proof of isolation takes its word for which pieces touch.
+  claim result is none or result == @base
+
   if @is_lifted { none } else { @base }
 }
