@@ -19,13 +19,28 @@ Press **Start them**, or choose one of the seven experiments along the top.
 - Press a board to hold it, and drag to roll it. **Hold** clamps it until you let it go.
 - Drag a number or a letter to carry its metronome or board, even onto another board. Tap one for
   controls that also work from the keyboard.
+- Without a mouse, tab to an arm or a board, and keep ← or → down to pull it aside.
 - You can have up to twelve metronomes and five boards. **Undo** takes back a change to the
-  arrangement, the weights or the clamps, and doesn't turn back time.
-- The address keeps the arrangement, so you can reload it or send it to a friend. It opens at rest,
-  with its pieces named afresh from left to right.
+  arrangement, the weights or the clamps, and doesn't turn back time. A table that it brings back
+  from under an experiment is scattered afresh.
+- The address keeps the arrangement, so you can reload it or send it to a friend. It's written
+  0.4 seconds after the last change. It opens at rest, with its pieces named afresh from left to
+  right, and with nothing to undo.
 - Press `?` for the keys, and for why it works.
 
-A stopped metronome can be woken by the board under it. A hidden tab is paused.
+A stopped metronome can be woken by the board under it, so **Stop all** catches the boards too. An
+arm in your fingers stays there through a Scatter, a Stop or a flick. A hidden tab is paused.
+
+## Questions for the owner
+
+1. Should arms that tick together, but swing opposite ways, share a color? They sound as one, and
+   now they don't.
+2. Should resting a finger on a board's letter hold the board? Now it's only held once it's dragged,
+   so that selecting a board doesn't disturb it. Until then, influence passes under that finger.
+3. Should a color mean that metronomes are coupled? Now it only means that they've kept time, so
+   strangers on the table can share one by luck, and stopped arms keep theirs for up to 1.3 seconds.
+4. Should a table that you built outlive an experiment and then a reload? Now only Undo brings it
+   back, and a reload empties Undo. Each experiment could be a step for the browser's Back instead.
 
 ## The rules
 
@@ -35,18 +50,21 @@ later. No rule here rests on a check at run time.
 
 ### Every tick heard matches exactly one kick
 
-**Proved.** A step that reports a kick adds one kick to the arm's speed, and any other step of a free
-arm adds none. Only a cocked escapement kicks, and never while its arm is held (`rules/arm.stet`).
-A frame moves each arm by just its own steps, and sends the speaker the kicks of those steps, once
+**Proved.** A step that reports a kick adds one kick to the arm's speed, and any other step of a
+free arm adds none. Only a cocked escapement kicks, and never while its arm is held. Nothing but a
+step changes an arm's speed, and a held arm stays held until a gesture ends (`rules/arm.stet`). A
+frame moves each arm by just its own steps, and sends the speaker the kicks of those steps, once
 each and in order (`sound/playback.stet`). The speaker hands each one to `strike` exactly once
-(`sound/web_speaker.stet`). The compiler checks that nothing else steps an arm, plays or strikes a
-tick, or replaces the speaker, and that no other file uses Web Audio.
+(`sound/web_speaker.stet`), and is asked to wake before any drag begins (`hands.stet`). The compiler
+checks that nothing else steps an arm, plays or strikes a tick, or replaces the speaker, and that no
+other file uses Web Audio. Other code could still swap an arm for a new one.
 
 **Only tested.** The proof stops at `strike`. Past it, `test/listen.mjs` renders the built page's
-sound to memory in Chromium. It hears one stroke for each kick, on time, in the chosen voice and from
-the right side, and twelve at once don't clip. While the page is muted, or the browser forbids sound,
-kicks go unheard and aren't saved up. That test stands in for the sound card's clock and for the
-browser's permission, and no test uses a real loudspeaker.
+sound to memory in Chromium. It hears one stroke for each kick, on time, in the chosen voice and
+from the right side, and twelve at once don't clip. While the page is muted, or the browser forbids
+sound, kicks go unheard and aren't saved up, and sound only comes back with the next kick. That test
+stands in for the sound card's clock and for the browser's permission, and no test uses a real
+loudspeaker. A touch screen's browser forbids sound until the first finger has lifted.
 
 It's also only tested that each frame runs the world that's drawn, just once, at 12 to 144 frames a
 second and at every speed, that a flick wakes the speaker, and that a pause or a hidden tab neither
@@ -67,39 +85,46 @@ and their record of a metronome is its latest ticks, with none added, moved, rep
 
 **Only tested.** A page that never gave out a color would pass those proofs. So it's tested that the
 record keeps enough ticks, that metronomes that keep time do get a color, that a camp keeps its
-color, that a new metronome doesn't inherit one, and that the picture shows those colors.
+color, and that the picture and the roll of ticks show those colors. The proofs know a metronome by
+its number, so it's also only tested that a new metronome, or a table that comes back by Undo,
+doesn't inherit a color.
 
 ### Holding a board still stops all influence through it
 
 A board stays held until its holder lets go. A clamp comes off by its button, or by an Undo of the
 clamping. A finger's hold ends when it lifts or the touch is interrupted, at Escape, or on leaving
-the window. A second finger on the same board is ignored. Both kinds of hold go with their board, if
-it's removed or an experiment replaces the table.
+the window. A board with several fingers on it is held until the last has gone, and only the first
+rolls it. Both kinds of hold go with their board, if it's removed or an experiment replaces the
+table. A board is also held while it's carried by its letter, which Undo or Remove cuts short.
 
 **Proved.** Take any set of pieces that touches the rest only at held boards. However the rest are
 tuned and moving, that set moves in exactly the same way, for any number of steps
 (`rules/isolation.stet`). That covers neighbors on a held board, and the boards above and below it.
-A clamped board doesn't move (`rules/board.stet`).
+A board that's clamped or carried doesn't roll, nor does one that a hand has caught and not dragged,
+and nothing but a step moves a board (`rules/board.stet`).
 
-A press on a plank holds that board, and a tap on its button turns its clamp on or off. No gesture
-ends any hold but that of its own handle (`rules/gesture.stet`). Adding, moving or removing a piece
-lets go of no board that remains (`rules/arrange.stet`). Nor does Scatter or the passing of time, and
-going back to an earlier arrangement leaves each hand on its board (`rules/world.stet`). The compiler
-checks that a board is let go only by a gesture's end, and unclamped only by a tap, by going back or
-by reading a table.
+The rest is proved of clamps and of fingers on planks, and not of carrying. A press on a plank holds
+that board, and a tap on its button turns its clamp on or off. No gesture ends any hold but that of
+its own handle (`rules/gesture.stet`). Adding, moving or removing a piece lets go of no board that
+remains (`rules/arrange.stet`). Nor does Scatter or the passing of time, and going back to an
+earlier arrangement leaves each hand on its board (`rules/world.stet`). The compiler checks that a
+board is let go only by a gesture's end, and unclamped only by a tap, by going back or by reading a
+table.
 
 **Only tested.** A pointer or a key makes the right press or tap, each finger ends only its own
-gesture, and Undo goes back to the right arrangement. Other code could still swap a held board for
-another, so a test holds a board through thirteen kinds of meddling. A board under a still finger
-doesn't move, even when the picture is rescaled, and influence does pass through one that isn't held.
-Metronomes that are cut off keep their color until they've drifted apart.
+gesture, a board waits for its last finger, and Undo goes back to the right arrangement. Other code
+could still swap a held board for another, so a test holds a board through thirteen kinds of
+meddling. A still finger doesn't count as a drag, even when the picture is rescaled, and influence
+does pass through a board that isn't held. Metronomes that are cut off keep their color until
+they've drifted apart.
 
 ### The rest
 
 The physics is a toy, with heavier weights than real metronomes have, so that they agree in about 20
 seconds. It's tested that a metronome on the table ticks at its marked tempo, and that each
-experiment does what its hint says from several random starts. Gestures, Undo, links and the panels'
-figures are tested too.
+experiment does what its hint says from several random starts. About one start in 25 of the first
+takes longer than its half minute. Gestures, Stop all, Undo, links and the panels' figures are
+tested too.
 
 ## The code
 
