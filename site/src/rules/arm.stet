@@ -49,7 +49,7 @@ pub type Arm {
 }
   // Only `let_go` takes an arm out of someone's fingers, and app.stet says who may call that.
   claim every method except [let_go] { @is_held() or not (old self).is_held() }
-  // Nothing but a step pushes an arm, so there's no other way to kick it.
+  // Only a step pushes an arm, and a step reports its kick.
   claim every method { identical(@speed, old @speed) }
 
 pub fn Arm.new(angle: F64 = 0.0, speed: F64 = 0.0) -> Arm { Arm { angle, speed } }

@@ -29,7 +29,7 @@ pub type Board {
 }
   claim every method except [clamp] { @is_clamped == old @is_clamped }
   claim every method except [let_go] { @hand is not none or old @hand is none }
-  // Nothing but a step moves a board, so there's no other way for influence to get through one.
+  // Only a step moves a board, and steps are what the proof of isolation covers.
   claim every method {
     identical(@motion, old @motion) or identical(@motion, Motion { position: old @motion.position })
   }
