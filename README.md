@@ -21,8 +21,8 @@ Press **Start them**, or choose one of the seven experiments along the top.
   controls that also work from the keyboard.
 - Without a mouse, tab to an arm or a board, and keep ← or → down to pull it aside.
 - You can have up to twelve metronomes and five boards. **Undo** takes back a change to the
-  arrangement, the weights or the clamps, and doesn't turn back time. A table that it brings back
-  from under an experiment is scattered afresh.
+  arrangement, the weights or the clamps, and doesn't turn back time. It brings a removed metronome
+  back ticking. A table that it brings back from under an experiment is scattered afresh.
 - The address keeps the arrangement, so you can reload it or send it to a friend. It's written
   0.4 seconds after the last change. It opens at rest, with its pieces named afresh from left to
   right, and with nothing to undo.
@@ -30,17 +30,6 @@ Press **Start them**, or choose one of the seven experiments along the top.
 
 A stopped metronome can be woken by the board under it, so **Stop all** catches the boards too. An
 arm in your fingers stays there through a Scatter, a Stop or a flick. A hidden tab is paused.
-
-## Questions for the owner
-
-1. Should arms that tick together, but swing opposite ways, share a color? They sound as one, and
-   now they don't.
-2. Should resting a finger on a board's letter hold the board? Now it's only held once it's dragged,
-   so that selecting a board doesn't disturb it. Until then, influence passes under that finger.
-3. Should a color mean that metronomes are coupled? Now it only means that they've kept time, so
-   strangers on the table can share one by luck, and stopped arms keep theirs for up to 1.3 seconds.
-4. Should a table that you built outlive an experiment and then a reload? Now only Undo brings it
-   back, and a reload empties Undo. Each experiment could be a step for the browser's Back instead.
 
 ## The rules
 
@@ -77,6 +66,9 @@ within 40 ms, with both arms going the same way. The newest may still be waiting
 arms that tick together but swing opposite ways don't share a color. These times are on the table's
 clock, so at ¼× they sound four times as long. Ticks count while the page is muted too.
 
+A color means only that metronomes have kept time, and not that they're coupled. Strangers can share
+one by luck, and stopped arms keep theirs for up to 1.3 seconds.
+
 **Proved.** That holds for every pair with the same color, by the very ticks that were sent to the
 speaker, and both have ticked in the last 1.3 seconds. Being close to the same third metronome isn't
 enough (`rules/camps.stet`). The camps are given just what the speaker is (`sound/playback.stet`),
@@ -95,7 +87,8 @@ A board stays held until its holder lets go. A clamp comes off by its button, or
 clamping. A finger's hold ends when it lifts or the touch is interrupted, at Escape, or on leaving
 the window. A board with several fingers on it is held until the last has gone, and only the first
 rolls it. Both kinds of hold go with their board, if it's removed or an experiment replaces the
-table. A board is also held while it's carried by its letter, which Undo or Remove cuts short.
+table. A board is also held while it's carried by its letter, which Undo or Remove cuts short. A
+finger that only rests on a letter holds nothing, so selecting a board doesn't disturb it.
 
 **Proved.** Take any set of pieces that touches the rest only at held boards. However the rest are
 tuned and moving, that set moves in exactly the same way, for any number of steps

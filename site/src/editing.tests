@@ -50,6 +50,14 @@ test "a new metronome doesn't inherit the color of the one that it replaces" {
   expect tab.count(css("#metronome-3")) == 1 and drawn_camps(tab) == [[1, 2, 4, 5]]
 }
 
+test "Undo brings a removed metronome back ticking, though it was at rest" {
+  tab = open_bench("/?table=90%20120")
+  select(tab, "Metronome 2")
+  for label in ["Remove", "Undo"] { tab.click(label) }
+  wait(2s)
+  expect Speaker.play.calls.map(call => call.args.tick.number) == [2, 2, 2, 2]
+}
+
 test "a table that comes back by Undo doesn't wear the colors of the experiment that replaced it" {
   tab = open_bench("/?table=60%20130%20200")
   tab.click("Falling into step")
