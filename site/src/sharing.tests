@@ -1,4 +1,4 @@
-import test_tabs { wait }
+import test_tabs { css, wait }
 import ./helpers { FakeSpeaker, open_bench, select, tempos }
 import ./sound/playback { Speaker }
 
@@ -37,4 +37,17 @@ test "a bare table says what to do, and can be built on" {
   expect tab.is_visible("Add a metronome, and its ticks will show here.")
   tab.click("Add a metronome")
   expect tempos(tab) == "120"
+}
+
+test "a reload keeps a run of edits" {
+  tab = open_bench()
+  for _ in 0..5 {
+    tab.click("Add a metronome")
+    wait(300ms)
+  }
+
+  (longer, least) = each((0ms, 9), (300ms, 10))
+  wait(longer)
+  tab.reload()
+  expect least <= tab.count(css("#stage .tempo")) <= 10
 }
