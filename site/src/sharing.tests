@@ -1,4 +1,5 @@
-import test_tabs { css, wait }
+import test_tabs { BrowserTab, css, wait }
+import web
 import ./helpers { FakeSpeaker, open_bench, select, tempos }
 import ./sound/playback { Speaker }
 
@@ -50,4 +51,51 @@ test "a reload keeps a run of edits" {
   wait(longer)
   tab.reload()
   expect least <= tab.count(css("#stage .tempo")) <= 10
+}
+
+fn table_in_address(tab: BrowserTab) -> Text? {
+  web.query_pairs(tab.address()).first_where(it => it.0 == "table").map(it => it.1)
+}
+
+test "the address is never more than half a second behind, however edits are spaced" {
+  tab = open_bench("/?table=[60]")
+  select(tab, "Metronome 1")
+  longest_gap = each(1, 4, 12)
+
+  // The table as it stood every 50 ms.
+  var tables: List<Text> = ["[60]"], tempo = 60, is_clamped = false
+  for _ in 0..30 {
+    if Random.below(3) == 0 {
+      tab.press_in(if is_clamped { "Let go of board A" } else { "Hold board A" }, "enter")
+      is_clamped = not is_clamped
+    } else {
+      tempo += 1
+      tab.type("Weight", "{tempo}")
+    }
+
+    for _ in 0..=Random.below(longest_gap) {
+      tables.push("[{if is_clamped { "!" } else { "" }}{tempo}]")
+      wait(50ms)
+      expect tables[max(tables.size - 10, 0)..].any(it => table_in_address(tab) == it)
+    }
+  }
+}
+
+test "a key that repeats changes the address often enough, but doesn't flood the browser" {
+  set_time_limit(120s)
+  tab = open_bench("/?table=60")
+  select(tab, "Metronome 1")
+  tab.focus("Weight")
+  tab.key_down("right")
+  var addresses = Set<Text>()
+  for _ in 0..100 {
+    wait(30ms)
+    tab.key_repeat("right")
+    addresses.add(tab.address())
+  }
+
+  // Safari allows ten changes in these three seconds.
+  expect 6 <= addresses.size <= 10
+  wait(500ms)
+  expect table_in_address(tab) == "161"
 }
