@@ -23,9 +23,9 @@ Press **Start them**, or choose one of the seven experiments along the top.
 - You can have up to twelve metronomes and five boards. **Undo** takes back a change to the
   arrangement, the weights or the clamps, and doesn't turn back time. It brings a removed metronome
   back ticking. A table that it brings back from under an experiment is scattered afresh.
-- The address keeps the arrangement, so you can reload it or send it to a friend. It's written
-  0.4 seconds after the last change. It opens at rest, with its pieces named afresh from left to
-  right, and with nothing to undo.
+- The address keeps the arrangement, so you can reload it or send it to a friend. A finished change
+  is written at once, and a run of them every 0.4 seconds. It opens at rest, with its pieces named
+  afresh from left to right, and with nothing to undo.
 - Press `?` for the keys, and for why it works.
 
 A stopped metronome can be woken by the board under it, so **Stop all** catches the boards too. An

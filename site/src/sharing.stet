@@ -9,6 +9,14 @@ import ./rules/notation
 
 live arrangement = notation.write(bench.settled.rig)
 
+live address: Href = if @arrangement != bench.experiment.arrangement {
+  "?experiment={bench.experiment.name}&table={@arrangement}"
+} else {
+  "?experiment={bench.experiment.name}"
+}
+
+var written_address: Href? = none
+
 // The setup that the page was opened with.
 pub fn opening_setup() -> Setup {
   experiment = Experiment.from_name(router.query("experiment") else "") else Experiment.gather
@@ -23,19 +31,18 @@ task report_broken_link {
 }
 
 task follow_changes {
-  restart on @arrangement, bench.experiment
+  loop {
+    await until @written_address != @address
+    update_address()
 
-  // Browsers limit how often the address may change, and a key that repeats would pass that.
-  await sleep(400ms)
-  update_address()
+    // Browsers limit how often the address may change, and a key that repeats would pass that.
+    await sleep(400ms)
+  }
 }
 
 fn update_address() {
-  if @arrangement != bench.experiment.arrangement {
-    router.replace("?experiment={bench.experiment.name}&table={@arrangement}")
-  } else {
-    router.replace("?experiment={bench.experiment.name}")
-  }
+  router.replace(@address)
+  @written_address = @address
 }
 
 pub action copy_link() {
