@@ -1,6 +1,6 @@
 import test_tabs { css, wait }
 import ./rules/rig { Tick }
-import ./helpers { FakeSpeaker, drawn_camps, lean, open_bench }
+import ./helpers { FakeSpeaker, caption, drawn_camps, lean, open_bench, own_table, select }
 
 with test_tabs, Speaker = FakeSpeaker {}
 
@@ -38,6 +38,25 @@ test "Stop all stops a slow metronome that shares its board with a quick camp" {
   heard = Speaker.play.calls.size
   wait(5s)
   expect Speaker.play.calls.size == heard
+}
+
+test "an empty table, or a friend's, has no experiment's light or hint" {
+  tab = open_bench(each("/?table=", "/?table=[90%2091]%20[150%20151]"))
+  expect caption(tab) == [own_table]
+}
+
+test "a weight or a clamp keeps the hint, a removal loses it, and Undo brings it back" {
+  tab = open_bench()
+  tab.click("The rebel")
+  select(tab, "Metronome 3")
+  tab.type("Weight", "130")
+  tab.press_in("Hold board A", "enter")
+  expect caption(tab) == ["The rebel", Experiment.rebel.hint()]
+  select(tab, "Metronome 5")
+  tab.click("Remove")
+  expect caption(tab) == [own_table]
+  tab.click("Undo")
+  expect caption(tab) == ["The rebel", Experiment.rebel.hint()]
 }
 
 test "the page fits a phone and a tablet" {

@@ -56,3 +56,10 @@ pub fn drawn_camps(tab: BrowserTab) -> List<List<Int>> {
 
   camps.values()
 }
+
+pub const own_table = "Your own table. See who falls into step."
+
+// The title of the experiment that's lit, if there is one, and then the hint.
+pub fn caption(tab: BrowserTab) -> List<Text> {
+  tab.texts(css(".experiments [aria-pressed=true], .hint"))
+}
