@@ -1,6 +1,8 @@
-import test_tabs { css, wait }
+import test_tabs { BrowserTab, css, wait }
 import ./rules/rig { Tick }
-import ./helpers { FakeSpeaker, caption, drawn_camps, lean, open_bench, own_table, select }
+import ./helpers {
+  FakeSpeaker, caption, drawn_camps, edit_at_random, lean, open_bench, own_table, select,
+}
 
 with test_tabs, Speaker = FakeSpeaker {}
 
@@ -57,6 +59,25 @@ test "a weight or a clamp keeps the hint, a removal loses it, and Undo brings it
   expect caption(tab) == [own_table]
   tab.click("Undo")
   expect caption(tab) == ["The rebel", Experiment.rebel.hint()]
+}
+
+fn piece_counts(tab: BrowserTab) -> (Int, Int) {
+  (tab.count(css("#stage .serial")), tab.count(css("#stage .letter")))
+}
+
+test "an experiment has its light and its hint just while the table has as many of each piece" {
+  set_time_limit(120s)
+  experiment = each(Experiment.gather, Experiment.tower, Experiment.crowd)
+  tab = open_bench("/?experiment={experiment.name}")
+  counts = piece_counts(tab)
+  for step in 0..30 {
+    if step % 5 == 4 { tab.click(experiment.title) } else { edit_at_random(tab) }
+    if piece_counts(tab) == counts {
+      expect caption(tab) == [experiment.title, experiment.hint()]
+    } else {
+      expect caption(tab) == [own_table]
+    }
+  }
 }
 
 test "the page fits a phone and a tablet" {

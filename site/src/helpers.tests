@@ -63,3 +63,24 @@ pub const own_table = "Your own table. See who falls into step."
 pub fn caption(tab: BrowserTab) -> List<Text> {
   tab.texts(css(".experiments [aria-pressed=true], .hint"))
 }
+
+// Tries one change to the table, of any kind.
+pub fn edit_at_random(tab: BrowserTab) {
+  numbers = tab.texts(css("#stage .serial"))
+  pieces = numbers.map(it => "Metronome {it}")
+    + tab.texts(css("#stage .letter")).map(it => "Board {it}")
+  if pieces.is_empty() or Random.below(2) == 0 {
+    button = ["Add a metronome", "Add a board", "Undo"][Random.below(3)]
+    if tab.is_enabled(button) { tab.press_in(button, "enter") }
+    return
+  }
+
+  index = Random.below(pieces.size)
+  select(tab, pieces[index])
+  match Random.below(3) {
+    0 => tab.press("delete")
+    1 => tab.type("Stands on", "On the table")
+    _ if index < numbers.size => tab.type("Weight", "{60 + Random.below(141)}")
+    else => tab.press_in(css("[aria-label=Selection] .row button"), "enter")
+  }
+}

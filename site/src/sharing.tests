@@ -58,6 +58,7 @@ fn table_in_address(tab: BrowserTab) -> Text? {
 }
 
 test "the address is never more than half a second behind, however edits are spaced" {
+  set_time_limit(120s)
   tab = open_bench("/?table=[60]")
   select(tab, "Metronome 1")
   longest_gap = each(1, 4, 12)
