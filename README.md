@@ -23,6 +23,9 @@ Press **Start them**, or choose one of the seven experiments along the top.
 - You can have up to twelve metronomes and five boards. **Undo** takes back a change to the
   arrangement, the weights or the clamps, and doesn't turn back time. It brings a removed metronome
   back ticking. A table that it brings back from under an experiment is scattered afresh.
+- Sliding weights, moving pieces and holding boards keep an experiment's hint. While the table has a
+  different number of metronomes, or of boards, from its experiment, no experiment is lit, and the
+  hint reads "Your own table. See who falls into step." A link that names none goes by the first.
 - The address keeps the arrangement, so you can reload it or send it to a friend. A finished change
   is written at once, and a run of them every 0.4 seconds. It opens at rest, with its pieces named
   afresh from left to right, and with nothing to undo.

@@ -85,7 +85,9 @@ h1 { margin: 0 auto 0 0; color: #f3e2c0; font-size: 1.55rem; font-weight: 500 }
 
 @media (width < 42rem) {
   main { grid-template-rows: auto auto auto 1fr }
-  .hint { font-size: 1rem }
+
+  /* Adding a piece can shorten the hint, which mustn't move the button that's being tapped. */
+  .hint { box-sizing: content-box; min-height: 3lh; font-size: 1rem }
   #stage { flex: none; height: 44vw }
   .panels { grid-template-columns: minmax(0, 1fr); align-content: start }
 }

@@ -68,7 +68,9 @@ view Page() {
       </button>
     </header>
     <section class="room">
-      <p class="hint">{bench.experiment.hint()}</p>
+      <p class="hint">
+        {bench.lit_experiment?.hint() else "Your own table. See who falls into step."}
+      </p>
       <Stage/>
     </section>
     <Toolbar/>
@@ -88,7 +90,7 @@ view Experiments() {
     for experiment in Experiment.all {
       <button
         class="ghost small"
-        aria-pressed={bench.experiment == experiment}
+        aria-pressed={bench.lit_experiment == experiment}
         on.click={editing.set_up(experiment)}
       >
         {experiment.title}

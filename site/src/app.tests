@@ -61,6 +61,15 @@ test "a weight or a clamp keeps the hint, a removal loses it, and Undo brings it
   expect caption(tab) == ["The rebel", Experiment.rebel.hint()]
 }
 
+test "a phone's buttons stay where they are when the hint changes" {
+  tab = open_bench()
+  tab.resize(390, 844)
+  expect tab.has_text(css(".hint"), "in about half a minute")
+  before = tab.bounding_box("Add a metronome")
+  tab.tap("Add a metronome")
+  expect caption(tab) == [own_table] and tab.bounding_box("Add a metronome") == before
+}
+
 fn piece_counts(tab: BrowserTab) -> (Int, Int) {
   (tab.count(css("#stage .serial")), tab.count(css("#stage .letter")))
 }

@@ -26,6 +26,7 @@ var history = undo.History<Setup>.new(max_steps: 100)
 
 pub live layout = Layout.of(@world.rig)
 pub live can_undo = @history.can_undo()
+pub live lit_experiment = if @experiment.describes(@settled.rig) { some(@experiment) } else { none }
 
 pub live is_at_rest =
   @world.rig.metronomes.all(it => it.arm.grip is none and not it.arm.is_swinging(it.tempo))

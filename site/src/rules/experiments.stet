@@ -13,7 +13,7 @@ pub table Experiment | title: Str          | arrangement: Str {
 }
 
 pub table Experiment.hint(self) -> Str {
-  :gather    => "No two are set alike, yet in half a minute they tick as one. Then tap an arm, and hear the rest pull it back."
+  :gather    => "No two are set alike, yet in about half a minute they tick as one. Then tap an arm, and hear the rest pull it back."
   :camps     => "Three slow and three quick share a board, and each finds its own kind. Slide a weight to make one change sides."
   :bridge    => "These two crews can only feel each other through board A. Once they agree, hold it, and hear them part."
   :tower     => "The recoil climbs three floors. Hold board B, and the top is cut off from the bottom."
@@ -24,4 +24,10 @@ pub table Experiment.hint(self) -> Str {
 
 pub fn Experiment.rig(self) -> Rig {
   notation.read(@arrangement) else panic("an experiment's arrangement can't be read")
+}
+
+// Hints ask for weights to be slid, pieces moved and boards held, so only the counts have to match.
+pub fn Experiment.describes(self, rig: Rig) -> Bool {
+  own = @rig()
+  rig.metronomes.size == own.metronomes.size and rig.boards.size == own.boards.size
 }
