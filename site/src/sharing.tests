@@ -1,6 +1,6 @@
-import test_tabs { BrowserTab, css, wait }
+import test_tabs { BrowserTab, becomes_true, css, wait }
 import web
-import ./helpers { FakeSpeaker, open_bench, select, tempos }
+import ./helpers { FakeSpeaker, caption, drawn_camps, open_bench, own_table, select, tempos }
 import ./sound/playback { Speaker }
 
 with test_tabs, Speaker = FakeSpeaker {}
@@ -99,4 +99,44 @@ test "a key that repeats changes the address often enough, but doesn't flood the
   expect 6 <= addresses.size <= 10
   wait(500ms)
   expect table_in_address(tab) == "161"
+}
+
+test "Back returns a table after an experiment and a reload, and Forward goes the other way" {
+  tab = open_bench("/?table=[!90%2091]%20[150%20151]")
+  tab.click("Two camps")
+  wait(1s)
+  tab.reload()
+  tab.back()
+  expect tempos(tab) == "90 91 150 151" and caption(tab) == [own_table]
+  expect tab.is_visible("Let go of board A") and tab.is_visible("Hold board B")
+  heard = Speaker.play.calls.size
+  tab.forward()
+  wait(3s)
+  expect tempos(tab) == "108 161 108 160 108 159" and caption(tab)[0] == "Two camps"
+  expect Speaker.play.calls.size == heard
+}
+
+test "Back returns the very latest change, however often the experiment was chosen" {
+  tab = open_bench()
+  select(tab, "Metronome 3")
+  tab.type("Weight", "90")
+  for _ in 0..3 { tab.click("Two camps") }
+  expect becomes_true(50s, () => tab.count(css(".in-camp")) > 0)
+  tab.back()
+  expect tempos(tab) == "119 121 90 122 118"
+  expect drawn_camps(tab).is_empty() and tab.is_disabled("Undo")
+  heard = Speaker.play.calls.size
+  wait(5s)
+  expect Speaker.play.calls.size == heard
+}
+
+test "a change just before Back isn't written over the table that Back returns" {
+  tab = open_bench()
+  tab.click("The rebel")
+  for _ in 0..each(1, 2) { tab.click("Add a metronome") }
+  tab.back()
+  wait(2s)
+  expect tempos(tab) == "119 121 120 122 118"
+  tab.reload()
+  expect tempos(tab) == "119 121 120 122 118"
 }
