@@ -1,6 +1,9 @@
 import test_tabs { BrowserTab, becomes_true, css, wait }
 import web
-import ./helpers { FakeSpeaker, caption, drawn_camps, open_bench, own_table, select, tempos }
+import ./helpers {
+  FakeSpeaker, caption, drag_from, drawn_camps, edit_at_random, foot, open_bench, own_table, select,
+  stage, tempos,
+}
 import ./sound/playback { Speaker }
 
 with test_tabs, Speaker = FakeSpeaker {}
@@ -40,8 +43,9 @@ test "a bare table says what to do, and can be built on" {
   expect tempos(tab) == "120"
 }
 
-test "a reload keeps a run of edits" {
-  tab = open_bench()
+test "a reload keeps a run of edits, which add no step for Back" {
+  tab = open_bench("/?table=60")
+  tab.visit("/")
   for _ in 0..5 {
     tab.click("Add a metronome")
     wait(300ms)
@@ -51,6 +55,8 @@ test "a reload keeps a run of edits" {
   wait(longer)
   tab.reload()
   expect least <= tab.count(css("#stage .tempo")) <= 10
+  tab.back()
+  expect tempos(tab) == "60"
 }
 
 fn table_in_address(tab: BrowserTab) -> Text? {
@@ -139,4 +145,123 @@ test "a change just before Back isn't written over the table that Back returns" 
   expect tempos(tab) == "119 121 120 122 118"
   tab.reload()
   expect tempos(tab) == "119 121 120 122 118"
+}
+
+// Each piece's tempo or clamp, and how high it stands. That fixes the table, whatever its names.
+fn drawn_table(tab: BrowserTab) -> (List<Text>, List<F64>) {
+  ids = tab.texts(css("#stage :is(.serial, .letter)")).map(name => if name.to_int() is none {
+    "board-{name.lower_ascii()}"
+  } else {
+    "metronome-{name}"
+  })
+
+  (tab.texts(css("#stage :is(.tempo, .hold)")), ids.map(id => foot(tab, id).1))
+}
+
+test "the browser's history has just the tables that experiments replaced, as they were left" {
+  set_time_limit(180s)
+  tab = open_bench(
+    each("/?table=", "/?experiment=tower&table=[60%20[!70%20[80%2090]]]%20100%20110")
+  )
+  var entries = List.filled(1, (drawn_table(tab), caption(tab))), at = 0
+  for _ in 0..50 {
+    match Random.below(8) {
+      0..=2 => edit_at_random(tab)
+      3 | 4 => {
+        title = Experiment.all[Random.below(Experiment.all.size)].title
+        for _ in 0..=Random.below(2) { tab.press_in(title, "enter") }
+        if drawn_table(tab) != entries[at].0 {
+          at += 1
+          entries.truncate(at)
+          entries.push((drawn_table(tab), caption(tab)))
+        }
+      }
+      move => {
+        wait(500ms)
+        if move == 5 and at > 0 {
+          tab.back()
+          at -= 1
+        } else if move == 6 and at + 1 < entries.size {
+          tab.forward()
+          at += 1
+        } else {
+          tab.reload()
+        }
+
+        expect (drawn_table(tab), caption(tab)) == entries[at]
+      }
+    }
+
+    entries[at] = (drawn_table(tab), caption(tab))
+  }
+
+  expect at > 2
+  for entry in reverse entries[..at] {
+    tab.back()
+    expect (drawn_table(tab), caption(tab)) == entry
+  }
+}
+
+test "a table reached by Back or Forward is at rest, even if it's just like the one that was left" {
+  set_time_limit(120s)
+  tab = open_bench()
+  for label in ["3×", "Mute", "The rebel", "Undo"] { tab.click(label) }
+  tab.type("Voice", "Bells")
+  wait(500ms)
+  is_forward = each(false, true)
+  if is_forward { tab.back() }
+  for label in ["Add a board", "Remove"] { tab.click(label) }
+  tab.press("s")
+  select(tab, "Metronome 1")
+  expect becomes_true(20s, () => tab.is_visible("All in step"))
+  tab.click("Pause")
+  if is_forward { tab.forward() } else { tab.back() }
+  expect drawn_camps(tab).is_empty() and tab.count(css(".marks")) == 0
+  expect tab.is_visible("Meddle with it") and tab.is_disabled("Undo")
+  expect ["3×", "Mute"].all(it => tab.attribute(it, "aria-pressed") == "true")
+  expect tab.value("Voice") == "bells" and tab.attribute("Pause", "aria-pressed") == "false"
+  heard = Speaker.play.calls.size
+  wait(2s)
+  expect Speaker.play.calls.size == heard and tab.is_visible("All quiet")
+}
+
+test "Back ends each kind of drag, and the finger has no hold on the table that it brings" {
+  set_time_limit(120s)
+  tab = open_bench()
+  tab.click("The rebel")
+  (from, to) = each(
+    ((150.0, -50.0), (164.0, -50.0)),
+    ((0.0, -200.0), (50.0, -200.0)),
+    ((0.0, -200.0), (0.0, -170.0)),
+    ((0.0, -88.0), (360.0, -30.0)),
+    ((-305.0, -52.0), (-305.0, -92.0)),
+    ((0.0, -20.0), (0.0, -20.0)),
+  )
+  tab.finger_down(css(stage), from.0, from.1)
+  tab.finger_move(css(stage), to.0, to.1)
+  tab.back()
+  tab.finger_move(css(stage), to.0 + 2.0, to.1)
+  expect tab.count(css(".clamp, .carried, .landing")) == 0
+  tab.finger_up()
+  heard = Speaker.play.calls.size
+  wait(1s)
+  expect Speaker.play.calls.size == heard and foot(tab, "board-a") == (0.0, 0.0)
+  expect tempos(tab) == "119 121 120 122 118" and tab.is_disabled("Undo")
+}
+
+test "Back returns a weight that was still being dragged when the experiment was chosen" {
+  tab = open_bench()
+  if each(true, false) {
+    drag_from(tab, (0.0, -180.0), (0.0, -280.0))
+  } else {
+    select(tab, "Metronome 3")
+    tab.point_at("Weight", 40.0, 8.0)
+    tab.pointer_down()
+    tab.point_at("Weight", 0.0, 8.0)
+  }
+
+  tab.press_in("Falling into step", "enter")
+  tab.pointer_up()
+  tab.back()
+  expect tempos(tab) == "119 121 60 122 118"
 }

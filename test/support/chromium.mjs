@@ -66,20 +66,35 @@ export async function openBrowser(site, preload) {
   await send("Page.enable", {}, sessionId)
   await send("Page.addScriptToEvaluateOnNewDocument", { source: preload }, sessionId)
 
+  // Calls `steps(argument)` inside the page, and returns what that gives.
+  async function run(steps, argument) {
+    const expression = `(${steps})(${JSON.stringify(argument)})`
+    const { result, exceptionDetails } = await send(
+      "Runtime.evaluate",
+      { expression, awaitPromise: true, returnByValue: true },
+      sessionId,
+    )
+    if (exceptionDetails) throw new Error(result.description)
+    return result.value
+  }
+
   return {
-    // Loads a page afresh, calls `steps(argument)` inside it, and returns what that gives.
+    // Loads a page afresh, and runs the steps there.
     async visit(address, steps, argument) {
       const loaded = once(messages, "Page.loadEventFired")
       await send("Page.navigate", { url: origin + address }, sessionId)
       await loaded
-      const expression = `(${steps})(${JSON.stringify(argument)})`
-      const { result, exceptionDetails } = await send(
-        "Runtime.evaluate",
-        { expression, awaitPromise: true, returnByValue: true },
-        sessionId,
-      )
-      if (exceptionDetails) throw new Error(result.description)
-      return result.value
+      return run(steps, argument)
+    },
+
+    // Goes Back to the page that was visited before this one, and runs the steps there.
+    async back(steps) {
+      const { currentIndex, entries } = await send("Page.getNavigationHistory", {}, sessionId)
+      const arrived = once(messages, "Page.frameNavigated")
+      const entryId = entries[currentIndex - 1].id
+      await send("Page.navigateToHistoryEntry", { entryId }, sessionId)
+      await arrived
+      return run(steps)
     },
 
     async close() {
