@@ -29,6 +29,11 @@ Press **Start them**, or choose one of the seven experiments along the top.
 - The address keeps the arrangement, so you can reload it or send it to a friend. A finished change
   is written at once, and a run of them every 0.4 seconds. It opens at rest, with its pieces named
   afresh from left to right, and with nothing to undo.
+- Choosing an experiment is a step in the browser's history, unless the table already has exactly
+  its arrangement, weights and clamps. Nothing else is a step, not even Undo. **Back** returns your
+  table and its hint as they stood, even after a reload, and **Forward** goes the other way. Either
+  opens its table as a link does, which ends any drag, selection or pause. The speed, the voice and
+  Mute stay as they are.
 - Press `?` for the keys, and for why it works.
 
 A stopped metronome can be woken by the board under it, so **Stop all** catches the boards too. An
@@ -89,9 +94,10 @@ doesn't inherit a color.
 A board stays held until its holder lets go. A clamp comes off by its button, or by an Undo of the
 clamping. A finger's hold ends when it lifts or the touch is interrupted, at Escape, or on leaving
 the window. A board with several fingers on it is held until the last has gone, and only the first
-rolls it. Both kinds of hold go with their board, if it's removed or an experiment replaces the
-table. A board is also held while it's carried by its letter, which Undo or Remove cuts short. A
-finger that only rests on a letter holds nothing, so selecting a board doesn't disturb it.
+rolls it. Both kinds of hold go with their board, if it's removed, or if an experiment, Back or
+Forward replaces the table. A board is also held while it's carried by its letter, which Undo or
+Remove cuts short. A finger that only rests on a letter holds nothing, so selecting a board doesn't
+disturb it.
 
 **Proved.** Take any set of pieces that touches the rest only at held boards. However the rest are
 tuned and moving, that set moves in exactly the same way, for any number of steps
@@ -114,6 +120,21 @@ meddling. A still finger doesn't count as a drag, even when the picture is resca
 does pass through a board that isn't held. Metronomes that are cut off keep their color until
 they've drifted apart.
 
+### Trying an experiment never costs you your table
+
+Back returns it exactly, however recent your last change. A table that's reached by Back or Forward
+takes no tick, color or finger's hold from the one that it replaces. A reload, Back or Forward in
+the middle of a run of changes can miss the last 0.4 seconds of them.
+
+**Proved.** Opening a table leaves just that table's pieces on the bench, with no tick on record and
+none on the roll (`bench.stet`). The compiler checks that only `sharing.step_to` sets up an
+experiment, or has the router add a step.
+
+**Only tested.** That function writes the old table to the address first, and Back and Forward end
+each gesture and open what the address says. One test follows random edits, experiments, reloads,
+Backs and Forwards with a model of the history. Others see that the address is never half a second
+behind, and that a repeating key doesn't flood it.
+
 ### The rest
 
 The physics is a toy, with heavier weights than real metronomes have, so that they agree in about 20
@@ -126,7 +147,8 @@ tested too.
 
 In site/src, rules/ has the physics, the camps, the layout and the gestures, with no vars or views.
 sound/ makes and schedules the ticks, and views/ draws. The files beside them hold the page's state.
-test/ has the script that listens to the page, which needs node and Chromium on the PATH.
+test/ has the scripts that listen to the built page and come Back to it from another, which need node
+and Chromium on the PATH.
 
 The page uses Stet's look, icons, dialog, toasts, tooltips, shortcuts and undo. It leaves out:
 

@@ -1,4 +1,5 @@
 import icons { Icon }
+import router
 import widgets/toasts
 import widgets/tooltips
 import ./bench
@@ -12,6 +13,7 @@ import ./rules/gesture { Gesture }
 import ./rules/notation
 import ./rules/timing { Timing }
 import ./rules/world { World }
+import ./sharing
 import ./sound/playback { Speaker }
 import ./sound/web_speaker { WebSpeaker }
 import ./views/about { About }
@@ -44,6 +46,12 @@ claim never uses Timing.hear except [playback.run_aloud]
 claim never uses Arm.let_go except [Gesture.cancel]
 claim never uses Board.let_go except [Gesture.cancel]
 claim never uses Board.clamp except [gesture.tap, World.restore, notation.read]
+
+// An experiment only replaces a table by way of the function that leaves it for Back, and nothing
+// else adds a step to the browser's history.
+claim never uses bench.set_up except [sharing.step_to]
+claim never uses router.step except [sharing.step_to]
+claim never uses router.push
 
 view Page() {
   <main

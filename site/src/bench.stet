@@ -90,6 +90,20 @@ pub fn set_up(experiment: Experiment) {
   scatter()
 }
 
+// Starts over with a setup, as the page does when it loads.
+pub fn open(setup: Setup) {
+  // No swing, hold or tick is left over from the table that it replaces.
+  claim identical(@world.rig, setup.rig)
+  claim @world.camps.timing.heard.is_empty() and @world.marks.is_empty()
+
+  @experiment = setup.experiment
+  @world = World { rig: setup.rig }
+  @selected = none
+  @history.clear()
+  resume()
+  tidy_up()
+}
+
 pub fn go_back() {
   settle()
   if not @history.undo(edit @settled) { return }

@@ -5,6 +5,7 @@ import ./rules/arm { Tempo }
 import ./rules/arrange
 import ./rules/experiments { Experiment }
 import ./rules/pieces { Letter, Number, Piece }
+import ./sharing
 
 pub live can_add_metronome = bench.world.rig.metronomes.size < pieces.most_metronomes
 pub live can_add_board = bench.world.rig.boards.size < Letter.all.size
@@ -64,7 +65,7 @@ pub fn stop(number: Number) {
 
 pub fn set_up(experiment: Experiment) {
   hands.cancel_all()
-  bench.set_up(experiment)
+  sharing.step_to(experiment)
 }
 
 pub fn undo() { hands.interrupt(() => bench.go_back()) }

@@ -67,8 +67,8 @@ pub fn caption(tab: BrowserTab) -> List<Text> {
 // Tries one change to the table, of any kind.
 pub fn edit_at_random(tab: BrowserTab) {
   numbers = tab.texts(css("#stage .serial"))
-  pieces = numbers.map(it => "Metronome {it}")
-    + tab.texts(css("#stage .letter")).map(it => "Board {it}")
+  pieces =
+    numbers.map(it => "Metronome {it}") + tab.texts(css("#stage .letter")).map(it => "Board {it}")
   if pieces.is_empty() or Random.below(2) == 0 {
     button = ["Add a metronome", "Add a board", "Undo"][Random.below(3)]
     if tab.is_enabled(button) { tab.press_in(button, "enter") }

@@ -1,9 +1,10 @@
 // Keeps the arrangement in the page's address, so that it survives a reload and can be sent to a
-// friend.
+// friend. Each table that an experiment replaces is left in the browser's history.
 import browser
 import router
 import widgets/toasts
 import ./bench { Setup }
+import ./hands
 import ./rules/experiments { Experiment }
 import ./rules/notation
 
@@ -17,7 +18,7 @@ live address: Href = if @arrangement != bench.experiment.arrangement {
 
 var written_address: Href? = none
 
-// The setup that the page was opened with.
+// The setup that the address opens.
 pub fn opening_setup() -> Setup {
   experiment = Experiment.from_name(router.query("experiment") else "") else Experiment.gather
   text = router.query("table") else experiment.arrangement
@@ -41,8 +42,39 @@ task follow_changes {
 }
 
 fn update_address() {
-  router.replace(@address)
+  if @written_address != @address { router.replace(@address) }
   @written_address = @address
+}
+
+// Sets up an experiment, as a step for Back unless the table is already that experiment's.
+pub fn step_to(experiment: Experiment) {
+  bench.settle()
+  update_address()
+  is_new_table = @arrangement != experiment.arrangement
+  bench.set_up(experiment)
+  if is_new_table { router.step(@address) } else { update_address() }
+  follow_afresh()
+}
+
+// Two steps can have the same address, so it won't do to wait for that to change.
+task follow_back_and_forward {
+  window.on_popstate(_ => reopen())
+
+  // Back from another page may find this one kept just as it was left.
+  window.on_pageshow(event => if event.persisted { reopen() })
+  await sleep(forever)
+}
+
+fn reopen() {
+  hands.cancel_all()
+  bench.open(opening_setup())
+  follow_afresh()
+}
+
+// A new table's first change doesn't have to wait behind the old table's last.
+fn follow_afresh() {
+  @written_address = @address
+  follow_changes.restart()
 }
 
 pub action copy_link() {

@@ -147,6 +147,25 @@ test "a change just before Back isn't written over the table that Back returns" 
   expect tempos(tab) == "119 121 120 122 118"
 }
 
+test "Forward returns a change that was made just before Back" {
+  tab = open_bench()
+  for label in ["The rebel", "Add a metronome"] { tab.click(label) }
+  tab.back()
+  tab.forward()
+  expect tempos(tab) == "120 121 168 119 120 120"
+}
+
+test "choosing the experiment that a table already matches lights it, and adds no step" {
+  tab = open_bench("/?table=60")
+  experiment = Experiment.all[each(0..Experiment.all.size)]
+  tab.visit("/?table={experiment.arrangement}")
+  tab.click(experiment.title)
+  tab.reload()
+  expect caption(tab) == [experiment.title, experiment.hint()]
+  tab.back()
+  expect tempos(tab) == "60"
+}
+
 // Each piece's tempo or clamp, and how high it stands. That fixes the table, whatever its names.
 fn drawn_table(tab: BrowserTab) -> (List<Text>, List<F64>) {
   ids = tab.texts(css("#stage :is(.serial, .letter)")).map(name => if name.to_int() is none {
