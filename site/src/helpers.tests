@@ -1,5 +1,5 @@
 // Ways to read the page, which the page tests share.
-import test_tabs { BrowserTab, css, open_tab, role }
+import test_tabs { BoundingBox, BrowserTab, css, open_tab, role }
 import ./rules/rig { Tick }
 import ./sound/playback { Cue, Speaker }
 
@@ -83,4 +83,11 @@ pub fn edit_at_random(tab: BrowserTab) {
     _ if index < numbers.size => tab.type("Weight", "{60 + Random.below(141)}")
     else => tab.press_in(css("[aria-label=Selection] .row button"), "enter")
   }
+}
+
+pub fn is_inside(inner: BoundingBox, outer: BoundingBox) -> Bool {
+  outer.x <= inner.x
+    and outer.y <= inner.y
+    and inner.x + inner.width <= outer.x + outer.width
+    and inner.y + inner.height <= outer.y + outer.height
 }

@@ -1,5 +1,5 @@
-import test_tabs { BrowserTab, css, wait }
-import ../helpers { FakeSpeaker, open_bench }
+import test_tabs { BoundingBox, BrowserTab, css, wait }
+import ../helpers { FakeSpeaker, is_inside, open_bench }
 import ../rules/camps { Color }
 import ../sound/playback { Speaker }
 
@@ -36,6 +36,30 @@ test "the headline counts the camps" {
   tab.click(experiment)
   wait(50s)
   expect lines(tab)[0] == headline
+}
+
+const list = "[aria-label=Camps] ul"
+
+fn expect_whole_rows(tab: BrowserTab) {
+  for row in tab.bounding_boxes(css("{list} :is(li, small)")) {
+    expect is_inside(row, tab.bounding_box(css(list)))
+    expect is_inside(row, tab.bounding_box(css("[aria-label=Camps]")))
+  }
+
+  expect not tab.overflows_horizontally(css("html, {list}"))
+}
+
+test "four camps and a loner are all in sight, under a picture that keeps its size" {
+  set_time_limit(120s)
+  tab = open_bench("/?table=[70%2070]%20[110%20110]%20[150%20150]%20[190%20190]%20130")
+  picture = tab.bounding_box(css("#stage"))
+  for label in ["3×", "Start them"] { tab.click(label) }
+  wait(14s)
+  expect lines(tab)[0] == "4 camps" and lines(tab).last() == "9 In no camp"
+  expect_whole_rows(tab)
+  screen = BoundingBox { x: 0.0, y: 0.0, width: 1280.0, height: 800.0 }
+  expect is_inside(tab.bounding_box(css(list)), screen)
+  expect tab.bounding_box(css("#stage")) == picture
 }
 
 test "an arm that ticks later is drawn behind on the dial" {
