@@ -62,6 +62,36 @@ test "four camps and a loner are all in sight, under a picture that keeps its si
   expect tab.bounding_box(css("#stage")) == picture
 }
 
+const screens: List<(Int, Int)> = [(1280, 800), (390, 844), (320, 640), (844, 390), (690, 360)]
+
+test "however twelve metronomes split up, every row is whole and the picture keeps its size" {
+  set_time_limit(180s)
+  sizes = each("2 2 2 2 2 2", "1 2 2 2 2 3", "1 2 3 3 3", "1 2 2 2 5", "1 3 4 4", "2 5 5", "12")
+
+  // Those that are set alike, and flicked at the same moment, keep time even on the bare table.
+  var arrangement = ""
+  for camp, size in sizes.words().list() {
+    arrangement.add("{200 - 15 * camp}%20".repeat(size.to_int() else panic("not a size")))
+  }
+
+  tab = open_bench("/?table={arrangement}")
+  pictures = screens.map(((width, height)) => picture_size(tab, width, height))
+  tab.click("3×")
+  for number in 1..=12 { tab.press_in("Flick metronome {number}", "enter") }
+  wait(2500ms)
+  expect tab.count(css("{list} li")) == sizes.words().list().size
+  for i, (width, height) in screens {
+    expect picture_size(tab, width, height) == pictures[i]
+    expect_whole_rows(tab)
+  }
+}
+
+fn picture_size(tab: BrowserTab, screen_width: Int, screen_height: Int) -> (F64, F64) {
+  tab.resize(screen_width, screen_height)
+  picture = tab.bounding_box(css("#stage"))
+  (picture.width, picture.height)
+}
+
 test "an arm that ticks later is drawn behind on the dial" {
   tab = open_bench()
   tab.press_in("Hold board A", "enter")
