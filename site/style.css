@@ -57,7 +57,7 @@ h1 { margin: 0 auto 0 0; color: #f3e2c0; font-size: 1.55rem; font-weight: 500 }
 
 .panels {
   display: grid;
-  grid-template-columns: 22rem minmax(0, 1fr) 21rem;
+  grid-template-columns: 22rem minmax(0, 1fr) 25rem;
   gap: 0.75rem;
   padding: 0 var(--gutter) 1rem;
 }
@@ -79,7 +79,7 @@ h1 { margin: 0 auto 0 0; color: #f3e2c0; font-size: 1.55rem; font-weight: 500 }
 
 @media (width < 68rem) {
   .experiments { order: 1; width: 100% }
-  .panels { grid-template-columns: repeat(2, minmax(0, 1fr)) }
+  .panels { grid-template-columns: minmax(0, 1fr) minmax(23rem, 1fr) }
   .panel[aria-label="Ticks"] { grid-column: 1 / -1; order: 1 }
 }
 

@@ -41,11 +41,9 @@ test "the headline counts the camps" {
 const list = "[aria-label=Camps] ul"
 
 fn expect_whole_rows(tab: BrowserTab) {
-  for row in tab.bounding_boxes(css("{list} :is(li, small)")) {
-    expect is_inside(row, tab.bounding_box(css(list)))
-    expect is_inside(row, tab.bounding_box(css("[aria-label=Camps]")))
-  }
-
+  box = tab.bounding_box(css(list))
+  expect is_inside(box, tab.bounding_box(css("[aria-label=Camps]")))
+  expect tab.bounding_boxes(css("{list} :is(li, small)")).all(row => is_inside(row, box))
   expect not tab.overflows_horizontally(css("html, {list}"))
 }
 
@@ -80,6 +78,9 @@ test "however twelve metronomes split up, every row is whole and the picture kee
   for number in 1..=12 { tab.press_in("Flick metronome {number}", "enter") }
   wait(2500ms)
   expect tab.count(css("{list} li")) == sizes.words().list().size
+
+  // If the list could scroll, this would cut off its first row.
+  tab.scroll_by(css(list), 0.0, 50.0)
   for i, (width, height) in screens {
     expect picture_size(tab, width, height) == pictures[i]
     expect_whole_rows(tab)
