@@ -65,9 +65,9 @@ test "a phone's buttons stay where they are when the hint changes" {
   tab = open_bench()
   tab.resize(390, 844)
   expect tab.has_text(css(".hint"), "in about half a minute")
-  before = tab.bounding_box("Add a metronome")
+  before = tab.bounding_boxes(css(".toolbar .row"))
   tab.tap("Add a metronome")
-  expect caption(tab) == [own_table] and tab.bounding_box("Add a metronome") == before
+  expect caption(tab) == [own_table] and tab.bounding_boxes(css(".toolbar .row")) == before
 }
 
 fn piece_counts(tab: BrowserTab) -> (Int, Int) {
