@@ -1,7 +1,7 @@
-import test_tabs { BrowserTab, css, wait }
+import test_tabs { BoundingBox, BrowserTab, css, wait }
 import ./rules/rig { Tick }
 import ./helpers {
-  FakeSpeaker, caption, drawn_camps, edit_at_random, lean, open_bench, own_table, select,
+  FakeSpeaker, caption, drawn_camps, edit_at_random, is_inside, lean, open_bench, own_table, select,
 }
 
 with test_tabs, Speaker = FakeSpeaker {}
@@ -95,6 +95,26 @@ test "the page fits a phone and a tablet" {
     tab.resize(width, 800)
     expect not tab.overflows_horizontally(css("html"))
   }
+}
+
+const phone = BoundingBox { x: 0.0, y: 0.0, width: 390.0, height: 844.0 }
+
+test "a phone shows all seven experiments" {
+  tab = open_bench()
+  tab.resize(390, 844)
+  expect tab.bounding_boxes(css(".experiments button")).count(it => is_inside(it, phone)) == 7
+}
+
+test "on a phone, a tap on a button that fits a finger clamps one of the crowd's boards" {
+  tab = open_bench()
+  tab.resize(390, 844)
+  tab.tap("The crowd")
+  button = tab.bounding_box("Hold board B")
+  expect min(button.width, button.height) >= 24.0
+  tab.tap("Hold board B")
+  expect tab.count(css("#board-b .clamp")) == 1 and tab.count(css("#board-a .clamp")) == 0
+  tab.tap("Let go of board B")
+  expect tab.count(css(".clamp")) == 0
 }
 
 test "random use doesn't break the page" {
