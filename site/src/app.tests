@@ -1,4 +1,4 @@
-import test_tabs { BoundingBox, BrowserTab, css, wait }
+import test_tabs { BoundingBox, BrowserTab, css, open_blank_tab, wait }
 import ./rules/rig { Tick }
 import ./helpers {
   FakeSpeaker, caption, drawn_camps, edit_at_random, is_inside, lean, open_bench, own_table, select,
@@ -93,7 +93,7 @@ test "the page fits a phone and a tablet" {
   tab = open_bench("/?experiment=crowd")
   for width in [340, 390, 800] {
     tab.resize(width, 800)
-    expect not tab.overflows_horizontally(css("html"))
+    expect not tab.overflows_horizontally(css("html, .experiments"))
   }
 }
 
@@ -115,6 +115,34 @@ test "on a phone, a tap on a button that fits a finger clamps one of the crowd's
   expect tab.count(css("#board-b .clamp")) == 1 and tab.count(css("#board-a .clamp")) == 0
   tab.tap("Let go of board B")
   expect tab.count(css(".clamp")) == 0
+}
+
+test "on a phone, each board of any table has its own button, in sight and clear of the pieces" {
+  set_time_limit(120s)
+  tab = open_blank_tab()
+  tab.add_touch_screen()
+  tab.resize(390, 844)
+  twelve = "120%20".repeat(12)
+
+  // The smallest, the widest and the tallest, and one that gets a gap in its letters.
+  arrangement = each("[]", "[{twelve}][][][][]", "[[[[[{twelve}]]]]]", "[60[70[80]]][90]")
+  tab.visit("/?table={arrangement}")
+  if arrangement.contains("90") {
+    select(tab, "Board B")
+    tab.press("delete")
+  }
+
+  pieces = tab.bounding_boxes(css("#stage :is(.art, .letter)"))
+  for letter in tab.texts(css("#stage .letter")) {
+    button = tab.bounding_box("Hold board {letter}")
+    expect min(button.width, button.height) >= 24.0 and is_inside(button, phone)
+    expect not pieces.any(it => it.overlaps(button))
+    tab.tap("Hold board {letter}")
+    expect tab.texts(css("[id^=board-]:has(.clamp) .letter")) == [letter]
+    expect is_inside(tab.bounding_box(css("#stage")), phone)
+    tab.tap("Let go of board {letter}")
+    expect tab.count(css(".clamp")) == 0
+  }
 }
 
 test "random use doesn't break the page" {
