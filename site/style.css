@@ -25,7 +25,7 @@ main > header {
 
 h1 { margin: 0 auto 0 0; color: #f3e2c0; font-size: 1.55rem; font-weight: 500 }
 
-.experiments { display: flex; gap: 0.15rem; max-width: 100%; padding: 3px; overflow-x: auto }
+.experiments { display: flex; flex-wrap: wrap; gap: 0.15rem; padding: 3px }
 .experiments button { flex: none }
 .experiments [aria-pressed="true"] { background: #e2b25a26; color: #f5cf86 }
 

@@ -140,6 +140,7 @@ test "on a phone, each board of any table has its own button, in sight and clear
     tab.tap("Hold board {letter}")
     expect tab.texts(css("[id^=board-]:has(.clamp) .letter")) == [letter]
     expect is_inside(tab.bounding_box(css("#stage")), phone)
+    expect is_inside(button, tab.bounding_box(css(".holds")))
     tab.tap("Let go of board {letter}")
     expect tab.count(css(".clamp")) == 0
   }

@@ -314,6 +314,30 @@ test "a board stays held when one of two thumbs lifts, or if the other has tappe
   expect is_held(tab)
 }
 
+test "a phone's Hold button takes a tap while another finger is on the board" {
+  tab = open_bench()
+  tab.resize(390, 844)
+  tab.finger_down(css(stage), 150.0, -50.0)
+  tab.finger_down("Hold board A", 20.0, 15.0, finger: 2)
+  tab.finger_up(finger: 2)
+  tab.finger_up()
+  expect is_held(tab)
+}
+
+test "a phone's Hold button takes a mouse or a key, and ignores a finger that slides off" {
+  tab = open_bench()
+  tab.resize(390, 844)
+  tab.finger_down("Hold board A", 20.0, 15.0)
+  tab.finger_move("Hold board A", 150.0, 15.0)
+  tab.finger_up()
+  expect not is_held(tab)
+  tab.click("Hold board A")
+  tab.press_in("Let go of board A", "enter")
+  expect not is_held(tab)
+  tab.key_down("right")
+  expect is_held(tab)
+}
+
 test "a second finger can't roll a board until the first has lifted, and doesn't jerk it then" {
   tab = open_bench()
   tab.finger_down(css(stage), 150.0, -50.0)

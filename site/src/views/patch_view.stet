@@ -11,6 +11,7 @@ pub view PatchView(patch: Patch) {
       class="handle"
       class.selected={patch.handle is :label(piece) and bench.selected == piece}
       class.label={patch.handle is :label(_)}
+      class.wide-only={patch.handle is :clamp(_)}
       x={@area.left}
       y={@area.top}
       width={@area.width}
@@ -29,7 +30,7 @@ pub view PatchView(patch: Patch) {
   }
 }
 
-fn label(handle: Handle) -> Text? {
+pub fn label(handle: Handle) -> Text? {
   match handle {
     :arm(number) => "Flick metronome {number}"
     :clamp(letter) if bench.world.rig.board(letter)?.is_clamped == true =>

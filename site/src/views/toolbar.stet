@@ -5,9 +5,11 @@ import ../player { Speed }
 import ../sharing
 import ../sound/voices { Voice }
 import ../sound/web_speaker
+import ./hold_buttons { HoldButtons }
 
 pub view Toolbar() {
   <div class="toolbar">
+    <HoldButtons/>
     <div class="row">
       <button class="primary start" on.click={bench.scatter()}>
         if bench.is_at_rest {
