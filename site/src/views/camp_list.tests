@@ -1,4 +1,4 @@
-import test_tabs { BoundingBox, BrowserTab, css, wait }
+import test_tabs { BoundingBox, BrowserTab, css, open_blank_tab, wait }
 import ../helpers { FakeSpeaker, is_inside, open_bench }
 import ../rules/camps { Color }
 import ../sound/playback { Speaker }
@@ -72,7 +72,11 @@ test "however twelve metronomes split up, every row is whole and the picture kee
     arrangement.add("{200 - 15 * camp}%20".repeat(size.to_int() else panic("not a size")))
   }
 
-  tab = open_bench("/?table={arrangement}")
+  // The look's text is larger on a touch screen.
+  tab = open_blank_tab()
+  if each(true, false) { tab.add_touch_screen() }
+  tab.visit("/?table={arrangement}")
+  tab.set_frame_rate(10)
   pictures = screens.map(((width, height)) => picture_size(tab, width, height))
   tab.click("3×")
   for number in 1..=12 { tab.press_in("Flick metronome {number}", "enter") }
