@@ -16,11 +16,12 @@ li {
   margin: 0;
   padding-left: 0.55rem;
   border-left: 4px solid #ffffff2e;
+  font-size: 0.875rem;
   line-height: 1.3;
 }
 
 li + li { margin-top: 0.25rem }
-small { color: var(--muted-foreground) }
+small { color: var(--muted-foreground); font-size: 0.8125rem }
 .explanation { padding: 0; border: 0; color: var(--muted-foreground); font-size: 0.82rem }
 
 /* On a phone more rows wrap, and the list can grow without moving the table. */
