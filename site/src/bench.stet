@@ -2,6 +2,7 @@
 import extra/undo
 import ./rules/arrange
 import ./rules/experiments { Experiment }
+import ./rules/holds { keeps_holds }
 import ./rules/layout { Layout }
 import ./rules/notation
 import ./rules/pieces { Piece }
@@ -40,7 +41,12 @@ pub fn select(piece: Piece?) {
 }
 
 pub fn resume() { @is_paused = false }
-pub fn toggle_pause() { @is_paused = not @is_paused }
+
+pub fn toggle_pause() {
+  claim keeps_holds(old @world.rig, @world.rig)
+
+  @is_paused = not @is_paused
+}
 
 pub fn scatter() {
   Speaker.wake()
@@ -49,6 +55,8 @@ pub fn scatter() {
 }
 
 pub fn stop_all() {
+  claim keeps_holds(old @world.rig, @world.rig)
+
   resume()
   @world.stop_all()
 }

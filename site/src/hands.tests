@@ -228,6 +228,24 @@ test "a finger holds its board until it lifts, whatever else is done" {
   expect not is_held(tab)
 }
 
+// Even a selection puts the hold in `bench.settled`, which would hide a slip back to that.
+test "a finger holds its board through a command that's the very first thing done" {
+  set_time_limit(120s)
+  tab = open_bench()
+  tab.click("Start them")
+  wait(3s)
+  tab.finger_down(css(stage), 150.0, -50.0)
+  match each("x", "s", "p", "m", "ctrl+z", "Stop all", "Scatter", "Pause", "Copy a link") {
+    label if label[0] is 'A'..='Z' => tab.press_in(label, "enter")
+    key => tab.press(key)
+  }
+
+  wait(500ms)
+  expect is_held(tab)
+  tab.finger_up()
+  expect not is_held(tab)
+}
+
 test "a clamp holds its board until it's taken off, whatever else is done" {
   set_time_limit(120s)
   tab = open_bench()
