@@ -109,17 +109,18 @@ and nothing but a step moves a board (`rules/board.stet`).
 The rest is proved of clamps and of fingers on planks, and not of carrying. A press on a plank holds
 that board, and a tap on its button turns its clamp on or off. No gesture ends any hold but that of
 its own handle (`rules/gesture.stet`). Adding, moving or removing a piece lets go of no board that
-remains (`rules/arrange.stet`). Nor does Scatter or the passing of time, and going back to an
-earlier arrangement leaves each hand on its board (`rules/world.stet`). The compiler checks that a
-board is let go only by a gesture's end, and unclamped only by a tap, by going back or by reading a
-table.
+remains (`rules/arrange.stet`). Nor does scattering the arms or the passing of time, and Undo's
+restoring of an arrangement leaves each hand on its board (`rules/world.stet`). The Stop all and
+Pause commands keep every hold (`bench.stet`). The compiler checks that a board is let go only by a
+gesture's end, and unclamped only by a tap, by Undo or by reading a table.
 
 **Only tested.** A pointer or a key makes the right press or tap, each finger ends only its own
 gesture, a board waits for its last finger, and Undo goes back to the right arrangement. Other code
 could still swap a held board for another, so a test holds a board through thirteen kinds of
-meddling. A still finger doesn't count as a drag, even when the picture is rescaled, and influence
-does pass through a board that isn't held. Metronomes that are cut off keep their color until
-they've drifted apart.
+meddling. Another gives Scatter, Stop all or Pause as the very first thing after the finger lands. A
+still finger doesn't count as a drag, even when the picture is rescaled, and influence does pass
+through a board that isn't held. Metronomes that are cut off keep their color until they've drifted
+apart.
 
 ### Trying an experiment never costs you your table
 
@@ -141,14 +142,18 @@ behind, and that a repeating key doesn't flood it.
 The physics is a toy, with heavier weights than real metronomes have, so that they agree in about 20
 seconds. It's tested that a metronome on the table ticks at its marked tempo, and that each
 experiment does what its hint says from several random starts. About one start in 25 of the first
-takes longer than its half minute. Gestures, Stop all, Undo, links and the panels' figures are
+takes longer than half a minute. Gestures, Stop all, Undo, links, hints and the panels' figures are
 tested too.
+
+So is the layout. At 1280 by 800 and on a phone, all six possible rows of camps show whole, and the
+picture keeps its size as they come and go. At 390 by 844, all seven experiments are in sight, and
+each board has a Hold button that's at least 24 pixels each way and covers no piece.
 
 ## The code
 
 In site/src, rules/ has the physics, the camps, the layout and the gestures, with no vars or views.
 sound/ makes and schedules the ticks, and views/ draws. The files beside them hold the page's state.
-test/ has the scripts that listen to the built page and come Back to it from another, which need node
+test/ has the scripts that listen to the built page and come Back to it from another. They need node
 and Chromium on the PATH.
 
 The page uses Stet's look, icons, dialog, toasts, tooltips, shortcuts and undo. It leaves out:
