@@ -146,6 +146,14 @@ test "on a phone, each board of any table has its own button, in sight and clear
   }
 }
 
+test "a board has one Hold button, which is in the picture on any screen but a phone's" {
+  tab = open_bench()
+  width = each(390, 1280)
+  tab.resize(width, 800)
+  expect tab.is_visible(css(".holds button")) == (width == 390)
+  expect tab.is_visible(css("#stage [aria-label='Hold board A']")) == (width == 1280)
+}
+
 test "random use doesn't break the page" {
   set_time_limit(180s)
   open_bench().run_random_steps(60)
