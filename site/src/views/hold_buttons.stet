@@ -5,10 +5,12 @@ import ../rules/board { Board }
 import ./patch_view
 
 pub view HoldButtons() {
-  <div class="holds narrow-only">
-    for board in bench.world.rig.boards.sorted_by(it => Int(it.letter)) {
-      <HoldButton board={board}/>
-    }
+  <div class="narrow-only">
+    <div class="holds">
+      for board in bench.world.rig.boards.sorted_by(it => Int(it.letter)) {
+        <HoldButton board={board}/>
+      }
+    </div>
   </div>
 }
 
