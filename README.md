@@ -16,8 +16,8 @@ It's written in Stet, whose pages are experimental. This one has only been tried
 Press **Start them**, or choose one of the seven experiments along the top.
 
 - Tap an arm to flick it, or drag it sideways and let go. Drag up or down to slide its weight.
-- Press a board to hold it, and drag to roll it. **Hold** clamps it until you let it go. On a phone,
-  each board has a larger Hold button just below the picture.
+- Press a board to hold it, and drag to roll it. **Hold** clamps it until you let it go. On a narrow
+  screen, each board has a larger Hold button just below the picture.
 - Drag a number or a letter to carry its metronome or board, even onto another board. Tap one for
   controls that also work from the keyboard.
 - Without a mouse, tab to an arm or a board, and keep ← or → down to pull it aside.
