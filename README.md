@@ -40,6 +40,36 @@ Press **Start them**, or choose one of the seven experiments along the top.
 A stopped metronome can be woken by the board under it, so **Stop all** catches the boards too. An
 arm in your fingers stays there through a Scatter, a Stop or a flick. A hidden tab is paused.
 
+## Trials
+
+A trial times how long a table takes to agree, with the luck held fixed. Run one, change one thing,
+and run another.
+
+- **Start** is a whole number from 1 to 9999, and the dice draw a different one. With an arm's place
+  from left to right, it fixes how far through its cycle that arm waits. A bad entry leaves it as it
+  was, and a link with a bad one opens with 1. The page says so for both. The address carries it,
+  unless it's 1. Changing it is no step for Undo or Back. Experiments and Undo keep it, and Back and
+  Forward return it with their table.
+- **Run trial**, or `R`, ends any pause, puts every arm and board at rest in its middle, clears the
+  colors and the roll, and lets the arms go. Clamps stay on, and pieces keep their names. A running
+  trial begins again. It's refused, with the reason, if there are fewer than two metronomes, or
+  while a finger, the mouse or an arrow key is down on a piece, or a pointer is on the Weight slider.
+- **The clock** is the table's, and the trial is judged at each tenth of a second. Once all have
+  shared one color for five seconds running, it's "In step at" the time when those seconds began.
+  If they aren't over by 120 seconds, it's "Not in step", with the sizes of the camps at that moment.
+  The result stays in the clock's place until the next trial, and the metronomes tick on.
+- Whatever disturbs an arm or a board, or changes the table, ends a running trial as **Interrupted**,
+  with no result, even in a pause. That includes Scatter, Stop all, Undo, experiments, Back and
+  Forward. Selecting, Pause, a hidden tab, the speed, the voice, Mute and the Start number don't,
+  and nor does an Undo with nothing to take back.
+- **The notebook** keeps the last twenty results, newest first, and you can delete any. A row draws
+  each board as a box round what stands on it, with a lock for a clamp. The longest time in the
+  notebook has a full bar, and the rest are in proportion. Where a row differs from the next older
+  one only in weights, clamps or start, those are marked. The browser keeps it, for all its tabs,
+  and it's no part of a link. If the browser won't, the page says so, and it lasts until a reload.
+- **Run again** brings back a row's table, hint and start, and runs the trial. For Undo and Back,
+  it's like choosing an experiment. If it's refused, nothing changes.
+
 ## The rules
 
 The proofs are about calls that return, and none says what a view draws. Where the compiler checks
