@@ -38,8 +38,8 @@ pub fn Board.new(letter: Letter, place: Place = Place {}, position: F64 = 0.0) -
   Board { letter, place, motion: Motion { position } }
 }
 
-// What the pieces that stand on a board add up to.
-pub data Load { force: F64 = 0.0, mass: F64 = 0.0 }
+// What one piece, which stands at `rank`, puts on a board, or what all of them add up to.
+pub data Load { force: F64 = 0.0, mass: F64 = 0.0, rank: Int = 0 }
 
 pub fn Board.is_held(self) -> Bool {
   // The proof of isolation only covers the boards that this picks out.
@@ -79,7 +79,7 @@ pub fn Board.stepped(self, below: Motion, load: Load) -> Board {
 
 pub fn Board.load_on(self, below: Board) -> Load {
   if @place.support() != below.letter { return Load {} }
-  Load { force: pull(@motion, below.motion), mass: can_inertia }
+  Load { force: pull(@motion, below.motion), mass: can_inertia, rank: @place.rank }
 }
 
 // The cans on the table are empty, so that the lowest board rolls easily.

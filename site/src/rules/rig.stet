@@ -54,14 +54,20 @@ fn Rig.load_on(self, board: Board) -> Load {
 
 fn Metronome.load_on(self, below: Board) -> Load {
   if @place.support() != below.letter { return Load {} }
-  Load { force: @arm.recoil, mass: 1.0 }
+  Load { force: @arm.recoil, mass: 1.0, rank: @place.rank }
 }
 
 fn total(metronomes: [Load], boards: [Load]) -> Load {
   Load {
-    force: metronomes.sum(load => load.force) + boards.sum(load => load.force),
+    force: force_of(metronomes) + force_of(boards),
     mass: metronomes.sum(load => load.mass) + boards.sum(load => load.mass),
   }
+}
+
+// A sum's rounding depends on its order. Going from left to right makes a table move in the same
+// way however it was built.
+fn force_of(loads: [Load]) -> F64 {
+  loads.filter(load => load.mass > 0.0).sorted_by(load => load.rank).sum(load => load.force)
 }
 
 // The ticks of the step that has just been taken.

@@ -1,3 +1,5 @@
+import ./notation
+
 fn run(edit rig: Rig, seconds: Int) -> List<Tick> {
   var ticks = List<Tick>()
   for step in 1..=seconds * 1000 / step_ms {
@@ -78,4 +80,13 @@ test "yanking a board doesn't throw off the one above it" {
     rig = rig.stepped()
     expect rig.boards[1].motion.position.abs() <= 0.45
   }
+}
+
+test "a table moves in just the same way, whichever of its pieces were added first" {
+  var rig = notation.read("[119 [121 90 150] 120 [122] 118 [160]]") else panic("not an arrangement")
+  for i, edit it in rig.metronomes { it.arm = Arm(angle: 0.6 - 0.15 * F64(i)) }
+  var other = Rig { metronomes: rig.metronomes.reversed(), boards: rig.boards.reversed() }
+  _ = run(edit rig, 2)
+  _ = run(edit other, 2)
+  expect rig.metronomes == other.metronomes.reversed() and rig.boards == other.boards.reversed()
 }
