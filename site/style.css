@@ -11,7 +11,7 @@ body { background: #16120e }
 
 main {
   display: grid;
-  grid-template: auto minmax(min(22rem, 72dvh), 1fr) auto auto / minmax(0, 1fr);
+  grid-template: auto minmax(min(22rem, 72dvh), 1fr) auto auto auto / minmax(0, 1fr);
   min-height: 100dvh;
 }
 
@@ -84,7 +84,7 @@ h1 { margin: 0 auto 0 0; color: #f3e2c0; font-size: 1.55rem; font-weight: 500 }
 }
 
 @media (width < 42rem) {
-  main { grid-template-rows: auto auto auto 1fr }
+  main { grid-template-rows: auto auto auto auto 1fr }
 
   /* Adding a piece can shorten the hint, which mustn't move the button that's being tapped. */
   .hint { box-sizing: content-box; min-height: 3lh; font-size: 1rem }

@@ -22,6 +22,7 @@ import ./views/inspector { Inspector }
 import ./views/stage { Stage }
 import ./views/tick_roll { TickRoll }
 import ./views/toolbar { Toolbar }
+import ./views/trial_controls { TrialControls }
 
 with Speaker = WebSpeaker {}
 
@@ -82,6 +83,7 @@ view Page() {
       <Stage/>
     </section>
     <Toolbar/>
+    <TrialControls/>
     <div class="panels">
       <Inspector/>
       <TickRoll/>

@@ -35,6 +35,11 @@ pub fn foot(tab: BrowserTab, id: Str) -> (F64, F64) {
 
 pub fn select(tab: BrowserTab, piece: Str) { tab.press_in(role(:button, piece), "enter") }
 
+pub fn type_start(tab: BrowserTab, text: Str) {
+  tab.type("Start", text)
+  tab.press("enter")
+}
+
 // The tempos that are written on the metronomes, from left to right.
 pub fn tempos(tab: BrowserTab) -> Text { tab.texts(css("#stage .tempo")).join(" ") }
 

@@ -1,5 +1,5 @@
-// Keeps the arrangement in the page's address, so that it survives a reload and can be sent to a
-// friend. Each table that an experiment replaces is left in the browser's history.
+// Keeps the arrangement and the start in the page's address, so that they survive a reload and can
+// be sent to a friend. Each table that an experiment replaces is left in the browser's history.
 import browser
 import router
 import widgets/toasts
@@ -7,14 +7,19 @@ import ./bench { Setup }
 import ./hands
 import ./rules/experiments { Experiment }
 import ./rules/notation
+import ./rules/trial { Start, first_start, last_start }
+import ./trials
 
 live arrangement = notation.write(bench.settled.rig)
 
-live address: Href = if @arrangement != bench.experiment.arrangement {
+live table_address: Href = if @arrangement != bench.experiment.arrangement {
   "?experiment={bench.experiment.name}&table={@arrangement}"
 } else {
   "?experiment={bench.experiment.name}"
 }
+
+live address: Href =
+  if trials.start == first_start { @table_address } else { "{@table_address}&start={trials.start}" }
 
 var written_address: Href? = none
 
@@ -25,9 +30,18 @@ pub fn opening_setup() -> Setup {
   Setup { experiment, rig: notation.read(text) else experiment.rig() }
 }
 
+pub fn opening_start() -> Start { trial.read_start(router.query("start") else "") else first_start }
+
 task report_broken_link {
   if router.query("table") is some(text) and notation.read(text) is none {
     toasts.show("That link's table couldn't be read, so here is a fresh one.", kind: :warning)
+  }
+
+  if router.query("start") is some(text) and trial.read_start(text) is none {
+    toasts.show(
+      "That link's start isn't a whole number from 1 to {last_start}, so it's {first_start}.",
+      kind: :warning,
+    )
   }
 }
 
@@ -68,6 +82,7 @@ task follow_back_and_forward {
 fn reopen() {
   hands.cancel_all()
   bench.open(opening_setup())
+  trials.set_start(opening_start())
   follow_afresh()
 }
 
