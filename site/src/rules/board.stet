@@ -77,6 +77,9 @@ pub fn Board.stepped(self, below: Motion, load: Load) -> Board {
   Board { ..self, motion }
 }
 
+// The board at rest in its middle, as a trial begins.
+pub fn Board.centered(self) -> Board { Board { ..self, motion: Motion {} } }
+
 pub fn Board.load_on(self, below: Board) -> Load {
   if @place.support() != below.letter { return Load {} }
   Load { force: pull(@motion, below.motion), mass: can_inertia, rank: @place.rank }

@@ -53,7 +53,7 @@ pub fn Camps.hear(edit self, ticks: [Tick], now: Int) {
   claim @timing.heard == old @timing.heard + ticks
 
   @timing.hear(ticks, now)
-  @members = regrouped(@timing, @members)
+  @members = regrouped(@timing, @members, seniors_first(@members))
 }
 
 pub fn Camps.forget(edit self, number: Number) {
@@ -61,16 +61,23 @@ pub fn Camps.forget(edit self, number: Number) {
   claim @timing.track(number).is_empty()
 
   @timing.forget(number)
-  @members = regrouped(@timing, @members)
+  @members = regrouped(@timing, @members, seniors_first(@members))
 }
+
+// Sorts the metronomes into camps again, taking them in this order.
+pub fn Camps.regroup(edit self, order: [Number]) { @members = regrouped(@timing, @members, order) }
 
 // The largest group chooses first, and keeps the color that most of its members already had. A new
 // camp takes a color that nobody was wearing.
-fn regrouped(timing: Timing, before: Map<Color, List<Number>>) -> Map<Color, List<Number>> {
+fn regrouped(
+  timing: Timing,
+  before: Map<Color, List<Number>>,
+  order: [Number],
+) -> Map<Color, List<Number>> {
   claim every _, camp in result { are_all_close(timing, camp) }
 
   var camps = Map<Color, List<Number>>()
-  for group in groups(timing, seniors_first(before)).sorted_by(it => -it.size) {
+  for group in groups(timing, order).sorted_by(it => -it.size) {
     if group.size < 2 { continue }
     free = Color.all.filter(it => not camps.has(it))
     color = free.min_by(it => (-wearers(before, it, group), before.has(it)))

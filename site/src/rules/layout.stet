@@ -2,7 +2,7 @@
 // downward. A board is as long as it needs to be for what stands on it.
 import ./arm { Tempo, fastest, slowest }
 import ./arrange
-import ./pieces { Letter, Piece }
+import ./pieces { Letter, Number, Piece }
 import ./rig { Rig }
 
 pub const metronome_width = 122.0
@@ -61,6 +61,11 @@ pub fn Layout.of(rig: Rig) -> Layout {
 }
 
 pub fn Layout.stand(self, piece: Piece) -> Stand? { @stands.first_where(it => it.piece == piece) }
+
+// The metronomes, from left to right.
+pub fn Layout.numbers(self) -> List<Number> {
+  @stands.filter_map(it => if it.piece is :metronome(number) { some(number) } else { none })
+}
 
 // `middle` is where the middle of the base would be if it hadn't rolled.
 fn lay_row(edit stands: List<Stand>, rig: Rig, base: Letter?, middle: Point) {

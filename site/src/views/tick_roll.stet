@@ -5,11 +5,7 @@ import ../rules/pieces { Number }
 import ../rules/world { marks_kept_ms }
 
 pub view TickRoll() {
-  live rows: List<Number> = bench.layout.stands.filter_map(it => if it.piece is :metronome(number) {
-    some(number)
-  } else {
-    none
-  })
+  live rows = bench.layout.numbers()
 
   <section class="panel" aria-label="Ticks">
     <header><h2>"Every tick"</h2><small class="muted">"Those in step line up"</small></header>
