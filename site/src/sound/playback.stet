@@ -17,6 +17,11 @@ pub port Speaker {
 // The steps that end at a time on the page's clock, where `speed` is 1 for real time.
 pub data Frame { steps: Size, ends_at: F64, speed: F64 }
 
+// The part of a frame that has just its first steps.
+pub fn Frame.first(self, steps: Size) -> Frame {
+  Frame { steps, ends_at: @ends_at - F64((@steps - steps) * step_ms) / @speed, speed: @speed }
+}
+
 pub fn run_aloud(edit world: World, frame: Frame, voice: Voice) {
   // The speaker gets one tick for each kick, in order, and no others.
   claim Speaker.play.calls.map(call => cause(call.args.tick))
