@@ -1,5 +1,6 @@
-// The page's state: the world that's running, the piece that's selected, and the steps to undo.
+// The page's state: the world and its trial, the piece that's selected, and the steps to undo.
 import extra/undo
+import ./lab { Finding, Lab }
 import ./rules/arrange
 import ./rules/experiments { Experiment }
 import ./rules/holds { keeps_holds }
@@ -7,6 +8,7 @@ import ./rules/layout { Layout }
 import ./rules/notation
 import ./rules/pieces { Piece }
 import ./rules/rig { Rig }
+import ./rules/trial { Start }
 import ./rules/world { World }
 import ./sharing
 import ./sound/playback { Frame, Speaker }
@@ -19,12 +21,14 @@ pub data Setup { experiment: Experiment, rig: Rig, generation: Int = 0 }
 pub var settled = sharing.opening_setup()
 
 pub var experiment = @settled.experiment
-pub var world = World { rig: @settled.rig }
 pub var selected: Piece? = none
 pub var is_paused = false
+var lab = Lab(@settled.rig)
 var generation = 0
 var history = undo.History<Setup>.new(max_steps: 100)
 
+pub live world = @lab.world
+pub live progress = @lab.progress
 pub live layout = Layout.of(@world.rig)
 pub live can_undo = @history.can_undo()
 pub live lit_experiment = if @experiment.describes(@settled.rig) { some(@experiment) } else { none }
@@ -32,7 +36,7 @@ pub live lit_experiment = if @experiment.describes(@settled.rig) { some(@experim
 pub live is_at_rest =
   @world.rig.metronomes.all(it => it.arm.grip is none and not it.arm.is_swinging(it.tempo))
 
-pub fn advance(frame: Frame, voice: Voice) { playback.run_aloud(edit @world, frame, voice) }
+pub fn advance(frame: Frame, voice: Voice) -> Finding? { @lab.advance(frame, voice) }
 
 pub fn select(piece: Piece?) {
   // A slider that's taken away in the middle of a drag never reports its end.
@@ -51,19 +55,25 @@ pub fn toggle_pause() {
 pub fn scatter() {
   Speaker.wake()
   resume()
-  @world.scatter(Random.below(1_000_000_000))
+  @lab.disturb(it => it.scatter(Random.below(1_000_000_000)))
+}
+
+pub fn begin_trial(start: Start) {
+  Speaker.wake()
+  resume()
+  @lab.begin_trial(start)
 }
 
 pub fn stop_all() {
   claim keeps_holds(old @world.rig, @world.rig)
 
   resume()
-  @world.stop_all()
+  @lab.disturb(it => it.stop_all())
 }
 
 // Makes part of a change, such as one move of a drag. `settle` finishes it, and so does the
 // start of any other change.
-pub fn change<T>(make_change: fn(edit Rig) -> T) -> T { make_change(edit @world.rig) }
+pub fn change<T>(make_change: fn(edit Rig) -> T) -> T { @lab.touch(make_change) }
 
 pub fn rearrange(make_change: fn(edit Rig)) {
   settle()
@@ -84,7 +94,7 @@ fn arrangement(rig: Rig) -> (Text, List<Piece>) {
 
 fn tidy_up() {
   @settled = Setup { experiment: @experiment, rig: @world.rig, generation: @generation }
-  @world.forget_the_missing()
+  @lab.forget_the_missing()
   if @selected is some(piece) and arrange.place_of(@world.rig, piece) is none { @selected = none }
 }
 
@@ -92,7 +102,7 @@ pub fn set_up(experiment: Experiment) {
   settle()
   @experiment = experiment
   @generation += 1
-  @world = World { rig: experiment.rig() }
+  @lab.disturb(it => it = World { rig: experiment.rig() })
   @selected = none
   settle()
   scatter()
@@ -105,7 +115,7 @@ pub fn open(setup: Setup) {
   claim @world.camps.timing.heard.is_empty() and @world.marks.is_empty()
 
   @experiment = setup.experiment
-  @world = World { rig: setup.rig }
+  @lab.disturb(it => it = World { rig: setup.rig })
   @selected = none
   @history.clear()
   resume()
@@ -116,10 +126,10 @@ pub fn go_back() {
   settle()
   if not @history.undo(edit @settled) { return }
   @experiment = @settled.experiment
-  @world.restore(@settled.rig)
+  @lab.disturb(it => it.restore(@settled.rig))
   if @generation != @settled.generation {
     @generation = @settled.generation
-    @world = World { rig: @world.rig }
+    @lab.disturb(it => it = World { rig: it.rig })
     scatter()
   }
 

@@ -1,5 +1,5 @@
 // Ways to read the page, which the page tests share.
-import test_tabs { BoundingBox, BrowserTab, css, open_tab, role }
+import test_tabs { BoundingBox, BrowserTab, css, open_tab, role, wait }
 import ./rules/rig { Tick }
 import ./sound/playback { Cue, Speaker }
 
@@ -38,6 +38,20 @@ pub fn select(tab: BrowserTab, piece: Str) { tab.press_in(role(:button, piece), 
 pub fn type_start(tab: BrowserTab, text: Str) {
   tab.type("Start", text)
   tab.press("enter")
+}
+
+// What the trial's clock shows, or the result in its place.
+pub fn clock(tab: BrowserTab) -> Text { tab.texts(css(".clock")).join("") }
+
+pub const no_trial = "Time how long they take to agree."
+
+pub fn is_running(tab: BrowserTab) -> Bool { tab.count(css("[role=timer]")) == 1 }
+
+// Waits for a running trial to end, and returns what the page then says.
+pub fn ending(tab: BrowserTab) -> Text {
+  expect is_running(tab)
+  while is_running(tab) { wait(500ms) }
+  clock(tab)
 }
 
 // The tempos that are written on the metronomes, from left to right.

@@ -30,6 +30,6 @@ task run {
     last_frame = now
     steps = (owed_ms / F64(step_ms)).floor().to_int_clamped(0, 1000)
     owed_ms -= F64(steps * step_ms)
-    bench.advance(Frame { steps, ends_at: now - owed_ms / factor, speed: factor }, @voice)
+    _ = bench.advance(Frame { steps, ends_at: now - owed_ms / factor, speed: factor }, @voice)
   }
 }

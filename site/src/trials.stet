@@ -1,5 +1,6 @@
-// The Start number.
+// The Start number, and the running of trials.
 import widgets/toasts
+import ./bench
 import ./rules/trial { Start, last_start }
 import ./sharing
 
@@ -18,3 +19,5 @@ pub fn enter_start(text: Str) {
 pub fn draw_start() {
   @start = trial.other_start(@start, Random.below(last_start - 1))
 }
+
+pub fn run() { bench.begin_trial(@start) }

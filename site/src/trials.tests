@@ -1,5 +1,9 @@
-import test_tabs { BrowserTab, wait }
-import ./helpers { FakeSpeaker, type_start, open_bench, tempos }
+import test_tabs { BrowserTab, css, wait }
+import ./helpers {
+  FakeSpeaker, clock, drag_from, drawn_camps, ending, foot, is_running, lean, no_trial, open_bench,
+  select, stage, tempos, type_start,
+}
+import ./rules/rig { Tick }
 import ./sound/playback { Speaker }
 
 with test_tabs, Speaker = FakeSpeaker {}
@@ -19,7 +23,7 @@ test "a link opens at rest with its start, or else with 1, and says so if its ow
   tab = open_bench("/?table=90%20150&{query}")
   wait(1s)
   expect tab.value("Start") == shown and tab.is_visible(bad_link) == is_bad
-  expect tempos(tab) == "90 150" and Speaker.play.calls.is_empty()
+  expect tempos(tab) == "90 150" and Speaker.play.calls.is_empty() and clock(tab) == no_trial
 }
 
 test "a bad entry leaves the start as it was" {
@@ -71,4 +75,135 @@ test "an experiment and Undo keep the start, and Back and Forward return it with
   expect table_and_start(tab) == ("60", "7")
   tab.forward()
   expect table_and_start(tab) == ("120 121 168 119 120", "8")
+}
+
+// A tick's time since the trial began, its place from the left, and whether it's to the right.
+type Heard = (Int, Int, Bool)
+
+// The result of a trial that ends in step, and every tick up to it.
+fn whole_trial(tab: BrowserTab, meanwhile: fn()) -> (Text, List<Heard>) {
+  earlier = Speaker.play.calls.size
+  tab.click("Run trial")
+  meanwhile()
+  said = ending(tab)
+  time = said.strip_prefix("In step at ")?.strip_suffix(" s")?.to_float() else panic("not in step")
+  row = tab.texts(css("#stage .serial"))
+  ticks = Speaker.play.calls[earlier..].map(call => call.args.tick)
+  heard = ticks
+    .filter(it => F64(it.at) <= (time + 5.0) * 1000.0)
+    .map(it => (it.at, row.find("{it.number}") else panic("no place"), it.side == :right))
+  (said, heard.sorted())
+}
+
+test "the result replaces the clock five seconds after the time that it gives, and they tick on" {
+  tab = open_bench()
+  type_start(tab, "7")
+  tab.click("Run trial")
+  var shown = List<Text>()
+  while is_running(tab) {
+    shown.push(clock(tab))
+    wait(100ms)
+  }
+
+  expect shown.size < 600
+  expect shown.all(text => text == trial.seconds(shown.find(text) else 0))
+  expect clock(tab) == "In step at {trial.seconds(shown.size - 50)}"
+  (said, heard) = (clock(tab), Speaker.play.calls.size)
+  wait(2s)
+  expect Speaker.play.calls.size >= heard + 20 and drawn_camps(tab) == [[1, 2, 3, 4, 5]]
+  expect clock(tab) == said
+}
+
+test "a trial repeats after a flick and a roll, at 3×, muted and with a pause in it" {
+  set_time_limit(120s)
+  tab = open_bench("/?start=7")
+  first = whole_trial(tab, () => {})
+  tab.click("Flick metronome 2")
+  drag_from(tab, (150.0, -50.0), (170.0, -50.0))
+  wait(500ms)
+  tab.pointer_up()
+  for label in ["3×", "Mute"] { tab.click(label) }
+  second = whole_trial(
+    tab,
+    () => for _ in 0..2 {
+      wait(1s)
+      tab.click("Pause")
+    },
+  )
+
+  expect second == first and first.1.size > 50
+}
+
+test "a trial repeats at 12 and at 144 frames a second" {
+  set_time_limit(120s)
+  tab = open_bench("/?start=7")
+  tab.set_frame_rate(12)
+  first = whole_trial(tab, () => {})
+  tab.set_frame_rate(144)
+  tab.click("3×")
+  expect whole_trial(tab, () => {}) == first
+}
+
+test "a table that was built by hand repeats from its link, where the pieces have other names" {
+  set_time_limit(120s)
+  tab = open_bench("/?table=[[121%20122%20121]%20[119%20118%20119]]&start=42")
+  tab.click("3×")
+  drag_from(tab, (-410.0, -116.0), (450.0, -116.0))
+  tab.pointer_up()
+  expect tempos(tab) == "119 118 119 121 122 121"
+  first = whole_trial(tab, () => {})
+  expect tab.texts(css("#stage :is(.serial, .letter)")).join("") == "AC456B123"
+  tab.click("Copy a link")
+  other = open_bench("/?{tab.copied()?.cut('?').1 else panic("nothing was copied")}")
+  tab.close()
+  expect other.texts(css("#stage :is(.serial, .letter)")).join("") == "AB123C456"
+  expect whole_trial(other, () => {}) == first
+}
+
+test "in a trial, nothing passes a clamped board, and another start gives other ticks" {
+  set_time_limit(120s)
+  tab = open_bench("/?table=[!120%20[121%20122]]&start=5")
+  tab.click("3×")
+  first = upper_ticks(tab)
+  select(tab, "Metronome 1")
+  tab.type("Weight", "190")
+  expect upper_ticks(tab) == first and first.size > 100
+  type_start(tab, "6")
+  expect upper_ticks(tab) != first
+}
+
+// The ticks of all but metronome 1, in the first 30 seconds of a trial at 3×.
+fn upper_ticks(tab: BrowserTab) -> List<Tick> {
+  earlier = Speaker.play.calls.size
+  tab.click("Run trial")
+  wait(10500ms)
+  ticks = Speaker.play.calls[earlier..].map(call => call.args.tick)
+  ticks.filter(it => it.number != 1 and it.at <= 30_000)
+}
+
+test "a trial ends a pause, clears the table's motion and colors, and begins again if it's running" {
+  tab = open_bench()
+  tab.click("3×")
+  tab.press("r")
+  while drawn_camps(tab).is_empty() { wait(200ms) }
+  for label in ["Hold board A", "Pause"] { tab.press_in(label, "enter") }
+  expect foot(tab, "board-a") != (0.0, 0.0)
+  for _ in 0..2 {
+    expect tab.count(css(".marks")) > 0
+    tab.press("r")
+    expect clock(tab) == "0.0 s" and tab.attribute("Pause", "aria-pressed") == "false"
+    expect foot(tab, "board-a") == (0.0, 0.0) and tab.is_visible("Let go of board A")
+    expect [1, 2, 3, 4, 5].all(number => lean(tab, number) == 0.0)
+    expect drawn_camps(tab).is_empty() and tab.count(css(".marks")) == 0
+    wait(1s)
+  }
+}
+
+test "Start them, Scatter and the experiments begin no trial" {
+  tab = open_bench()
+  for label in ["Start them", "Scatter", "The tower"] {
+    tab.click(label)
+    wait(1s)
+    expect clock(tab) == no_trial
+  }
 }

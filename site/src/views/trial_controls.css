@@ -2,3 +2,8 @@
 .row { --gap: 0.4rem }
 label { display: flex; align-items: center; gap: 0.5rem }
 input { width: 4.2rem }
+
+/* It keeps its size whatever it says, so that nothing moves as a trial ends. */
+.clock { flex: 1 0 100%; height: 2rem; line-height: 2rem; white-space: nowrap }
+b { color: #f5cf86; font-size: 1.3rem; font-weight: 500; font-variant-numeric: tabular-nums }
+small { color: var(--muted-foreground); font-size: 0.8125rem }

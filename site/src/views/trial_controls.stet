@@ -1,9 +1,12 @@
 import icons { Icon }
+import ../bench
+import ../rules/trial
 import ../trials
 
 pub view TrialControls() {
   <section class="trial" aria-label="Trial">
     <div class="row">
+      <button on.click={trials.run()}><Icon name={icons.timer}/>"Run trial"</button>
       <label>
         "Start"
         <input
@@ -22,5 +25,24 @@ pub view TrialControls() {
         <Icon name={icons.dices}/>
       </button>
     </div>
+    <TrialClock/>
   </section>
+}
+
+// A screen reader is told how a trial ends, and not every tenth of it.
+view TrialClock() {
+  <div class="clock">
+    if bench.progress is :running(it) { <b role="timer">{trial.seconds(it.tenths)}</b> }
+    <span role="status">
+      match bench.progress {
+        :not_begun => <small>"Time how long they take to agree."</small>
+        :running(_) => {}
+        :interrupted => <b>"Interrupted"</b>
+        :finished(outcome) => {
+          <b>{outcome.headline()}</b>
+          if outcome is :not_in_step(sizes) { " " <small>{trial.describe_camps(sizes)}</small> }
+        }
+      }
+    </span>
+  </div>
 }
