@@ -57,7 +57,11 @@ claim never uses router.push
 view Page() {
   <main
     class="dark"
-    on.pointerup={Speaker.wake()}
+    on.pointerup={
+      Speaker.wake()
+      hands.leave_slider(event.id)
+    }
+    on.pointercancel={hands.leave_slider(event.id)}
     on.keydown={
       Speaker.wake()
       commands.hear(event)

@@ -22,6 +22,10 @@ data Finger { gesture: Gesture, pixel: Point, pixel_size: F64 }
 // The keys are the pointers' ids, in the order in which they went down.
 var fingers = Map<Int, Finger>()
 
+// The browser drags the Weight slider, so this only notes which pointers are on it.
+var on_slider = Set<Int>()
+
+pub live are_busy = not @fingers.is_empty() or not @on_slider.is_empty()
 pub live landings = @fingers.values().filter_map(it => it.gesture.landing(bench.world.rig))
 
 // How far a piece has been carried, by its own label or on a board.
@@ -120,7 +124,15 @@ pub fn cancel(id: Int) {
 
 pub fn cancel_all() {
   for id in @fingers.keys() { cancel(id) }
+  @on_slider.clear()
 }
+
+pub fn press_slider(event: PointerEvent) {
+  if event.button == 0 { _ = @on_slider.add(event.id) }
+}
+
+// The whole page reports this, since the slider may have gone by the time that the pointer lifts.
+pub fn leave_slider(id: Int) { _ = @on_slider.swap_remove(id) }
 
 // Makes a change that may take pieces away. That ends each drag, but a finger goes on holding its
 // board for as long as the board is there.

@@ -1,8 +1,12 @@
 // The Start number, and the running of trials.
 import widgets/toasts
 import ./bench
+import ./hands
+import ./rules/rig { Rig }
 import ./rules/trial { Start, last_start }
 import ./sharing
+
+const busy_message = "A trial can't begin while you're holding or dragging anything."
 
 pub var start = sharing.opening_start()
 
@@ -20,4 +24,24 @@ pub fn draw_start() {
   @start = trial.other_start(@start, Random.below(last_start - 1))
 }
 
-pub fn run() { bench.begin_trial(@start) }
+pub fn run() {
+  if check_ready(bench.world.rig) { bench.begin_trial(@start) }
+}
+
+// Whether a trial of this rig can begin. If it can't, the page says why.
+fn check_ready(rig: Rig) -> Bool {
+  if hands.are_busy {
+    toasts.show(busy_message, kind: :warning)
+  } else if rig.metronomes.size < 2 {
+    toasts.show("A trial needs at least two metronomes.", kind: :warning)
+  } else {
+    return true
+  }
+
+  false
+}
+
+// A browser makes no click of a tap while another finger is down, so the reason is given here.
+pub fn hear_tap(event: PointerEvent) {
+  if event.touch and hands.are_busy { toasts.show(busy_message, kind: :warning) }
+}

@@ -96,6 +96,7 @@ fn whole_trial(tab: BrowserTab, meanwhile: fn()) -> (Text, List<Heard>) {
 }
 
 test "the result replaces the clock five seconds after the time that it gives, and they tick on" {
+  set_time_limit(120s)
   tab = open_bench()
   type_start(tab, "7")
   tab.click("Run trial")
@@ -206,4 +207,150 @@ test "Start them, Scatter and the experiments begin no trial" {
     wait(1s)
     expect clock(tab) == no_trial
   }
+}
+
+test "a tap on an arm, a press on a plank or a weight that's slid away and back interrupts" {
+  set_time_limit(120s)
+  tab = open_bench()
+  tab.click("Run trial")
+  wait(3s)
+  is_paused = each(false, true)
+  if is_paused { tab.click("Pause") }
+  match each("arm", "plank", "weight") {
+    "arm" => drag_from(tab, (0.0, -200.0), (0.0, -200.0))
+    "plank" => drag_from(tab, (150.0, -50.0), (150.0, -50.0))
+    else => {
+      drag_from(tab, (0.0, -200.0), (0.0, -180.0))
+      tab.point_at(css(stage), 0.0, -200.0)
+    }
+  }
+
+  tab.pointer_up()
+  expect clock(tab) == "Interrupted" and tempos(tab) == "119 121 120 122 118"
+}
+
+test "every other way to disturb the table interrupts, and no result comes when they agree" {
+  set_time_limit(120s)
+  tab = open_bench()
+  for label in ["The rebel", "Falling into step", "The rebel"] { tab.click(label) }
+  tab.back()
+  select(tab, "Metronome 2")
+  tab.type("Weight", "120")
+  tab.click("Run trial")
+  wait(3s)
+  expect clock(tab) == "3.0 s"
+  match each(
+    "Scatter",
+    "Stop all",
+    "Undo",
+    "Falling into step",
+    "Add a metronome",
+    "Add a board",
+    "Remove",
+    "Flick",
+    "Stop",
+    "Hold board A",
+    "Weight",
+    "Stands on",
+    "arrow",
+    "back",
+    "forward",
+  ) {
+    "Weight" => tab.type("Weight", "121")
+    "Stands on" => tab.type("Stands on", "On the table")
+    "arrow" => tab.press_in("Hold board A", "left")
+    "back" => tab.back()
+    "forward" => tab.forward()
+    label => tab.press_in(label, "enter")
+  }
+
+  expect clock(tab) == "Interrupted"
+  tab.click("3×")
+  wait(10s)
+  expect clock(tab) == "Interrupted"
+}
+
+test "looking, listening and waiting don't disturb a trial" {
+  set_time_limit(120s)
+  tab = open_bench("/?start=7")
+  tab.click("3×")
+  first = whole_trial(tab, () => {})
+  second = whole_trial(tab, () => {
+    wait(1s)
+    for label in ["Metronome 2", "Board A", "¼×", "Mute", "Copy a link", "Draw a different start"] {
+      tab.click(label)
+      wait(200ms)
+    }
+
+    for key in ["escape", "ctrl+z", "delete", "p", "p", "?", "escape"] { tab.press(key) }
+    type_start(tab, "8")
+    tab.type("Voice", "Bells")
+    tab.hide()
+    wait(1s)
+    tab.show()
+    tab.click("3×")
+  })
+
+  expect second == first
+}
+
+test "no trial begins while a finger is on a plank, and the board is still held" {
+  tab = open_bench()
+  tab.finger_down(css(stage), 150.0, -50.0)
+  if each(true, false) {
+    tab.press("r")
+  } else {
+    tab.finger_down("Run trial", 20.0, 15.0, finger: 2)
+    tab.finger_up(finger: 2)
+  }
+
+  expect clock(tab) == no_trial and tab.is_visible(busy_message)
+  expect tab.count(css("#board-a .clamp")) == 1
+  tab.finger_up()
+  tab.press("r")
+  expect clock(tab) == "0.0 s"
+}
+
+test "no trial begins in the middle of any drag, and one does once it's over" {
+  set_time_limit(120s)
+  tab = open_bench()
+  select(tab, "Metronome 1")
+  drag = each("arm", "weight", "piece", "key", "slider", "removed slider")
+  match drag {
+    "arm" => drag_from(tab, (0.0, -200.0), (50.0, -200.0))
+    "weight" => drag_from(tab, (0.0, -200.0), (0.0, -170.0))
+    "piece" => drag_from(tab, (0.0, -88.0), (380.0, -30.0))
+    "key" => {
+      tab.focus("Flick metronome 1")
+      tab.key_down("left")
+    }
+    else => {
+      tab.point_at("Weight", 40.0, 8.0)
+      tab.pointer_down()
+    }
+  }
+
+  tab.press("r")
+  expect clock(tab) == no_trial and tab.is_visible(busy_message)
+  if drag == "removed slider" { tab.press("delete") }
+  if drag == "key" { tab.key_up("left") } else { tab.pointer_up() }
+  tab.press("r")
+  expect clock(tab) == "0.0 s"
+}
+
+test "a trial needs two metronomes" {
+  tab = open_bench(each("/?table=", "/?table=[120]"))
+  tab.click("Run trial")
+  wait(1s)
+  expect clock(tab) == no_trial and tab.is_visible("A trial needs at least two metronomes.")
+  expect Speaker.play.calls.is_empty()
+}
+
+test "an R that's kept down begins just one trial" {
+  tab = open_bench()
+  tab.key_down("r")
+  wait(1s)
+  before = clock(tab)
+  tab.key_repeat("r")
+  expect clock(tab) == before and before != "0.0 s"
 }

@@ -60,6 +60,7 @@ view MetronomeControls(metronome: Metronome) {
       min={slowest}
       max={fastest}
       value={Int(metronome.tempo)}
+      on.pointerdown={hands.press_slider(event)}
       on.input={editing.slide_weight(@number, value)}
       on.change={bench.settle()}
     />
