@@ -11,7 +11,7 @@ body { background: #16120e }
 
 main {
   display: grid;
-  grid-template: auto minmax(min(22rem, 72dvh), 1fr) auto auto auto / minmax(0, 1fr);
+  grid-template: auto minmax(min(22rem, 72dvh), 1fr) auto auto auto auto / minmax(0, 1fr);
   min-height: 100dvh;
 }
 
@@ -77,6 +77,18 @@ h1 { margin: 0 auto 0 0; color: #f3e2c0; font-size: 1.55rem; font-weight: 500 }
 .panel > header { display: flex; align-items: center; gap: 0.25rem; min-height: 1.8rem }
 .panel h2 { margin: 0 auto 0 0; color: #f3e2c0; font-size: 1.15rem; font-weight: 500 }
 
+/* Its height doesn't go by its rows, so the picture keeps its size as they come. */
+.notebook { height: 17rem; margin: 0 var(--gutter) 1rem }
+
+/* The trial and the notebook stand beside the picture. */
+@media (width >= 68rem) {
+  main { grid-template: auto auto minmax(16rem, 1fr) auto auto / minmax(0, 1fr) 31rem }
+  main > :is(header, .toolbar, .panels) { grid-column: 1 / -1 }
+  .room { grid-area: 2 / 1 / 4 }
+  main > section.trial { grid-area: 2 / 2; padding: 0 var(--gutter) 0.4rem 0.75rem }
+  .notebook { grid-area: 3 / 2; height: auto; margin: 0 var(--gutter) 0 0.75rem; contain: size }
+}
+
 @media (width < 68rem) {
   .experiments { order: 1; width: 100% }
   .panels { grid-template-columns: minmax(0, 1fr) minmax(23rem, 1fr) }
@@ -84,10 +96,11 @@ h1 { margin: 0 auto 0 0; color: #f3e2c0; font-size: 1.55rem; font-weight: 500 }
 }
 
 @media (width < 42rem) {
-  main { grid-template-rows: auto auto auto auto 1fr }
+  main { grid-template-rows: auto auto auto auto auto 1fr }
 
   /* Adding a piece can shorten the hint, which mustn't move the button that's being tapped. */
   .hint { box-sizing: content-box; min-height: 3lh; font-size: 1rem }
   #stage { flex: none; height: 44vw }
+  .notebook { height: auto }
   .panels { grid-template-columns: minmax(0, 1fr); align-content: start }
 }

@@ -19,6 +19,7 @@ import ./sound/web_speaker { WebSpeaker }
 import ./views/about { About }
 import ./views/camp_list { CampList }
 import ./views/inspector { Inspector }
+import ./views/notebook_view { NotebookView }
 import ./views/stage { Stage }
 import ./views/tick_roll { TickRoll }
 import ./views/toolbar { Toolbar }
@@ -93,6 +94,7 @@ view Page() {
       <TickRoll/>
       <CampList/>
     </div>
+    <NotebookView/>
     if commands.is_explaining { <About on.close={commands.explain(false)}/> }
     <toasts.ToastList/>
     <tooltips.Tooltips/>

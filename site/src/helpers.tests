@@ -1,6 +1,9 @@
 // Ways to read the page, which the page tests share.
+import json
 import test_tabs { BoundingBox, BrowserTab, css, open_tab, role, wait }
+import ./rules/notebook { Entry, Notebook }
 import ./rules/rig { Tick }
+import ./rules/trial { Outcome, Start }
 import ./sound/playback { Cue, Speaker }
 
 pub data FakeSpeaker {}
@@ -52,6 +55,33 @@ pub fn ending(tab: BrowserTab) -> Text {
   expect is_running(tab)
   while is_running(tab) { wait(500ms) }
   clock(tab)
+}
+
+// Runs a trial to its end.
+pub fn run_trial(tab: BrowserTab) -> Text {
+  tab.press_in("Run trial", "enter")
+  ending(tab)
+}
+
+// Each row of the notebook, as in "120 121 | Start 7 | In step at 18.4 s".
+pub fn rows(tab: BrowserTab) -> List<Text> {
+  List.filled_by(tab.count(css(".notebook tbody tr")), i => {
+    cells = ".notebook tbody tr:nth-child({i + 1}) td"
+    figures = tab.texts(css("{cells}:first-child .figure")).join(" ")
+    "{figures} | {tab.texts(css("{cells}:is(:nth-child(2), :nth-child(3))")).join(" | ")}"
+  })
+}
+
+pub fn marks(tab: BrowserTab) -> List<Text> { tab.texts(css(".notebook mark")) }
+
+// Puts these in the browser's notebook, as another tab would.
+pub fn store_rows(tab: BrowserTab, newest_first: [(Text, Start, Outcome)]) {
+  var book = Notebook()
+  for i, (arrangement, start, outcome) in reverse newest_first {
+    book.add(Entry { id: "{i}", arrangement, experiment: :gather, start, outcome })
+  }
+
+  tab.store(:local, "notebook", json.encode(book))
 }
 
 // The tempos that are written on the metronomes, from left to right.

@@ -1,7 +1,6 @@
 import ./helpers { FakeSpeaker }
 import ./rules/arm { Side, Tempo }
 import ./rules/arrange { Spot }
-import ./rules/camps { Camps }
 import ./rules/layout { Layout }
 import ./rules/notation
 import ./rules/pieces { Letter }

@@ -3,6 +3,7 @@ import ./bench
 import ./rules/arm { step_ms }
 import ./sound/playback { Frame }
 import ./sound/voices { Voice }
+import ./trials
 
 // A hidden tab gets no frames, so a longer gap than this is a pause, and isn't caught up on.
 const longest_frame_ms = 120.0
@@ -30,6 +31,6 @@ task run {
     last_frame = now
     steps = (owed_ms / F64(step_ms)).floor().to_int_clamped(0, 1000)
     owed_ms -= F64(steps * step_ms)
-    _ = bench.advance(Frame { steps, ends_at: now - owed_ms / factor, speed: factor }, @voice)
+    trials.advance(Frame { steps, ends_at: now - owed_ms / factor, speed: factor }, @voice)
   }
 }

@@ -18,8 +18,11 @@ live table_address: Href = if @arrangement != bench.experiment.arrangement {
   "?experiment={bench.experiment.name}"
 }
 
-live address: Href =
-  if trials.start == first_start { @table_address } else { "{@table_address}&start={trials.start}" }
+live address: Href = if trials.start == first_start {
+  @table_address
+} else {
+  "{@table_address}&start={trials.start}"
+}
 
 var written_address: Href? = none
 
@@ -30,7 +33,9 @@ pub fn opening_setup() -> Setup {
   Setup { experiment, rig: notation.read(text) else experiment.rig() }
 }
 
-pub fn opening_start() -> Start { trial.read_start(router.query("start") else "") else first_start }
+pub fn opening_start() -> Start {
+  trial.read_start(router.query("start") else "") else first_start
+}
 
 task report_broken_link {
   if router.query("table") is some(text) and notation.read(text) is none {

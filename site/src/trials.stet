@@ -1,14 +1,25 @@
-// The Start number, and the running of trials.
+// The Start number, the running of trials, and the notebook of their results.
+import page
+import storage
 import widgets/toasts
 import ./bench
 import ./hands
+import ./lab { Finding }
+import ./rules/notation
+import ./rules/notebook { Entry, Notebook }
 import ./rules/rig { Rig }
 import ./rules/trial { Start, last_start }
 import ./sharing
+import ./sound/playback { Frame }
+import ./sound/voices { Voice }
 
 const busy_message = "A trial can't begin while you're holding or dragging anything."
 
 pub var start = sharing.opening_start()
+
+live saved = storage.slot("notebook", Notebook(), shows_notice: false)
+pub live notebook = @saved.value
+pub live is_notebook_unsaved = @saved.has_failed
 
 pub fn set_start(chosen: Start) { @start = chosen }
 
@@ -45,3 +56,19 @@ fn check_ready(rig: Rig) -> Bool {
 pub fn hear_tap(event: PointerEvent) {
   if event.touch and hands.are_busy { toasts.show(busy_message, kind: :warning) }
 }
+
+// Runs a frame, and writes down the result of a trial that it finishes.
+pub fn advance(frame: Frame, voice: Voice) {
+  Finding { rig, start: began_with, outcome } = bench.advance(frame, voice) else return
+  record(Entry {
+    id: page.uuid(),
+    arrangement: notation.write(rig),
+    experiment: bench.experiment,
+    start: began_with,
+    outcome,
+  })
+}
+
+fn record(entry: Entry) { @saved.change(it => it.add(entry)) }
+
+pub fn delete(id: Str) { @saved.change(it => it.delete(id)) }

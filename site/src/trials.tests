@@ -1,7 +1,7 @@
 import test_tabs { BrowserTab, css, wait }
 import ./helpers {
-  FakeSpeaker, clock, drag_from, drawn_camps, ending, foot, is_running, lean, no_trial, open_bench,
-  select, stage, tempos, type_start,
+  FakeSpeaker, clock, drag_from, drawn_camps, ending, foot, is_running, lean, marks, rows, no_trial,
+  open_bench, select, stage, tempos, type_start,
 }
 import ./rules/rig { Tick }
 import ./sound/playback { Speaker }
@@ -102,6 +102,7 @@ test "the result replaces the clock five seconds after the time that it gives, a
   tab.click("Run trial")
   var shown = List<Text>()
   while is_running(tab) {
+    expect rows(tab).is_empty()
     shown.push(clock(tab))
     wait(100ms)
   }
@@ -112,7 +113,7 @@ test "the result replaces the clock five seconds after the time that it gives, a
   (said, heard) = (clock(tab), Speaker.play.calls.size)
   wait(2s)
   expect Speaker.play.calls.size >= heard + 20 and drawn_camps(tab) == [[1, 2, 3, 4, 5]]
-  expect clock(tab) == said
+  expect clock(tab) == said and rows(tab) == ["119 121 120 122 118 | Start 7 | {said}"]
 }
 
 test "a trial repeats after a flick and a roll, at 3×, muted and with a pause in it" {
@@ -133,6 +134,8 @@ test "a trial repeats after a flick and a roll, at 3×, muted and with a pause i
   )
 
   expect second == first and first.1.size > 50
+  expect rows(tab) == List.filled(2, "119 121 120 122 118 | Start 7 | {first.0}")
+  expect marks(tab).is_empty()
 }
 
 test "a trial repeats at 12 and at 144 frames a second" {
@@ -227,6 +230,11 @@ test "a tap on an arm, a press on a plank or a weight that's slid away and back 
 
   tab.pointer_up()
   expect clock(tab) == "Interrupted" and tempos(tab) == "119 121 120 122 118"
+  if is_paused { return }
+  tab.click("3×")
+  while not tab.is_visible("All in step") { wait(500ms) }
+  wait(2s)
+  expect clock(tab) == "Interrupted" and rows(tab).is_empty()
 }
 
 test "every other way to disturb the table interrupts, and no result comes when they agree" {
@@ -267,7 +275,7 @@ test "every other way to disturb the table interrupts, and no result comes when 
   expect clock(tab) == "Interrupted"
   tab.click("3×")
   wait(10s)
-  expect clock(tab) == "Interrupted"
+  expect clock(tab) == "Interrupted" and rows(tab).is_empty()
 }
 
 test "looking, listening and waiting don't disturb a trial" {
@@ -291,7 +299,8 @@ test "looking, listening and waiting don't disturb a trial" {
     tab.click("3×")
   })
 
-  expect second == first
+  expect second == first and tab.value("Start") == "8"
+  expect rows(tab) == List.filled(2, "119 121 120 122 118 | Start 7 | {first.0}")
 }
 
 test "no trial begins while a finger is on a plank, and the board is still held" {

@@ -1,4 +1,5 @@
 // The record of trials, and how each compares with the one before.
+import fields
 import json { Json }
 import ./experiments { Experiment }
 import ./notation
@@ -16,6 +17,8 @@ pub data Entry {
   start: Start,
   outcome: Outcome,
 }
+
+pub Entry is fields.Fields
 
 // The newest entry comes first.
 pub type Notebook { pub readonly entries: List<Entry> }

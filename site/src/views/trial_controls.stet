@@ -6,7 +6,9 @@ import ../trials
 pub view TrialControls() {
   <section class="trial" aria-label="Trial">
     <div class="row">
-      <button on.click={trials.run()} on.pointerup={trials.hear_tap(event)}><Icon name={icons.timer}/>"Run trial"</button>
+      <button on.click={trials.run()} on.pointerup={trials.hear_tap(event)}>
+        <Icon name={icons.timer}/>"Run trial"
+      </button>
       <label>
         "Start"
         <input

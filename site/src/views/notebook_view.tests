@@ -1,0 +1,123 @@
+import test_tabs { BrowserTab, css, wait }
+import ../helpers { FakeSpeaker, clock, marks, open_bench, rows, run_trial, store_rows, type_start }
+import ../sound/playback { Speaker }
+
+with test_tabs, Speaker = FakeSpeaker {}
+
+fn open_fast(address: Str) -> BrowserTab {
+  tab = open_bench(address)
+  tab.click("3×")
+  tab
+}
+
+fn delete_row(tab: BrowserTab, number: Int) {
+  tab.click(css("tbody tr:nth-child({number}) [aria-label='Delete this row']"))
+}
+
+test "a table that doesn't agree gets its camps at 120 seconds" {
+  set_time_limit(120s)
+  (query, figures, camps) = each(
+    ("experiment=camps", "108 161 108 160 108 159", "camps of 3 and 3"),
+    ("table=[!100%20140]", "100 140", "no camps"),
+  )
+  tab = open_fast("/?{query}")
+  tab.click("Run trial")
+  wait(39900ms)
+  expect clock(tab) == "119.7 s" and rows(tab).is_empty()
+  wait(200ms)
+  expect clock(tab) == "Not in step {camps}" and tab.count(css(".bar")) == 0
+  expect rows(tab) == ["{figures} | Start 1 | Not in step {camps}"]
+  expect tab.is_visible("Let go of board A") == query.contains("!")
+  expect tab.texts(css(".lock")).is_empty() != query.contains("!")
+}
+
+test "a row draws what stands on what, and which boards are clamped" {
+  tab = open_bench()
+  store_rows(tab, [("60 [70 [!80 90] 100] []", 1, :not_in_step([]))])
+  expect rows(tab) == ["60 70 80 90 100 | Start 1 | Not in step no camps"]
+  expect tab.texts(css(".board .figure")) == ["70", "80", "90", "100"]
+  expect tab.texts(css(".board:has(> .lock) .figure")) == ["80", "90"]
+  expect tab.count(css(".board")) == 3 and tab.count(css(".board .board")) == 1
+}
+
+fn bars(tab: BrowserTab) -> List<Text?> {
+  List.filled_by(3, i => tab.attribute(css("tr:nth-child({i + 1}) .bar"), "style"))
+}
+
+test "marks go by the next older row, and bars by the longest time, even after a deletion" {
+  tab = open_bench()
+  store_rows(tab, [
+    ("[120 122]", 7, :in_step(50)),
+    ("[!120 121]", 7, :in_step(200)),
+    ("[120 122]", 8, :in_step(100)),
+    ("[120] 123", 9, :in_step(25)),
+  ])
+  expect marks(tab) == ["Not clamped", "122", "Clamped", "121", "7"]
+  expect bars(tab) == ["width: 25%;", "width: 100%;", "width: 50%;"]
+  delete_row(tab, 2)
+  expect marks(tab) == ["7"]
+  expect bars(tab) == ["width: 50%;", "width: 100%;", "width: 25%;"]
+}
+
+test "after 21 results there are the last twenty, and a deletion survives a reload" {
+  set_time_limit(180s)
+  tab = open_fast("/?table=[200%20200]")
+  var expected = List<Text>()
+  for start in 1..=21 {
+    type_start(tab, "{start}")
+    expected.insert(0, "200 200 | Start {start} | {run_trial(tab)}")
+  }
+
+  expect rows(tab) == expected[..20]
+  delete_row(tab, 1)
+  tab.reload()
+  expect rows(tab) == expected[1..20]
+}
+
+test "the notebook survives experiments, Undo, Back and Forward, and isn't part of a link" {
+  tab = open_fast("/?table=[200%20200]")
+  expected = "200 200 | Start 1 | {run_trial(tab)}"
+  expect tab.address() == "/?experiment=gather&table=%5B200%20200%5D"
+  for label in ["The rebel", "Undo", "The tower"] { tab.click(label) }
+  tab.back()
+  tab.forward()
+  expect rows(tab) == [expected]
+}
+
+test "two tabs that run trials at once keep each other's rows" {
+  set_time_limit(120s)
+  (one, other) = (open_fast("/?table=[200%20200]"), open_fast("/?table=[190%20190]"))
+  for tab in [one, other] { tab.click("Run trial") }
+  wait(15s)
+  expected = ["190 190 | Start 1 | {clock(other)}", "200 200 | Start 1 | {clock(one)}"]
+  expect rows(one).sorted() == expected and rows(other) == rows(one)
+}
+
+test "if the browser won't store the notebook, it works until the reload" {
+  set_time_limit(120s)
+  tab = open_fast("/?table=[200%20200]")
+  warning = "This browser won't store it past a reload."
+  expect not tab.is_visible(warning)
+  tab.set_storage_full(true)
+  var expected = List<Text>()
+  for start in 1..=3 {
+    type_start(tab, "{start}")
+    expected.insert(0, "200 200 | Start {start} | {run_trial(tab)}")
+  }
+
+  expect rows(tab) == expected and tab.is_visible(warning)
+  delete_row(tab, 2)
+  for label in ["The rebel", "Undo"] { tab.click(label) }
+  tab.back()
+  expect rows(tab) == [expected[0], expected[2]]
+  tab.reload()
+  expect rows(tab).is_empty()
+}
+
+test "a notebook that can't be read is started afresh" {
+  tab = open_fast("/?table=[200%20200]")
+  tab.store(:local, "notebook", `{"entries":[7]}`)
+  tab.reload()
+  said = run_trial(tab)
+  expect rows(tab) == ["200 200 | Start 1 | {said}"]
+}
