@@ -98,11 +98,11 @@ fn tidy_up() {
   if @selected is some(piece) and arrange.place_of(@world.rig, piece) is none { @selected = none }
 }
 
-pub fn set_up(experiment: Experiment) {
+pub fn set_up(experiment: Experiment, rig: Rig) {
   settle()
   @experiment = experiment
   @generation += 1
-  @lab.disturb(it => it = World { rig: experiment.rig() })
+  @lab.disturb(it => it = World { rig })
   @selected = none
   settle()
   scatter()

@@ -6,6 +6,7 @@ import ./rules/arrange
 import ./rules/experiments { Experiment }
 import ./rules/pieces { Letter, Number, Piece }
 import ./sharing
+import ./trials
 
 pub live can_add_metronome = bench.world.rig.metronomes.size < pieces.most_metronomes
 pub live can_add_board = bench.world.rig.boards.size < Letter.all.size
@@ -65,7 +66,7 @@ pub fn stop(number: Number) {
 
 pub fn set_up(experiment: Experiment) {
   hands.cancel_all()
-  sharing.step_to(experiment)
+  sharing.step_to(experiment, experiment.rig(), trials.start)
 }
 
 pub fn undo() { hands.interrupt(() => bench.go_back()) }

@@ -7,6 +7,7 @@ import ./bench { Setup }
 import ./hands
 import ./rules/experiments { Experiment }
 import ./rules/notation
+import ./rules/rig { Rig }
 import ./rules/trial { Start, first_start, last_start }
 import ./trials
 
@@ -65,12 +66,13 @@ fn update_address() {
   @written_address = @address
 }
 
-// Sets up an experiment, as a step for Back unless the table is already that experiment's.
-pub fn step_to(experiment: Experiment) {
+// Sets up a table with an experiment's hint, as a step for Back unless it's the table that's there.
+pub fn step_to(experiment: Experiment, rig: Rig, start: Start) {
   bench.settle()
   update_address()
-  is_new_table = @arrangement != experiment.arrangement
-  bench.set_up(experiment)
+  is_new_table = @arrangement != notation.write(rig)
+  bench.set_up(experiment, rig)
+  trials.set_start(start)
   if is_new_table { router.step(@address) } else { update_address() }
   follow_afresh()
 }

@@ -39,6 +39,16 @@ pub fn run() {
   if check_ready(bench.world.rig) { bench.begin_trial(@start) }
 }
 
+pub fn run_again(entry: Entry) {
+  rig = entry.rig()
+  if not check_ready(rig) { return }
+  sharing.step_to(entry.experiment, rig, entry.start)
+  bench.begin_trial(@start)
+
+  // On a narrow screen, the notebook is far below the picture.
+  Window.scroll_into_view("stage")
+}
+
 // Whether a trial of this rig can begin. If it can't, the page says why.
 fn check_ready(rig: Rig) -> Bool {
   if hands.are_busy {

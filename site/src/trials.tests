@@ -1,8 +1,9 @@
 import test_tabs { BrowserTab, css, wait }
 import ./helpers {
   FakeSpeaker, clock, drag_from, drawn_camps, ending, foot, is_running, lean, marks, rows, no_trial,
-  open_bench, select, stage, tempos, type_start,
+  caption, own_table, run_trial, store_rows, open_bench, select, stage, tempos, type_start,
 }
+import ./rules/experiments { Experiment }
 import ./rules/rig { Tick }
 import ./sound/playback { Speaker }
 
@@ -305,15 +306,19 @@ test "looking, listening and waiting don't disturb a trial" {
 
 test "no trial begins while a finger is on a plank, and the board is still held" {
   tab = open_bench()
+  store_rows(tab, [("[90 90]", 7, :in_step(100))])
   tab.finger_down(css(stage), 150.0, -50.0)
-  if each(true, false) {
-    tab.press("r")
-  } else {
-    tab.finger_down("Run trial", 20.0, 15.0, finger: 2)
-    tab.finger_up(finger: 2)
+  match each("r", "enter", "Run trial", "Run again") {
+    "r" => tab.press("r")
+    "enter" => tab.press_in("Run again", "enter")
+    button => {
+      tab.finger_down(button, 20.0, 15.0, finger: 2)
+      tab.finger_up(finger: 2)
+    }
   }
 
   expect clock(tab) == no_trial and tab.is_visible(busy_message)
+  expect table_and_start(tab) == ("119 121 120 122 118", "1") and tab.is_disabled("Undo")
   expect tab.count(css("#board-a .clamp")) == 1
   tab.finger_up()
   tab.press("r")
@@ -362,4 +367,63 @@ test "an R that's kept down begins just one trial" {
   before = clock(tab)
   tab.key_repeat("r")
   expect clock(tab) == before and before != "0.0 s"
+}
+
+fn run_row_again(tab: BrowserTab, number: Int) {
+  tab.click(css("tbody tr:nth-child({number}) button", text: "Run again"))
+}
+
+test "the rebel is tamed by one weight, is run again, and Back returns the tamed table" {
+  set_time_limit(120s)
+  tab = open_bench()
+  for label in ["3×", "The rebel"] { tab.click(label) }
+  expect run_trial(tab) == "Not in step one camp of 4"
+  select(tab, "Metronome 3")
+  tab.type("Weight", "122")
+  said = run_trial(tab)
+  expected = [
+    "120 121 122 119 120 | Start 1 | {said}",
+    "120 121 168 119 120 | Start 1 | Not in step one camp of 4",
+  ]
+  expect said.starts_with("In step at ") and rows(tab) == expected and marks(tab) == ["122"]
+  run_row_again(tab, 2)
+  expect tempos(tab) == "120 121 168 119 120" and clock(tab) == "0.0 s"
+  expect caption(tab) == ["The rebel", Experiment.rebel.hint()]
+  wait(1s)
+  expect clock(tab) == "3.0 s"
+  tab.back()
+  heard = Speaker.play.calls.size
+  wait(10s)
+  expect tempos(tab) == "120 121 122 119 120" and Speaker.play.calls.size == heard
+  expect clock(tab) == "Interrupted" and rows(tab) == expected
+  tab.reload()
+  expect rows(tab) == expected
+}
+
+test "Run again brings back the table, its hint and its start, and gets the same result" {
+  set_time_limit(120s)
+  tab = open_bench("/?experiment=bridge&table=[![]%20[119%20118%20119%20121%20122%20121]]&start=7")
+  tab.click("3×")
+  said = run_trial(tab)
+  tab.visit("/?table=60&start=9")
+  tab.click("3×")
+  run_row_again(tab, 1)
+  expect table_and_start(tab) == ("119 118 119 121 122 121", "7")
+  expect caption(tab)[0] == "The bridge" and tab.is_visible("Let go of board A")
+  expect ending(tab) == said and rows(tab)[0] == rows(tab)[1] and marks(tab).is_empty()
+
+  // As with an experiment, Undo leaves the start alone, and Back returns the old one.
+  (way, old_start) = each(("Undo", "7"), ("Back", "9"))
+  if way == "Undo" { tab.click("Undo") } else { tab.back() }
+  expect table_and_start(tab) == ("60", old_start) and caption(tab) == [own_table]
+}
+
+test "Run again on the table that's already there is no step for Undo or Back" {
+  tab = open_bench("/?table=60")
+  tab.visit("/?table=[90%2090]&start=3")
+  store_rows(tab, [("[90 90]", 7, :in_step(100))])
+  for _ in 0..2 { run_row_again(tab, 1) }
+  expect tab.address().ends_with("&start=7") and tab.is_disabled("Undo") and is_running(tab)
+  tab.back()
+  expect tempos(tab) == "60"
 }

@@ -7,7 +7,7 @@
 
 .results :global(tbody tr) {
   display: grid;
-  grid-template-columns: minmax(0, 1fr) 2.2rem 4.6rem;
+  grid-template-columns: minmax(0, 1fr) 2.6rem 4.8rem;
   align-items: center;
   height: auto;
   row-gap: 0.1rem;

@@ -47,6 +47,9 @@ view Cell(entry: Entry, field: Str) {
     }
     "result" => <Result outcome={entry.outcome}/>
     else => <div class="actions">
+      <button class="ghost small" on.click={trials.run_again(entry)} on.pointerup={trials.hear_tap(event)}>
+        "Run again"
+      </button>
       <button
         class="ghost small icon"
         aria-label="Delete this row"
