@@ -49,6 +49,7 @@ h1 { margin: 0 auto 0 0; color: #f3e2c0; font-size: 1.55rem; font-weight: 500 }
   flex: 1 1 0;
   width: 100%;
   min-height: 0;
+  scroll-margin-top: 8rem;
   touch-action: none;
   user-select: none;
   -webkit-user-select: none;
@@ -82,7 +83,7 @@ h1 { margin: 0 auto 0 0; color: #f3e2c0; font-size: 1.55rem; font-weight: 500 }
 
 /* The trial and the notebook stand beside the picture. */
 @media (width >= 68rem) {
-  main { grid-template: auto auto minmax(16rem, 1fr) auto auto / minmax(0, 1fr) 31rem }
+  main { grid-template: auto auto minmax(min(24.5rem, 49dvh), 1fr) auto auto / minmax(0, 1fr) 31rem }
   main > :is(header, .toolbar, .panels) { grid-column: 1 / -1 }
   .room { grid-area: 2 / 1 / 4 }
   main > section.trial { grid-area: 2 / 2; padding: 0 var(--gutter) 0.4rem 0.75rem }

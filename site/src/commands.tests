@@ -42,6 +42,7 @@ test "the explanation opens and closes" {
   tab = open_bench()
   if each(true, false) { tab.press("?") } else { tab.click("How it works") }
   expect tab.is_visible("Why do they fall into step?")
+  expect tab.is_visible("Timing a trial") and tab.is_visible("Run a trial")
   tab.click("Back to the table")
   expect not tab.is_visible("Why do they fall into step?")
 }
@@ -99,4 +100,11 @@ test "an arrow key holds an arm aside, until the key is let go or the focus leav
 
   wait(400ms)
   expect Speaker.play.calls.size == 1
+}
+
+test "the explanation opens at its beginning, though it's too long for the screen" {
+  tab = open_bench()
+  tab.resize(each(390, 1280), 640)
+  tab.press("?")
+  expect tab.bounding_box(css("h2", text: "Why do they fall into step?")).y > 0.0
 }

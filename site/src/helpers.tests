@@ -46,7 +46,7 @@ pub fn type_start(tab: BrowserTab, text: Str) {
 // What the trial's clock shows, or the result in its place.
 pub fn clock(tab: BrowserTab) -> Text { tab.texts(css(".clock")).join("") }
 
-pub const no_trial = "Time how long they take to agree."
+pub const no_trial = "No trial yet"
 
 pub fn is_running(tab: BrowserTab) -> Bool { tab.count(css("[role=timer]")) == 1 }
 

@@ -19,7 +19,21 @@ pub view About(on.close) {
       "same way, for eight swings. Strangers can manage that by luck, but they drift apart again "
       "unless they're set exactly alike."
     </p>
-    <shortcuts.Sheet class="wide-only" commands={commands.all}/>
+    <h2>"Timing a trial"</h2>
+    <p>
+      <b>"Run trial"</b>
+      " puts everything at rest, and lets each arm go at a moment that's fixed by the Start number. "
+      "The same table and start always go the same way, so change one thing and run it again. They're "
+      "in step once all have shared a color for five seconds, and they have 120 seconds to do it."
+    </p>
+    <p>
+      "If you disturb an arm or a board, or change the table, the trial is interrupted. You can "
+      "still pause it or change the speed. The notebook keeps the last twenty results, and marks the "
+      "weights, clamps and start that differ from the row below. "
+      <b>"Run again"</b>
+      " brings a row's table back."
+    </p>
+    <div class="wide-only"><shortcuts.Sheet class="keys" commands={commands.all}/></div>
     <p class="wide-only">"Tab to an arm or a board, and keep ← or → down to pull it aside."</p>
     <button class="primary" on.click={on.close()}>"Back to the table"</button>
   </dialog.Dialog>

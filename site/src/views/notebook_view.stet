@@ -8,15 +8,6 @@ import ../rules/trial { Outcome }
 import ../trials
 
 pub view NotebookView() {
-  // The rows stay in order, since each is compared with the one below it.
-  live columns = [
-    data_table.column("arrangement", "Table", sortable: false, cell_class: "wrap"),
-    data_table.column("start", "Start", sortable: false),
-    data_table.column("result", "Result", cell_class: "wrap", has_data: false),
-    data_table.actions_column("Actions"),
-  ]
-  live table = data_table.table(trials.notebook.entries, entry => entry.id, @columns)
-
   <section class="panel notebook" aria-label="Notebook" tabindex="-1">
     <header>
       <h2>"Notebook"</h2>
@@ -29,11 +20,24 @@ pub view NotebookView() {
         "Run a trial, change one thing, and run another. Each result is kept here."
       </p>
     } else {
-      <data_table.Table table={@table} label="Results" class="results" cards={false}>
-        view cell(entry, field) { <Cell entry={entry} field={field}/> }
-      </data_table.Table>
+      <Results/>
     }
   </section>
+}
+
+view Results() {
+  // The rows stay in order, since each is compared with the one below it.
+  live columns = [
+    data_table.column("arrangement", "Table", sortable: false, cell_class: "wrap"),
+    data_table.column("start", "Start", sortable: false),
+    data_table.column("result", "Result", cell_class: "wrap", has_data: false),
+    data_table.actions_column("Actions"),
+  ]
+  live table = data_table.table(trials.notebook.entries, entry => entry.id, @columns)
+
+  <data_table.Table table={@table} label="Results" class="results" cards={false}>
+    view cell(entry, field) { <Cell entry={entry} field={field}/> }
+  </data_table.Table>
 }
 
 view Cell(entry: Entry, field: Str) {
@@ -47,7 +51,11 @@ view Cell(entry: Entry, field: Str) {
     }
     "result" => <Result outcome={entry.outcome}/>
     else => <div class="actions">
-      <button class="ghost small" on.click={trials.run_again(entry)} on.pointerup={trials.hear_tap(event)}>
+      <button
+        class="ghost small"
+        on.click={trials.run_again(entry)}
+        on.pointerup={trials.hear_tap(event)}
+      >
         "Run again"
       </button>
       <button

@@ -1,5 +1,9 @@
-import test_tabs { BrowserTab, css, wait }
-import ../helpers { FakeSpeaker, clock, marks, open_bench, rows, run_trial, store_rows, type_start }
+import test_tabs { BoundingBox, BrowserTab, css, open_blank_tab, wait }
+import ../helpers {
+  FakeSpeaker, clock, is_inside, is_running, marks, open_bench, rows, run_trial, store_rows,
+  type_start,
+}
+import ../rules/trial { Start }
 import ../sound/playback { Speaker }
 
 with test_tabs, Speaker = FakeSpeaker {}
@@ -120,4 +124,52 @@ test "a notebook that can't be read is started afresh" {
   tab.reload()
   said = run_trial(tab)
   expect rows(tab) == ["200 200 | Start 1 | {said}"]
+}
+
+// Opens a page whose notebook is full of rows that take as much room as any can.
+fn open_crowded(width: Int, height: Int) -> BrowserTab {
+  tab = open_blank_tab()
+  if each(true, false) { tab.add_touch_screen() }
+  tab.resize(width, height)
+  tab.visit("/?experiment=crowd")
+  tab.set_frame_rate(10)
+  six = "188 ".repeat(6)
+  arrangement = each("[![![![![!{six}{six}]]]]]", "188 [![![!{six}]] [!188 188 188]] [!188 188]")
+  picture = tab.bounding_box(css("#stage"))
+  row: (Text, Start, Outcome) = (arrangement, 9999, :not_in_step([2, 2, 2, 2, 2, 2]))
+  store_rows(tab, List.filled(20, row))
+  expect tab.count(css("tbody tr")) == 20 and tab.bounding_box(css("#stage")) == picture
+  expect not tab.overflows_horizontally(css("html, .trial, .results, td"))
+  tab
+}
+
+fn window(width: F64, height: F64) -> BoundingBox { BoundingBox { x: 0.0, y: 0.0, width, height } }
+
+test "a desktop shows the picture, the controls, the clock and three rows, with no piece covered" {
+  set_time_limit(120s)
+  tab = open_crowded(1280, 800)
+  tab.click("Run trial")
+  picture = tab.bounding_box(css("#stage"))
+  beside = tab.bounding_boxes(css(".trial :is(button, input), [role=timer], .results"))
+  expect is_inside(picture, window(1280.0, 800.0)) and beside.size == 5
+  expect beside.all(it => is_inside(it, window(1280.0, 800.0)) and not it.overlaps(picture))
+  expect tab.bounding_boxes(css("#stage :is(.case, .plank)")).all(it => is_inside(it, picture))
+  list = tab.bounding_box(css(".results"))
+  expect tab.bounding_boxes(css("tbody tr"))[..3].all(it => is_inside(it, list))
+}
+
+test "a phone shows Run trial and the clock with the picture, even after Run again" {
+  set_time_limit(120s)
+  tab = open_crowded(390, 844)
+  for button in [css("button", text: "Run trial"), css("tr:last-child button", text: "Run again")] {
+    tab.click(button)
+    boxes = tab.bounding_boxes(css("#stage, .trial button, .clock"))
+    expect is_running(tab) and boxes.all(it => is_inside(it, window(390.0, 844.0)))
+  }
+}
+
+test "a full notebook fits a small phone and a tablet" {
+  set_time_limit(120s)
+  (width, height) = each((340, 640), (800, 1280))
+  _ = open_crowded(width, height)
 }

@@ -37,7 +37,7 @@ view TrialClock() {
     if bench.progress is :running(it) { <b role="timer">{trial.seconds(it.tenths)}</b> }
     <span role="status">
       match bench.progress {
-        :not_begun => <small>"Time how long they take to agree."</small>
+        :not_begun => <small>"No trial yet"</small>
         :running(_) => {}
         :interrupted => <b>"Interrupted"</b>
         :finished(outcome) => {
