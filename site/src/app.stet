@@ -6,16 +6,19 @@ import ./bench
 import ./commands
 import ./editing
 import ./hands
+import ./lab { Lab }
 import ./rules/arm { Arm }
 import ./rules/board { Board }
 import ./rules/experiments { Experiment }
 import ./rules/gesture { Gesture }
 import ./rules/notation
+import ./rules/notebook { Notebook }
 import ./rules/timing { Timing }
 import ./rules/world { World }
 import ./sharing
 import ./sound/playback { Speaker }
 import ./sound/web_speaker { WebSpeaker }
+import ./trials
 import ./views/about { About }
 import ./views/camp_list { CampList }
 import ./views/inspector { Inspector }
@@ -54,6 +57,11 @@ claim never uses Board.clamp except [gesture.tap, World.restore, notation.read]
 claim never uses bench.set_up except [sharing.step_to]
 claim never uses router.step except [sharing.step_to]
 claim never uses router.push
+
+// Only a trial's beginning puts a board back in its middle, and only its result makes a row.
+claim never uses Board.centered except [Lab.begin_trial]
+claim never uses Lab.begin_trial except [trials.run, trials.run_again]
+claim never uses Notebook.add except [trials.advance]
 
 view Page() {
   <main

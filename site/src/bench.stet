@@ -47,7 +47,7 @@ pub fn select(piece: Piece?) {
 pub fn resume() { @is_paused = false }
 
 pub fn toggle_pause() {
-  claim keeps_holds(old @world.rig, @world.rig)
+  claim keeps_holds(old @lab.world.rig, @lab.world.rig)
 
   @is_paused = not @is_paused
 }
@@ -65,7 +65,7 @@ pub fn begin_trial(start: Start) {
 }
 
 pub fn stop_all() {
-  claim keeps_holds(old @world.rig, @world.rig)
+  claim keeps_holds(old @lab.world.rig, @lab.world.rig)
 
   resume()
   @lab.disturb(it => it.stop_all())
@@ -111,8 +111,8 @@ pub fn set_up(experiment: Experiment, rig: Rig) {
 // Starts over with a setup, as the page does when it loads.
 pub fn open(setup: Setup) {
   // No swing, hold or tick is left over from the table that it replaces.
-  claim identical(@world.rig, setup.rig)
-  claim @world.camps.timing.heard.is_empty() and @world.marks.is_empty()
+  claim identical(@lab.world.rig, setup.rig)
+  claim @lab.world.camps.timing.heard.is_empty() and @lab.world.marks.is_empty()
 
   @experiment = setup.experiment
   @lab.disturb(it => it = World { rig: setup.rig })

@@ -7,6 +7,7 @@ import ./holds { keeps_holds }
 import ./layout { Layout }
 import ./pieces { Number }
 import ./rig { Rig }
+import ./timing { have_stayed_close }
 
 // A trial is timed in tenths of a second, and judged at each one.
 pub const tenth_ms = 100
@@ -84,6 +85,20 @@ pub fn Trial.new(rig: Rig, start: Start) -> Trial {
 
 // Judges one more tenth, and returns the outcome once there is one.
 pub fn Trial.judge(edit self, edit camps: Camps) -> Outcome? {
+  claim @tenths == old @tenths + 1 and identical(camps.timing, old camps.timing)
+  claim identical(@rig, old @rig) and @start == old @start
+
+  // None is left out of "In step", and no trial gives up before 120 seconds, or goes on after.
+  claim if result is some(:in_step(_)) {
+    every one in @rig.metronomes {
+      every other in @rig.metronomes {
+        one.number == other.number or have_stayed_close(camps.timing, one.number, other.number)
+      }
+    }
+  }
+
+  claim if result is not some(:in_step(_)) { (result is none) == (@tenths < 1200) }
+
   // One that's close to two others, who aren't close to each other, could join either. The trial
   // settles that by its own order, so that no name or frame has a say in its result.
   camps.regroup(@seniority)

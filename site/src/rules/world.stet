@@ -55,6 +55,17 @@ pub spec fn kicks_during(rig: Rig, start: Int, steps: Int) -> [Kick] {
   kicks_during(rig, start, steps - 1) + kicks_in(after(rig, steps), start + steps * step_ms)
 }
 
+// Some steps and then some more are the same as all of them at once.
+pub proof fn steps_add_up(rig: Rig, start: Int, first: Int, more: Int) {
+  require first >= 0, more >= 0
+  claim identical(after(after(rig, first), more), after(rig, first + more))
+  claim kicks_during(rig, start, first + more)
+    == kicks_during(rig, start, first)
+      + kicks_during(after(rig, first), start + first * step_ms, more)
+
+  if more > 0 { steps_add_up(rig, start, first, more - 1) }
+}
+
 // Starts every metronome afresh, each at its own moment.
 pub fn World.scatter(edit self, seed: Int) {
   claim keeps_holds(old @rig, @rig)
