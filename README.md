@@ -31,11 +31,11 @@ Press **Start them**, or choose one of the seven experiments along the top.
   is written at once, and a run of them every 0.4 seconds. It opens at rest, with its pieces named
   afresh from left to right, and with nothing to undo.
 - Choosing an experiment is a step in the browser's history, unless the table already has exactly
-  its arrangement, weights and clamps. Nothing else is a step, not even Undo. **Back** returns your
-  table and its hint as they stood, even after a reload, and **Forward** goes the other way. Either
-  opens its table as a link does, which ends any drag, selection or pause. The speed, the voice and
-  Mute stay as they are.
-- Press `?` for the keys, and for why it works.
+  its arrangement, weights and clamps. So is a trial's Run again, and nothing else is, not even Undo.
+  **Back** returns your table, its hint and its start as they stood, even after a reload, and
+  **Forward** goes the other way. Either opens its table as a link does, which ends any drag,
+  selection or pause. The speed, the voice and Mute stay as they are.
+- Press `?` for the keys, for why it works, and for how to time it.
 
 A stopped metronome can be woken by the board under it, so **Stop all** catches the boards too. An
 arm in your fingers stays there through a Scatter, a Stop or a flick. A hidden tab is paused.
@@ -68,7 +68,8 @@ and run another.
   one only in weights, clamps or start, those are marked. The browser keeps it, for all its tabs,
   and it's no part of a link. If the browser won't, the page says so, and it lasts until a reload.
 - **Run again** brings back a row's table, hint and start, and runs the trial. For Undo and Back,
-  it's like choosing an experiment. If it's refused, nothing changes.
+  it's like choosing an experiment. It scrolls the picture into sight. If it's refused, nothing
+  changes.
 
 ## The rules
 
@@ -82,10 +83,11 @@ later. No rule here rests on a check at run time.
 free arm adds none. Only a cocked escapement kicks, and never while its arm is held. Nothing but a
 step changes an arm's speed, and a held arm stays held until a gesture ends (`rules/arm.stet`). A
 frame moves each arm by just its own steps, and sends the speaker the kicks of those steps, once
-each and in order (`sound/playback.stet`). The speaker hands each one to `strike` exactly once
-(`sound/web_speaker.stet`), and is asked to wake before any drag begins (`hands.stet`). The compiler
-checks that nothing else steps an arm, plays or strikes a tick, or replaces the speaker, and that no
-other file uses Web Audio. Other code could still swap an arm for a new one.
+each and in order (`sound/playback.stet`), even when it's cut into parts to judge a trial
+(`lab.stet`). The speaker hands each one to `strike` exactly once (`sound/web_speaker.stet`), and is
+asked to wake before any drag begins (`hands.stet`). The compiler checks that nothing else steps an
+arm, plays or strikes a tick, or replaces the speaker, and that no other file uses Web Audio. Other
+code could still swap an arm for a new one, as a trial does when it begins.
 
 **Only tested.** The proof stops at `strike`. Past it, `test/listen.mjs` renders the built page's
 sound to memory in Chromium. It hears one stroke for each kick, on time, in the chosen voice and
@@ -125,16 +127,17 @@ doesn't inherit a color.
 A board stays held until its holder lets go. A clamp comes off by its button, or by an Undo of the
 clamping. A finger's hold ends when it lifts or the touch is interrupted, at Escape, or on leaving
 the window. A board with several fingers on it is held until the last has gone, and only the first
-rolls it. Both kinds of hold go with their board, if it's removed, or if an experiment, Back or
-Forward replaces the table. A board is also held while it's carried by its letter, which Undo or
-Remove cuts short. A finger that only rests on a letter holds nothing, so selecting a board doesn't
-disturb it.
+rolls it. Both kinds of hold go with their board, if it's removed, or if an experiment, Run again,
+Back or Forward replaces the table. A board is also held while it's carried by its letter, which
+Undo or Remove cuts short. A finger that only rests on a letter holds nothing, so selecting a board
+doesn't disturb it.
 
 **Proved.** Take any set of pieces that touches the rest only at held boards. However the rest are
 tuned and moving, that set moves in exactly the same way, for any number of steps
 (`rules/isolation.stet`). That covers neighbors on a held board, and the boards above and below it.
 A board that's clamped or carried doesn't roll, nor does one that a hand has caught and not dragged,
-and nothing but a step moves a board (`rules/board.stet`).
+and nothing but a step moves a board (`rules/board.stet`). The exception is the beginning of a
+trial, which puts even a clamped board in its middle, and keeps its clamp on (`lab.stet`).
 
 The rest is proved of clamps and of fingers on planks, and not of carrying. A press on a plank holds
 that board, and a tap on its button turns its clamp on or off. No gesture ends any hold but that of
@@ -167,6 +170,37 @@ each gesture and open what the address says. One test follows random edits, expe
 Backs and Forwards with a model of the history. Others see that the address is never half a second
 behind, and that a repeating key doesn't flood it.
 
+### Every row is the result of a trial that nothing disturbed
+
+**Proved.** For as long as a trial is running, its arms and boards are exactly what its table and
+start lead to in the time on the table's clock, with nothing else done to them. That's a rule of the
+type that holds the world, so it covers code that's added later. Only a trial that's still running
+gives a result, and it gives just one, with the table and the start that it began with (`lab.stet`).
+Adding a row keeps the nineteen newest before it, and deleting one keeps the others
+(`rules/notebook.stet`). The compiler checks that only the function that runs a frame adds a row.
+
+**Only tested.** A page that interrupted every trial would pass those proofs. So it's tested that
+selecting, pausing and the like leave a trial's ticks as they were, that each kind of meddling says
+"Interrupted", and that no trial begins under a finger. It's also only tested that a result is copied
+into its row and drawn rightly, with its marks and its bar, and that the notebook outlasts a reload,
+works when storage is full, and is shared by two tabs. If two tabs save within a few milliseconds of
+each other, the browser can lose one's row.
+
+### The same table and start give the same trial
+
+That's in one browser, since another may round its sines differently.
+
+**Proved.** A trial begins with no tick on record, and every board at rest in its middle. From then
+on its motion goes by the number of steps alone, whatever the frames were, and it's judged once for
+each tenth of a second. When it's found to be in step, every pair has earned a shared color.
+Otherwise it ends at 120 seconds, and no sooner (`lab.stet`, `rules/trial.stet`).
+
+**Only tested.** The arms begin at rest, and each one's wait goes only by the start and its place.
+Names and the order of building play no part: tables that are built at random give the same ticks
+and result as their links do. So do frames of any length. The five seconds are tested at their
+edges, and against a plain model. Where a metronome could join either of two camps, a trial settles
+that by its own order, so the camps' sizes repeat too.
+
 ### The rest
 
 The physics is a toy, with heavier weights than real metronomes have, so that they agree in about 20
@@ -177,19 +211,25 @@ tested too.
 
 So is the layout. At 1280 by 800 and on a phone, all six possible rows of camps show whole, and the
 picture keeps its size as they come and go. At 390 by 844, all seven experiments are in sight, and
-each board has a Hold button that's at least 24 pixels each way and covers no piece.
+each board has a Hold button that's at least 24 pixels each way and covers no piece. The trial's
+controls and three rows of the notebook are beside the picture at 1280 by 800, even with twelve
+metronomes on five boards. At 390 by 844, Run trial and the clock are in sight below it, and the
+notebook comes last on the page.
 
 ## The code
 
 In site/src, rules/ has the physics, the camps, the layout and the gestures, with no vars or views.
-sound/ makes and schedules the ticks, and views/ draws. The files beside them hold the page's state.
+sound/ makes and schedules the ticks, and views/ draws. lab.stet keeps a world together with its
+trial, and the files beside it hold the page's state. saved/ records the notebook's stored form.
 test/ has the scripts that listen to the built page and come Back to it from another. They need node
 and Chromium on the PATH.
 
-The page uses Stet's look, icons, dialog, toasts, tooltips, shortcuts and undo. It leaves out:
+The page uses Stet's look, icons, dialog, toasts, tooltips, shortcuts, undo and data table. It
+leaves out:
 
 - widgets/tabs, because choosing an experiment replaces the table. An arrow key shouldn't do that,
   and choosing the same one again should.
+- The data table's sorting, search and paging, because each row is compared with the one below it.
 - extra/sortable, because it orders rows, and these pieces are nested shapes in a moving picture.
 - extra/gestures and extra/zoomable, because they merge fingers into one pan or zoom, and here each
   finger holds its own piece.
