@@ -192,8 +192,8 @@ That's in one browser, since another may round its sines differently.
 
 **Proved.** A trial begins with no tick on record, and every board at rest in its middle. From then
 on its motion goes by the number of steps alone, whatever the frames were, and it's judged once for
-each tenth of a second. When it's found to be in step, every pair has earned a shared color.
-Otherwise it ends at 120 seconds, and no sooner (`lab.stet`, `rules/trial.stet`).
+each tenth of a second, and never runs past 120 seconds (`lab.stet`). The judge only says "In step"
+when every pair has earned a shared color, and doesn't give up sooner (`rules/trial.stet`).
 
 **Only tested.** The arms begin at rest, and each one's wait goes only by the start and its place.
 Names and the order of building play no part: tables that are built at random give the same ticks

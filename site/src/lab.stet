@@ -17,17 +17,19 @@ pub type Lab { pub readonly world: World, pub readonly progress: Progress }
   claim if @progress is :running(trial) { is_on_course(@world, trial) }
 
 // The rig is just what the trial's table and start lead to, with nothing else done to it, and the
-// trial has been judged once for each tenth of a second on the table's clock.
+// trial has been judged once for each tenth of a second on the table's clock. It isn't overdue.
 spec fn is_on_course(world: World, trial: Trial) -> Bool {
   world.now() >= 0
     and world.now() % step_ms == 0
     and identical(world.rig, after(released(trial.rig, trial.start), world.now() / step_ms))
     and trial.tenths == world.now() / 100
+    and world.now() < 120_000
 }
 
 pub fn Lab.new(take rig: Rig) -> Lab { Lab { world: World { rig }, progress: :not_begun } }
 
 pub fn Lab.begin_trial(edit self, start: Start) {
+  claim is_same_trial(@progress, old @world.rig, start)
   claim keeps_holds(old @world.rig, @world.rig)
   claim @world.now() == 0 and @world.camps.timing.heard.is_empty() and @world.marks.is_empty()
 
@@ -44,6 +46,8 @@ pub fn Lab.advance(edit self, frame: Frame, voice: Voice) -> Finding? {
   claim @world.now() == old @world.now() + frame.steps * step_ms
   claim @world.camps.timing.heard
     == old @world.camps.timing.heard + Speaker.play.calls.map(call => call.args.tick)
+
+  claim if @progress is :running(trial) { is_same_trial(old @progress, trial.rig, trial.start) }
 
   // Only a trial that was still running has a result, and it has just one.
   claim if result is some(found) {
