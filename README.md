@@ -40,6 +40,25 @@ Press **Start them**, or choose one of the seven experiments along the top.
 A stopped metronome can be woken by the board under it, so **Stop all** catches the boards too. An
 arm in your fingers stays there through a Scatter, a Stop or a flick. A hidden tab is paused.
 
+## Knocking
+
+**Knock**, or `K`, jolts the boards to the right, and they roll back by themselves. One is enough to
+start Falling into step from rest. A key that's kept down knocks once.
+
+- A knock enters at each board that stands on the table, and climbs its stack. Every knock adds the
+  same speed to each board that it reaches, whatever that board carries, and two in one frame count
+  as two. However often you knock, a board rolls no further than its stop.
+- **A held board stops a knock,** as it stops everything else. It stays still, and so does all that
+  stands on it, while the boards below it are jolted. That goes for a clamp, a finger and a board
+  that's being carried.
+- Arms feel it only through their boards, so a metronome on the table carries on as it was. So does
+  an arm that's in your fingers, or that a flick, Scatter or Stop hasn't yet let go.
+- It makes no sound of its own, and it ends a pause. It's no step for Undo or Back, and leaves the
+  arrangement, the weights, the address, the hint and the selection alone.
+- It interrupts a running trial, unless it moves nothing, because there are no boards or each one on
+  the table is held.
+- **Stop all** stops everything at any moment after a knock, and a new trial keeps nothing of one.
+
 ## Trials
 
 A trial times how long a table takes to agree, with the luck held fixed. Run one, change one thing,
