@@ -114,3 +114,11 @@ test "a trial that's touched goes on only if nothing changed, and undoing a chan
   for tempo in [Tempo(121), 120] { lab.touch(rig => rig.metronomes[0].tempo = tempo) }
   expect lab.advance(frame(60_000), :clockwork) is none and lab.progress is :interrupted
 }
+
+test "a trial keeps nothing of a knock, even one that no step has taken yet" {
+  rig = read("[120 [121]]")
+  var lab = Lab(rig)
+  lab.touch(it => it.knock())
+  _ = lab.advance(frame(each(0, 1, 100)), :clockwork)
+  expect run(lab, 7, 50) == run(Lab(rig), 7, 50)
+}

@@ -15,8 +15,21 @@ const centering = 2.0
 const farthest_roll = 0.3
 const farthest_throw = 0.45
 
+// The speed that a knock adds to a board, whatever it carries.
+const knock_speed = 2.4
+
 // A board's movement as seen from the table, starting from the board's own resting place.
-pub data Motion { position: F64 = 0.0, speed: F64 = 0.0, acceleration: F64 = 0.0 }
+pub data Motion {
+  position: F64 = 0.0,
+  speed: F64 = 0.0,
+  acceleration: F64 = 0.0,
+  // The knocks that it took in this step, which reach what stands on it in the next. They're no
+  // part of `acceleration`, or the cans would pass them on a second time.
+  knocks: Int = 0,
+}
+
+// The acceleration that an arm feels from what it stands on.
+pub fn Motion.jolt(self) -> F64 { @acceleration + F64(@knocks) * knock_speed / step_seconds }
 
 // Only `clamp` and `let_go` can end a hold, and app.stet says who may call those.
 pub type Board {
@@ -26,6 +39,8 @@ pub type Board {
   pub readonly is_clamped: Bool = false,
   // The position at which a hand is keeping the board.
   pub readonly hand: F64? = none,
+  // The knocks on the table that it has yet to take, which its next step does.
+  pub readonly knocks_due: Int = 0,
 }
   claim every method except [clamp] { @is_clamped == old @is_clamped }
   claim every method except [let_go] { @hand is not none or old @hand is none }
@@ -71,14 +86,15 @@ pub fn Board.stepped(self, below: Motion, load: Load) -> Board {
     @motion.accelerated(900.0 * (position - @motion.position) - 60.0 * @motion.speed)
   } else {
     force = load.force + pull(below, @motion)
-    @motion.accelerated(force / (board_mass + can_inertia_on(@place) + load.mass))
+    mass = board_mass + can_inertia_on(@place) + load.mass
+    @motion.accelerated(force / mass, knocks: @knocks_due + below.knocks)
   }
 
-  Board { ..self, motion }
+  Board { ..self, motion, knocks_due: 0 }
 }
 
 // The board at rest in its middle, as a trial begins.
-pub fn Board.centered(self) -> Board { Board { ..self, motion: Motion {} } }
+pub fn Board.centered(self) -> Board { Board { ..self, motion: Motion {}, knocks_due: 0 } }
 
 pub fn Board.load_on(self, below: Board) -> Load {
   if @place.support() != below.letter { return Load {} }
@@ -99,11 +115,16 @@ fn pull(from: Motion, to: Motion) -> F64 {
     + can_inertia * from.acceleration
 }
 
-fn Motion.accelerated(self, acceleration: F64) -> Motion {
-  speed = @speed + acceleration * step_seconds
+fn Motion.accelerated(self, acceleration: F64, knocks: Int = 0) -> Motion {
+  speed = @speed + acceleration * step_seconds + F64(knocks) * knock_speed
   position = @position + speed * step_seconds
-  if position.abs() > farthest_throw { return Motion { position: @position } }
-  Motion { position, speed, acceleration }
+  if position.abs() > farthest_throw { return Motion { position: @position, knocks } }
+  Motion { position, speed, acceleration, knocks }
+}
+
+// A board in a stack only gets a knock from the board below it.
+pub fn Board.knock(edit self) {
+  if @place.base is none and not @is_held() { @knocks_due += 1 }
 }
 
 pub fn Board.clamp(edit self, is_clamped: Bool) {
@@ -127,4 +148,7 @@ pub fn Board.let_go(edit self) {
   @halt()
 }
 
-pub fn Board.halt(edit self) { @motion = Motion { position: @motion.position } }
+pub fn Board.halt(edit self) {
+  @motion = Motion { position: @motion.position }
+  @knocks_due = 0
+}

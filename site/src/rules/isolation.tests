@@ -29,3 +29,27 @@ test is_felt {
   "[120 121 [!122]]", 1, 2 => true
   "[120 121 [!122]]", 3, 2 => false
 }
+
+// The numbers of the metronomes to which a knock has made any difference, two seconds later.
+fn knock_is_felt_by(arrangement: Str) -> List<Int> {
+  var calm = notation.read(arrangement) else panic("not an arrangement")
+  for edit metronome in calm.metronomes { metronome.arm = Arm(angle: 0.5) }
+  var knocked = copy calm
+  knocked.knock()
+  for _ in 0..1000 {
+    calm = calm.stepped()
+    knocked = knocked.stepped()
+  }
+
+  knocked.metronomes.filter(it => not calm.metronomes.has(it)).map(it => Int(it.number))
+}
+
+test knock_is_felt_by {
+  "120 121"                => []
+  "120 [121 122]"          => [2, 3]
+  "[120 [121 [122]]]"      => [1, 2, 3]
+  "[!120 [121 [122]]]"     => []
+  "[120 [!121 [122]]]"     => [1]
+  "[120 [121 [!122]]]"     => [1, 2]
+  "[[![120]] [121]] [122]" => [2, 3]
+}

@@ -23,7 +23,7 @@ pub fn Rig.stepped(self) -> Rig {
   // Each arm takes exactly one step, so no kick is passed over, or left to be reported again.
   claim result.metronomes.size == @metronomes.size
   claim every i, it in @metronomes {
-    jolt = @motion_under(it.place).acceleration
+    jolt = @motion_under(it.place).jolt()
     identical(result.metronomes[i], Metronome { ..it, arm: it.arm.stepped(it.tempo, jolt) })
   }
 
@@ -33,12 +33,17 @@ pub fn Rig.stepped(self) -> Rig {
   }
 }
 
+// A knock on the table, which the next steps carry up each stack of boards.
+pub fn Rig.knock(edit self) {
+  for edit board in @boards { board.knock() }
+}
+
 pub spec fn after(rig: Rig, steps: Int) -> Rig {
   if steps <= 0 { rig } else { after(rig, steps - 1).stepped() }
 }
 
 fn Rig.swung(self, metronome: Metronome) -> Metronome {
-  jolt = @motion_under(metronome.place).acceleration
+  jolt = @motion_under(metronome.place).jolt()
   Metronome { ..metronome, arm: metronome.arm.stepped(metronome.tempo, jolt) }
 }
 

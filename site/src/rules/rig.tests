@@ -90,3 +90,73 @@ test "a table moves in just the same way, whichever of its pieces were added fir
   _ = run(edit other, 2)
   expect rig.metronomes == other.metronomes.reversed() and rig.boards == other.boards.reversed()
 }
+
+fn read(arrangement: Str) -> Rig { notation.read(arrangement) else panic("not an arrangement") }
+
+// Which boards are thrown well to the right in the next fifth of a second.
+fn thrown(take rig: Rig) -> List<Bool> {
+  for _ in 0..100 { rig = rig.stepped() }
+  rig.boards.map(it => it.motion.position > 0.2)
+}
+
+fn thrown_by_a_knock(arrangement: Str) -> List<Bool> {
+  var rig = read(arrangement)
+  rig.knock()
+  thrown(rig)
+}
+
+test thrown_by_a_knock {
+  "[] 120 [120]"    => [true, true]
+  "[[[[[120]]]]]"   => [true, true, true, true, true]
+  "[[120] [121]]"   => [true, true, true]
+  "[![[120]]] [90]" => [false, false, false, true]
+  "[[![120]] [90]]" => [true, false, false, true]
+}
+
+test "a knock climbs a stack, and adds the same speed to each board whatever it carries" {
+  var rig = read(each("[[[[[]]]]]", "[90 90 90 90 90 90 [[120 [[200 200 200 200 200]]]]]"))
+  rig.knock()
+  for floor in 0..5 {
+    expect rig.boards[floor].motion.speed == 0.0
+    rig = rig.stepped()
+    expect rig.boards[floor].motion.speed.is_near(2.4, 0.01)
+    expect rig.boards.map(it => it.motion.knocks).sum() == 1
+  }
+}
+
+test "two knocks before a step count as two" {
+  var rig = read("[[]]")
+  for _ in 0..2 { rig.knock() }
+  expect rig.stepped().stepped().boards.all(it => it.motion.speed.is_near(4.8, 0.02))
+}
+
+test "a board that's against its stop passes a knock on, as hard as any other" {
+  var rig = read("[120 []]"), middle = read("[120 []]")
+  for edit it in rig.boards { it = Board(it.letter, it.place, position: 0.449) }
+  rig.knock()
+  middle.knock()
+  (after_two, expected) = (rig.stepped().stepped(), middle.stepped().stepped())
+  expect after_two.boards[1].motion.knocks == 1
+  expect after_two.metronomes[0].arm.speed.is_near(expected.metronomes[0].arm.speed, 0.01)
+}
+
+test "a board that's caught as a knock climbs toward it stops the knock" {
+  var rig = read("[[[]]]")
+  rig.knock()
+  if each(true, false) { rig = rig.stepped() }
+  match each("clamp", "hand", "carry") {
+    "clamp" => rig.boards[1].clamp(true)
+    "hand" => rig.boards[1].grab()
+    else => rig.boards[1].place.is_lifted = true
+  }
+
+  expect thrown(rig) == [true, false, false]
+}
+
+test "a held board doesn't save a knock up for when it's let go" {
+  var rig = read("[[]]")
+  rig.boards[0].place.is_lifted = true
+  rig.knock()
+  rig.boards[0].place.is_lifted = false
+  expect rig == read("[[]]")
+}
