@@ -13,6 +13,9 @@ pub const fastest = 200
 pub const usual_swing = 0.62
 pub const widest_swing = 1.05
 
+// How long it takes to stop an arm.
+pub const stopping_ms = 400
+
 // The escapement is cocked when the arm swings out past one angle, and trips when it comes back
 // inside the other. Kicking before the middle is what draws neighbors into step, and not apart.
 const cock_angle = 0.24
@@ -144,7 +147,7 @@ pub fn Arm.restart(edit self, tempo: Tempo, fraction: F64) {
   @draw_briefly(usual_swing, 250 + (fraction * cycle_ms).to_int_clamped(0, 2000))
 }
 
-pub fn Arm.stop(edit self) { @draw_briefly(0.0, 400) }
+pub fn Arm.stop(edit self) { @draw_briefly(0.0, stopping_ms) }
 
 fn Arm.draw_briefly(edit self, toward: F64, ms: Size) {
   if not @is_held() { @grip = Grip { toward, ms_left: ms } }

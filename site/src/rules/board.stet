@@ -1,5 +1,5 @@
 // A board that rolls on two cans. Lengths are in arms, and masses are in metronomes.
-import ./arm { step_seconds }
+import ./arm { step_ms, step_seconds, stopping_ms }
 import ./pieces { Letter, Place }
 
 const board_mass = 0.7
@@ -17,6 +17,11 @@ const farthest_throw = 0.45
 
 // The speed that a knock adds to a board, whatever it carries.
 const knock_speed = 2.4
+
+// A board that's let go under no more than this force can't start an arm. It's a little more than
+// that on one that a hand has rolled as far as it can.
+const gentle_force = 4.0
+const easing_speed = 2.0
 
 // A board's movement as seen from the table, starting from the board's own resting place.
 pub data Motion {
@@ -41,6 +46,8 @@ pub type Board {
   pub readonly hand: F64? = none,
   // The knocks on the table that it has yet to take, which its next step does.
   pub readonly knocks_due: Int = 0,
+  // For how much longer Stop all may ease it back. A knock ends that.
+  easing_ms: Int = 0,
 }
   claim every method except [clamp] { @is_clamped == old @is_clamped }
   claim every method except [let_go] { @hand is not none or old @hand is none }
@@ -80,6 +87,8 @@ pub fn Board.stepped(self, below: Motion, load: Load) -> Board {
     result.motion == Motion { position: @motion.position }
   }
 
+  knocks = @knocks_due + below.knocks
+  easing_ms = if knocks == 0 { max(@easing_ms - step_ms, 0) } else { 0 }
   motion = if @is_clamped or @place.is_lifted {
     Motion { position: @motion.position }
   } else if @hand is some(position) {
@@ -87,14 +96,20 @@ pub fn Board.stepped(self, below: Motion, load: Load) -> Board {
   } else {
     force = load.force + pull(below, @motion)
     mass = board_mass + can_inertia_on(@place) + load.mass
-    @motion.accelerated(force / mass, knocks: @knocks_due + below.knocks)
+    if easing_ms > 0 and force.abs() > gentle_force {
+      @motion.eased(force)
+    } else {
+      @motion.accelerated(force / mass, knocks: knocks)
+    }
   }
 
-  Board { ..self, motion, knocks_due: 0 }
+  Board { ..self, motion, knocks_due: 0, easing_ms }
 }
 
 // The board at rest in its middle, as a trial begins.
-pub fn Board.centered(self) -> Board { Board { ..self, motion: Motion {}, knocks_due: 0 } }
+pub fn Board.centered(self) -> Board {
+  Board { ..self, motion: Motion {}, knocks_due: 0, easing_ms: 0 }
+}
 
 pub fn Board.load_on(self, below: Board) -> Load {
   if @place.support() != below.letter { return Load {} }
@@ -117,9 +132,17 @@ fn pull(from: Motion, to: Motion) -> F64 {
 
 fn Motion.accelerated(self, acceleration: F64, knocks: Int = 0) -> Motion {
   speed = @speed + acceleration * step_seconds + F64(knocks) * knock_speed
-  position = @position + speed * step_seconds
-  if position.abs() > farthest_throw { return Motion { position: @position, knocks } }
-  Motion { position, speed, acceleration, knocks }
+  @moved(Motion { position: @position + speed * step_seconds, speed, acceleration, knocks })
+}
+
+// One step of giving way to a force, and gathering no speed from it.
+fn Motion.eased(self, force: F64) -> Motion {
+  @moved(Motion { position: @position + easing_speed * force.sign() * step_seconds })
+}
+
+fn Motion.moved(self, next: Motion) -> Motion {
+  if next.position.abs() <= farthest_throw { return next }
+  Motion { position: @position, knocks: next.knocks }
 }
 
 // A board in a stack only gets a knock from the board below it.
@@ -148,7 +171,14 @@ pub fn Board.let_go(edit self) {
   @halt()
 }
 
-pub fn Board.halt(edit self) {
+// A board that has been knocked far out would spring back hard enough to start a slow arm. So while
+// the arms are being stopped, it's eased back until the force on it is gentle.
+pub fn Board.stop(edit self) {
+  @halt()
+  @easing_ms = stopping_ms
+}
+
+fn Board.halt(edit self) {
   @motion = Motion { position: @motion.position }
   @knocks_due = 0
 }

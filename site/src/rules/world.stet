@@ -80,7 +80,7 @@ pub fn World.stop_all(edit self) {
   for edit it in @rig.metronomes { it.arm.stop() }
 
   // A board that was left flying would rebound, and start a slow arm again.
-  for edit it in @rig.boards { it.halt() }
+  for edit it in @rig.boards { it.stop() }
 }
 
 // Goes back to an earlier arrangement, without disturbing what's moving or in someone's hand. A

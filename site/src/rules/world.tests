@@ -78,3 +78,76 @@ test "nothing ticks after Stop all, on any table and at any moment" (
   world.stop_all()
   expect world.advance(2500).is_empty()
 }
+
+fn ticks_after_stop_all(take world: World) -> List<Tick> {
+  world.stop_all()
+  world.advance(2000)
+}
+
+// A light board rebounds hardest from its stop.
+test "nothing ticks after Stop all, however soon after a knock it comes" {
+  arrangement = each("[60]", "[66]", "[60 60 60]", "[60 []]", "[60 [!]]", "[[[[[60]]]]]")
+  var world = World { rig: notation.read(arrangement) else panic("not an arrangement") }
+  for _ in 0..each(1, 5) {
+    _ = world.advance(125)
+    world.rig.knock()
+  }
+
+  for steps in [0, 1, 1] + List.filled(20, 15) {
+    _ = world.advance(Size(steps))
+    expect ticks_after_stop_all(world).is_empty()
+  }
+}
+
+type Meddling = knock | clamp(Letter) | stop_all
+
+test "nothing ticks after Stop all, whatever knocks and clamps came before it" (
+  meddlings: List<(Meddling, u8)>,
+) {
+  set_time_limit(120s)
+  arrangement = each("[60 [[60]]] [60 []]", "[[60] [60]] [60] [66]")
+  var world = World { rig: notation.read(arrangement) else panic("not an arrangement") }
+  for (meddling, steps) in meddlings {
+    match meddling {
+      :knock => world.rig.knock()
+      :clamp(letter) => gesture.tap(edit world.rig, :clamp(letter))
+      :stop_all => world.stop_all()
+    }
+
+    _ = world.advance(Int(steps))
+  }
+
+  expect ticks_after_stop_all(world).is_empty()
+}
+
+test "a knock that follows Stop all is as hard as any other" {
+  var stopped = World { rig: Rig { boards: [Board(:a, position: each(-0.4, 0.0, 0.4))] } }
+  var free = copy stopped
+  stopped.stop_all()
+  stopped.rig.knock()
+  free.rig.knock()
+  _ = stopped.advance(100) + free.advance(100)
+  expect stopped.rig == free.rig
+}
+
+test "nothing ticks after Stop all, when a board has swung away from one that's clamped far out" {
+  var world = World { rig: notation.read("[60 [[[[60]]]]]") else panic("not an arrangement") }
+  for _ in 0..2 {
+    world.rig.knock()
+    _ = world.advance(90)
+  }
+
+  world.rig.boards[1].clamp(true)
+  for _ in 0..40 {
+    _ = world.advance(10)
+    expect ticks_after_stop_all(world).is_empty()
+  }
+}
+
+test "after Stop all, a board that's no further out than a hand can roll it comes back freely" {
+  var stopped = World { rig: Rig { boards: [Board(:a, position: each(-0.3, 0.1, 0.3))] } }
+  var free = copy stopped
+  stopped.stop_all()
+  _ = stopped.advance(300) + free.advance(300)
+  expect stopped.rig == free.rig
+}
