@@ -58,6 +58,13 @@ pub fn scatter() {
   @lab.disturb(it => it.scatter(Random.below(1_000_000_000)))
 }
 
+// A knock that no board takes leaves a trial running.
+pub fn knock() {
+  Speaker.wake()
+  resume()
+  @lab.touch(rig => rig.knock())
+}
+
 pub fn begin_trial(start: Start) {
   Speaker.wake()
   resume()

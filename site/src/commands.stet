@@ -6,11 +6,12 @@ import ./hands
 import ./sound/web_speaker
 import ./trials
 
-pub type Shortcut = scatter | stop | trial | pause | mute | undo | remove | let_go | explain
+pub type Shortcut = scatter | stop | knock | trial | pause | mute | undo | remove | let_go | explain
 
 pub const all: List<Command<Shortcut>> = [
   Command { id: Shortcut.scatter, label: "Start or scatter them", keys: "s" },
   Command { id: Shortcut.stop, label: "Stop them all", keys: "x" },
+  Command { id: Shortcut.knock, label: "Knock on the table", keys: "k" },
   Command { id: Shortcut.trial, label: "Run a trial", keys: "r" },
   Command { id: Shortcut.pause, label: "Pause or go on", keys: "p" },
   Command { id: Shortcut.mute, label: "Turn the sound off or on", keys: "m" },
@@ -29,9 +30,10 @@ pub fn hear(event: KeyEvent) {
   // A key that's kept down mustn't turn a switch on and off, as Enter would on any button.
   if event.repeat and event.key == "Enter" { event.prevent_default() }
   match @listener.press(event, all) else return {
-    :trial | :pause | :mute if event.repeat => {}
+    :knock | :trial | :pause | :mute if event.repeat => {}
     :scatter => bench.scatter()
     :stop => bench.stop_all()
+    :knock => bench.knock()
     :trial => trials.run()
     :pause => bench.toggle_pause()
     :mute => web_speaker.toggle_mute()

@@ -19,6 +19,11 @@ pub view About(on.close) {
       "same way, for eight swings. Strangers can manage that by luck, but they drift apart again "
       "unless they're set exactly alike."
     </p>
+    <p>
+      <b>"Knock"</b>
+      " jolts the boards to the right, to see whether the march survives. It climbs each stack as far "
+      "as a board that's held, and the table itself doesn't budge."
+    </p>
     <h2>"Timing a trial"</h2>
     <p>
       <b>"Run trial"</b>

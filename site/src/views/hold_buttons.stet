@@ -30,6 +30,6 @@ view HoldButton(board: Board) {
   </button>
 }
 
-fn is_on_target(event: PointerEvent) -> Bool {
+pub fn is_on_target(event: PointerEvent) -> Bool {
   0.0 <= event.x <= event.width and 0.0 <= event.y <= event.height
 }
