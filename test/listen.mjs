@@ -98,6 +98,19 @@ test("twelve kicks at the same moment are all struck, and don't clip", async () 
   }
 })
 
+test("a knock is silent, and its ticks are heard, even as the first thing done", async () => {
+  const knock = async () => {
+    await studio.click("Knock")
+    await studio.play(3000)
+    return studio.finish()
+  }
+
+  const take = await browser.visit("/?table=[120]", knock)
+  expectTicks(take, take.kicks)
+  const empty = await browser.visit("/?table=[]%20120", knock)
+  assert.deepEqual([empty.kicks, empty.starts, peak(bothEars(empty))], [[], [], 0])
+})
+
 test("a metronome is heard from its own side", async () => {
   for (const [number, near, far] of [[1, "left", "right"], [4, "right", "left"]]) {
     const take = await browser.visit("/?table=120%20120%20120%20120", async number => {

@@ -163,6 +163,7 @@ test "a long board is stacked on the short one that the pointer is over" {
 type Meddling =
   | scatter
   | stop
+  | knock
   | pause
   | flick
   | pull
@@ -186,6 +187,7 @@ fn meddle(tab: BrowserTab, meddling: Meddling) {
   match meddling {
     :scatter => tab.press("s")
     :stop => tab.press("x")
+    :knock => tab.press("k")
     :pause => for _ in 0..2 { tab.press("p") }
     :flick => second_finger(tab, (0.0, -200.0), (0.0, -200.0))
     :pull => second_finger(tab, (0.0, -200.0), (50.0, -200.0))
@@ -235,7 +237,7 @@ test "a finger holds its board through a command that's the very first thing don
   tab.click("Start them")
   wait(3s)
   tab.finger_down(css(stage), 150.0, -50.0)
-  match each("x", "s", "p", "m", "ctrl+z", "Stop all", "Scatter", "Pause", "Copy a link") {
+  match each("x", "s", "k", "p", "m", "ctrl+z", "Stop all", "Scatter", "Pause", "Copy a link") {
     label if label[0] is 'A'..='Z' => tab.press_in(label, "enter")
     key => tab.press(key)
   }

@@ -1,5 +1,5 @@
-import test_tabs { BrowserTab, css, wait }
-import ./helpers { FakeSpeaker, caption, foot, lean, open_bench, select }
+import test_tabs { BoundingBox, BrowserTab, css, wait }
+import ./helpers { FakeSpeaker, caption, foot, is_inside, lean, open_bench, select, tempos }
 import ./rules/rig { Tick }
 import ./sound/playback { Speaker }
 
@@ -169,4 +169,30 @@ test "one finger can knock while another holds a board, and each tap knocks once
   })
 
   expect found == [true, false, false] and tab.count(css("#board-b .clamp")) == 1
+}
+
+fn is_over(outer: BoundingBox, inner: BoundingBox) -> Bool {
+  outer.x <= inner.x and inner.x + inner.width <= outer.x + outer.width
+}
+
+test "forty knocks leave the crowd's boards on their cans, and every piece in the picture" {
+  set_time_limit(180s)
+  tab = open_bench()
+  tab.resize(1280, 800)
+  tab.click("The crowd")
+  wait(500ms)
+  before = (tempos(tab), tab.address())
+  picture = tab.bounding_box(css("#stage"))
+  for half in 0..80 {
+    if half % 2 == 0 { tab.press("k") }
+    wait(125ms)
+    [lower, upper] = tab.bounding_boxes(css("[id^=board-] .plank")) else panic("not two boards")
+    cans = tab.bounding_boxes(css("#stage .wrapper"))
+    expect cans.size == 4 and cans.all(it => is_over(lower, it))
+    expect cans[2..].all(it => is_over(upper, it))
+    pieces = tab.bounding_boxes(css("#stage :is(.case, .arm)")) + [lower, upper] + cans
+    expect pieces.all(it => is_inside(it, picture))
+  }
+
+  expect (tempos(tab), tab.address()) == before
 }

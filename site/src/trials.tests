@@ -251,6 +251,7 @@ test "every other way to disturb the table interrupts, and no result comes when 
   match each(
     "Scatter",
     "Stop all",
+    "Knock",
     "Undo",
     "Falling into step",
     "Add a metronome",
@@ -302,6 +303,14 @@ test "looking, listening and waiting don't disturb a trial" {
 
   expect second == first and tab.value("Start") == "8"
   expect rows(tab) == List.filled(2, "119 121 120 122 118 | Start 7 | {first.0}")
+}
+
+test "a knock that no board takes ends a pause, and leaves a trial running" {
+  tab = open_bench(each("/?table=120%20121", "/?table=[!120%20[121]]"))
+  tab.click("Run trial")
+  wait(1s)
+  for label in ["Pause", "Knock"] { tab.click(label) }
+  expect is_running(tab) and tab.attribute("Pause", "aria-pressed") == "false"
 }
 
 test "no trial begins while a finger is on a plank, and the board is still held" {

@@ -77,6 +77,7 @@
   async function control(label) {
     for (let tries = 0; tries < 3000; tries++) {
       const found = document.querySelector(`[aria-label="${label}"]`)
+        ?? [...document.querySelectorAll("button")].find(it => it.textContent === label)
       if (found) return found
       await new Promise(resolve => setTimeout(resolve, 10))
     }

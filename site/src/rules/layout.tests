@@ -20,6 +20,27 @@ test "the frame holds every piece" {
   }
 }
 
+// An arm's spark reaches 173 from its pivot, and a can is 62 from its board's end.
+test "however a table is knocked, its arms stay in the frame and its boards on their cans" (
+  waits: List<u8>,
+) {
+  set_time_limit(120s)
+  var rig = notation.read(each("[60 [200] 60]", "[[[[![90]]]]]")) else panic("not an arrangement")
+  for steps in waits {
+    rig.knock()
+    for _ in 0..Int(steps) { rig = rig.stepped() }
+    layout = Layout.of(rig)
+    for it in rig.metronomes {
+      foot = layout.stand(:metronome(it.number))?.foot else panic("it isn't drawn")
+      expect (foot.x + 173.0 * (it.arm.angle * lean_scale).sin()).abs() < layout.frame.width / 2.0
+    }
+
+    for it in rig.boards {
+      expect (rolled(rig, it.letter) - rolled(rig, it.place.base)).abs() / 2.0 < 62.0 - can_radius
+    }
+  }
+}
+
 test "a weight's height gives back its tempo" (tempo: Tempo) {
   expect tempo_at(weight_height(tempo)) == tempo
 }

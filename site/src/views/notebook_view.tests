@@ -158,12 +158,12 @@ test "a desktop shows the picture, the controls, the clock and three rows, with 
   expect tab.bounding_boxes(css("tbody tr"))[..3].all(it => is_inside(it, list))
 }
 
-test "a phone shows Run trial and the clock with the picture, even after Run again" {
+test "a phone shows Knock, Run trial and the clock with the picture, even after Run again" {
   set_time_limit(120s)
   tab = open_crowded(390, 844)
   for button in [css("button", text: "Run trial"), css("tr:last-child button", text: "Run again")] {
     tab.click(button)
-    boxes = tab.bounding_boxes(css("#stage, .trial button, .clock"))
+    boxes = tab.bounding_boxes(css("#stage, .trial button, .clock")) + [tab.bounding_box("Knock")]
     expect is_running(tab) and boxes.all(it => is_inside(it, window(390.0, 844.0)))
   }
 }
