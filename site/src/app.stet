@@ -13,6 +13,7 @@ import ./rules/experiments { Experiment }
 import ./rules/gesture { Gesture }
 import ./rules/notation
 import ./rules/notebook { Notebook }
+import ./rules/rig { Rig }
 import ./rules/timing { Timing }
 import ./rules/world { World }
 import ./sharing
@@ -51,6 +52,9 @@ claim never uses Timing.hear except [playback.run_aloud]
 claim never uses Arm.let_go except [Gesture.cancel]
 claim never uses Board.let_go except [Gesture.cancel]
 claim never uses Board.clamp except [gesture.tap, World.restore, notation.read]
+
+// A knock only comes by way of the table, so none can begin above a held board.
+claim never uses Board.knock except [Rig.knock]
 
 // An experiment only replaces a table by way of the function that leaves it for Back, and nothing
 // else adds a step to the browser's history.

@@ -60,6 +60,8 @@ pub fn scatter() {
 
 // A knock that no board takes leaves a trial running.
 pub fn knock() {
+  claim Speaker.wake called
+
   Speaker.wake()
   resume()
   @lab.touch(rig => rig.knock())

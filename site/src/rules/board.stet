@@ -16,7 +16,7 @@ const farthest_roll = 0.3
 const farthest_throw = 0.45
 
 // The speed that a knock adds to a board, whatever it carries.
-const knock_speed = 2.4
+pub const knock_speed = 2.4
 
 // A board that's let go under no more than this force can't start an arm. It's a little more than
 // that on one that a hand has rolled as far as it can.
@@ -28,13 +28,13 @@ pub data Motion {
   position: F64 = 0.0,
   speed: F64 = 0.0,
   acceleration: F64 = 0.0,
-  // The knocks that it took in this step, which reach what stands on it in the next. They're no
-  // part of `acceleration`, or the cans would pass them on a second time.
-  knocks: Int = 0,
+  // The speed that knocks gave it in this step, which they give what stands on it in the next. It's
+  // no part of `acceleration`, or the cans would pass it on a second time.
+  shove: F64 = 0.0,
 }
 
 // The acceleration that an arm feels from what it stands on.
-pub fn Motion.jolt(self) -> F64 { @acceleration + F64(@knocks) * knock_speed / step_seconds }
+pub fn Motion.jolt(self) -> F64 { @acceleration + @shove / step_seconds }
 
 // Only `clamp` and `let_go` can end a hold, and app.stet says who may call those.
 pub type Board {
@@ -44,11 +44,13 @@ pub type Board {
   pub readonly is_clamped: Bool = false,
   // The position at which a hand is keeping the board.
   pub readonly hand: F64? = none,
-  // The knocks on the table that it has yet to take, which its next step does.
-  pub readonly knocks_due: Int = 0,
+  // The speed that its next step will give it, for the knocks on the table since its last.
+  pub readonly shove_due: F64 = 0.0,
   // For how much longer Stop all may ease it back. A knock ends that.
-  easing_ms: Int = 0,
+  easing_ms: Size = 0,
 }
+  // Whatever is done to a board, and however often, it's never past its stop.
+  claim @motion.position.abs() <= farthest_throw
   claim every method except [clamp] { @is_clamped == old @is_clamped }
   claim every method except [let_go] { @hand is not none or old @hand is none }
   // Only a step moves a board, and steps are what the proof of isolation covers.
@@ -57,6 +59,8 @@ pub type Board {
   }
 
 pub fn Board.new(letter: Letter, place: Place = Place {}, position: F64 = 0.0) -> Board {
+  require position.abs() <= farthest_throw
+
   Board { letter, place, motion: Motion { position } }
 }
 
@@ -87,8 +91,18 @@ pub fn Board.stepped(self, below: Motion, load: Load) -> Board {
     result.motion == Motion { position: @motion.position }
   }
 
-  knocks = @knocks_due + below.knocks
-  easing_ms = if knocks == 0 { max(@easing_ms - step_ms, 0) } else { 0 }
+  // A free board takes each knock that has reached it just once, and a held one takes none.
+  spec arriving = @shove_due + below.shove
+  claim if @is_held() or arriving == 0.0 {
+    result.motion.shove == 0.0
+  } else {
+    identical(result.motion.shove, arriving)
+  }
+
+  claim result.shove_due == 0.0
+
+  shove = if @is_held() { 0.0 } else { @shove_due + below.shove }
+  easing_ms = if shove == 0.0 { max(@easing_ms - step_ms, 0) } else { 0 }
   motion = if @is_clamped or @place.is_lifted {
     Motion { position: @motion.position }
   } else if @hand is some(position) {
@@ -99,16 +113,16 @@ pub fn Board.stepped(self, below: Motion, load: Load) -> Board {
     if easing_ms > 0 and force.abs() > gentle_force {
       @motion.eased(force)
     } else {
-      @motion.accelerated(force / mass, knocks: knocks)
+      @motion.accelerated(force / mass, shove: shove)
     }
   }
 
-  Board { ..self, motion, knocks_due: 0, easing_ms }
+  Board { ..self, motion, shove_due: 0.0, easing_ms }
 }
 
 // The board at rest in its middle, as a trial begins.
 pub fn Board.centered(self) -> Board {
-  Board { ..self, motion: Motion {}, knocks_due: 0, easing_ms: 0 }
+  Board { ..self, motion: Motion {}, shove_due: 0.0, easing_ms: 0 }
 }
 
 pub fn Board.load_on(self, below: Board) -> Load {
@@ -130,9 +144,9 @@ fn pull(from: Motion, to: Motion) -> F64 {
     + can_inertia * from.acceleration
 }
 
-fn Motion.accelerated(self, acceleration: F64, knocks: Int = 0) -> Motion {
-  speed = @speed + acceleration * step_seconds + F64(knocks) * knock_speed
-  @moved(Motion { position: @position + speed * step_seconds, speed, acceleration, knocks })
+fn Motion.accelerated(self, acceleration: F64, shove: F64 = 0.0) -> Motion {
+  speed = @speed + acceleration * step_seconds + shove
+  @moved(Motion { position: @position + speed * step_seconds, speed, acceleration, shove })
 }
 
 // One step of giving way to a force, and gathering no speed from it.
@@ -142,12 +156,12 @@ fn Motion.eased(self, force: F64) -> Motion {
 
 fn Motion.moved(self, next: Motion) -> Motion {
   if next.position.abs() <= farthest_throw { return next }
-  Motion { position: @position, knocks: next.knocks }
+  Motion { position: @position, shove: next.shove }
 }
 
 // A board in a stack only gets a knock from the board below it.
 pub fn Board.knock(edit self) {
-  if @place.base is none and not @is_held() { @knocks_due += 1 }
+  if @place.base is none and not @is_held() { @shove_due += knock_speed }
 }
 
 pub fn Board.clamp(edit self, is_clamped: Bool) {
@@ -174,11 +188,13 @@ pub fn Board.let_go(edit self) {
 // A board that has been knocked far out would spring back hard enough to start a slow arm. So while
 // the arms are being stopped, it's eased back until the force on it is gentle.
 pub fn Board.stop(edit self) {
+  claim @shove_due == 0.0 and @motion.shove == 0.0
+
   @halt()
   @easing_ms = stopping_ms
 }
 
 fn Board.halt(edit self) {
   @motion = Motion { position: @motion.position }
-  @knocks_due = 0
+  @shove_due = 0.0
 }

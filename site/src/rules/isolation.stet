@@ -17,6 +17,24 @@ pub proof fn held_boards_pass_nothing(one: Rig, other: Rig, region: [Piece], ste
   }
 }
 
+// A knock makes no difference to a region, unless that has a free board which stands on the table.
+pub proof fn held_boards_pass_no_knock(rig: Rig, region: [Piece], steps: Int) {
+  require is_fenced(rig, region)
+  require every board in rig.boards {
+    if region.has(:board(board.letter)) { board.is_held() or board.place.base is not none }
+  }
+
+  claim agree(after(rig, steps), after(knocked(rig), steps), region)
+
+  held_boards_pass_nothing(rig, knocked(rig), region, steps)
+}
+
+spec fn knocked(rig: Rig) -> Rig {
+  var next = rig
+  next.knock()
+  next
+}
+
 // Every piece in the region, other than a held board, has all that it touches in the region too.
 pub spec fn is_fenced(rig: Rig, region: [Piece]) -> Bool {
   (every it in rig.metronomes {

@@ -90,6 +90,9 @@ fn lay_row(edit stands: List<Stand>, rig: Rig, base: Letter?, middle: Point) {
 
 // How far a board, or the table, is drawn from its resting place.
 pub fn rolled(rig: Rig, base: Letter?) -> F64 {
+  // That's less than the picture's margin, and than the room between a can and its board's end.
+  claim result.abs() <= 32.0
+
   board = rig.board(base else return 0.0) else return 0.0
   board.motion.position * roll_scale
 }

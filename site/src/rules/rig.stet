@@ -1,7 +1,7 @@
 // All that stands on the table, and how it moves. In one step, each piece feels only the pieces
 // that it touches, as they were a step before.
 import ./arm { Arm, Side, Tempo, step_ms }
-import ./board { Board, Load, Motion }
+import ./board { Board, Load, Motion, knock_speed }
 import ./pieces { Letter, Number, Place }
 
 pub data Metronome { key number: Number, tempo: Tempo, place: Place = Place {}, arm: Arm = Arm() }
@@ -35,6 +35,22 @@ pub fn Rig.stepped(self) -> Rig {
 
 // A knock on the table, which the next steps carry up each stack of boards.
 pub fn Rig.knock(edit self) {
+  // No arm, weight, place or hold changes, and each free board on the table is due one more knock.
+  claim identical(@metronomes, old @metronomes) and @boards.size == old @boards.size
+  claim every i, was in old @boards {
+    board = @boards[i]
+    is_reached = was.place.base is none and not was.is_held()
+    board.letter == was.letter
+      and board.place == was.place
+      and board.is_clamped == was.is_clamped
+      and identical(board.hand, was.hand)
+      and if is_reached {
+        identical(board.shove_due, was.shove_due + knock_speed)
+      } else {
+        identical(board, was)
+      }
+  }
+
   for edit board in @boards { board.knock() }
 }
 
