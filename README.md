@@ -47,17 +47,20 @@ start Falling into step from rest. A key that's kept down knocks once.
 
 - A knock enters at each board that stands on the table, and climbs its stack. Every knock adds the
   same speed to each board that it reaches, whatever that board carries, and two in one frame count
-  as two. However often you knock, a board rolls no further than its stop.
+  as two. However often you knock, a board rolls no further than its stop. One that's already there
+  still passes the jolt on.
 - **A held board stops a knock,** as it stops everything else. It stays still, and so does all that
   stands on it, while the boards below it are jolted. That goes for a clamp, a finger and a board
-  that's being carried.
+  that's being carried. On a touch screen, one finger can hold while another knocks.
 - Arms feel it only through their boards, so a metronome on the table carries on as it was. So does
   an arm that's in your fingers, or that a flick, Scatter or Stop hasn't yet let go.
 - It makes no sound of its own, and it ends a pause. It's no step for Undo or Back, and leaves the
   arrangement, the weights, the address, the hint and the selection alone.
 - It interrupts a running trial, unless it moves nothing, because there are no boards or each one on
   the table is held.
-- **Stop all** stops everything at any moment after a knock, and a new trial keeps nothing of one.
+- **Stop all** stops everything at any moment after a knock. It eases back a board that has been
+  thrown far out, which would otherwise spring back and start a slow arm. A new trial keeps nothing
+  of a knock.
 
 ## Trials
 
@@ -154,6 +157,9 @@ doesn't disturb it.
 **Proved.** Take any set of pieces that touches the rest only at held boards. However the rest are
 tuned and moving, that set moves in exactly the same way, for any number of steps
 (`rules/isolation.stet`). That covers neighbors on a held board, and the boards above and below it.
+Nor does a knock make any difference to such a set, unless it has a free board that stands on the
+table. The compiler checks that a knock only enters by way of the table.
+
 A board that's clamped or carried doesn't roll, nor does one that a hand has caught and not dragged,
 and nothing but a step moves a board (`rules/board.stet`). The exception is the beginning of a
 trial, which puts even a clamped board in its middle, and keeps its clamp on (`lab.stet`).
@@ -168,11 +174,26 @@ gesture's end, and unclamped only by a tap, by Undo or by reading a table.
 
 **Only tested.** A pointer or a key makes the right press or tap, each finger ends only its own
 gesture, a board waits for its last finger, and Undo goes back to the right arrangement. Other code
-could still swap a held board for another, so a test holds a board through thirteen kinds of
-meddling. Another gives Scatter, Stop all or Pause as the very first thing after the finger lands. A
-still finger doesn't count as a drag, even when the picture is rescaled, and influence does pass
-through a board that isn't held. Metronomes that are cut off keep their color until they've drifted
-apart.
+could still swap a held board for another, so a test holds a board through fourteen kinds of
+meddling. Another gives Scatter, Stop all, Knock or Pause as the very first thing after the finger
+lands. A still finger doesn't count as a drag, even when the picture is rescaled, and influence does
+pass through a board that isn't held. Metronomes that are cut off keep their color until they've
+drifted apart.
+
+### A knock changes no arrangement, and throws no board off its cans
+
+**Proved.** A knock leaves every metronome as it was, and every board's place and holds. Each free
+board on the table is due the same extra speed, and no other board changes (`rules/rig.stet`). In a
+step, a free board passes on just the knocks that reached it, and a held one passes on none. No board
+is ever past its stop, which is a rule of its type (`rules/board.stet`). So none is drawn more than
+32 units from its resting place, where the picture's margin is 60 (`rules/layout.stet`). The Knock
+command asks the speaker to wake (`bench.stet`).
+
+**Only tested.** The button and the key give just one knock, and leave Undo, Back, the address, the
+hint and the selection alone. A knock adds its speed to each board, starts the five, and gives the
+same ticks at any speed and frame rate. Through forty knocks, the cans that are drawn stay under
+their boards, and the pieces stay in the picture. Nothing ticks after Stop all, whatever knocks and
+clamps came before it. `test/listen.mjs` hears nothing of a knock but the ticks that follow.
 
 ### Trying an experiment never costs you your table
 
@@ -232,8 +253,8 @@ So is the layout. At 1280 by 800 and on a phone, all six possible rows of camps 
 picture keeps its size as they come and go. At 390 by 844, all seven experiments are in sight, and
 each board has a Hold button that's at least 24 pixels each way and covers no piece. The trial's
 controls and three rows of the notebook are beside the picture at 1280 by 800, even with twelve
-metronomes on five boards. At 390 by 844, Run trial and the clock are in sight below it, and the
-notebook comes last on the page.
+metronomes on five boards. At 390 by 844, Knock, Run trial and the clock are in sight below it, and
+the notebook comes last on the page.
 
 ## The code
 
