@@ -95,21 +95,23 @@ and run another.
 
 ## The rules
 
-The proofs are about calls that return, and none says what a view draws. Where the compiler checks
-who may do something, that's written in `app.stet` or `package.stet`, and covers code that's added
-later. No rule here rests on a check at run time.
+Each heading is a rule, and under it is which part is proved and which is only tested. No proof says
+what's drawn or when a sound is played, or that the page never stops with an error. Where the
+compiler checks who may do something, that's written in `app.stet` or `package.stet`, and covers code
+that's added later. No rule here rests on a check at run time.
 
 ### Every tick heard matches exactly one kick
 
-**Proved.** A step that reports a kick adds one kick to the arm's speed, and any other step of a
-free arm adds none. Only a cocked escapement kicks, and never while its arm is held. Nothing but a
-step changes an arm's speed, and a held arm stays held until a gesture ends (`rules/arm.stet`). A
-frame moves each arm by just its own steps, and sends the speaker the kicks of those steps, once
-each and in order (`sound/playback.stet`), even when it's cut into parts to judge a trial
-(`lab.stet`). The speaker hands each one to `strike` exactly once (`sound/web_speaker.stet`), and is
-asked to wake before any drag begins (`hands.stet`). The compiler checks that nothing else steps an
-arm, plays or strikes a tick, or replaces the speaker, and that no other file uses Web Audio. Other
-code could still swap an arm for a new one, as a trial does when it begins.
+**Proved.** Time passes in steps of 2 ms. A step gives a free arm one kick or none, and reports just
+the kick that it gave. Only a cocked escapement kicks, and never while its arm is held. Nothing but a
+step changes an arm's speed, and a held arm stays held until a gesture ends (`rules/arm.stet`).
+
+The speaker is sent every kick, once and in order, and nothing else (`sound/playback.stet`), during
+a trial too (`lab.stet`). It hands each one just once to `strike`, the function that makes the sound
+(`sound/web_speaker.stet`). It's asked to wake before any drag in the picture begins (`hands.stet`).
+The compiler checks that nothing else steps an arm, plays or strikes a tick, or replaces the speaker,
+and that no other file uses Web Audio. Other code could still swap an arm for a new one, as a trial
+does when it begins.
 
 **Only tested.** The proof stops at `strike`. Past it, `test/listen.mjs` renders the built page's
 sound to memory in Chromium. It hears one stroke for each kick, on time, in the chosen voice and
@@ -117,6 +119,9 @@ from the right side, and twelve at once don't clip. While the page is muted, or 
 sound, kicks go unheard and aren't saved up, and sound only comes back with the next kick. That test
 stands in for the sound card's clock and for the browser's permission, and no test uses a real
 loudspeaker. A touch screen's browser forbids sound until the first finger has lifted.
+
+That strokes are heard on time is tested at about 60 frames a second alone. At 12, a steady beat is
+heard to stumble by up to about 40 ms, which is a bug that REVIEWS.md describes.
 
 It's also only tested that each frame runs the world that's drawn, just once, at 12 to 144 frames a
 second and at every speed, that a flick wakes the speaker, and that a pause or a hidden tab neither
@@ -154,11 +159,11 @@ Back or Forward replaces the table. A board is also held while it's carried by i
 Undo or Remove cuts short. A finger that only rests on a letter holds nothing, so selecting a board
 doesn't disturb it.
 
-**Proved.** Take any set of pieces that touches the rest only at held boards. However the rest are
-tuned and moving, that set moves in exactly the same way, for any number of steps
-(`rules/isolation.stet`). That covers neighbors on a held board, and the boards above and below it.
-Nor does a knock make any difference to such a set, unless it has a free board that stands on the
-table. The compiler checks that a knock only enters by way of the table.
+**Proved.** Pieces that touch the rest only through held boards move in exactly the same way,
+however the rest are tuned and moving, and for any length of time (`rules/isolation.stet`). That
+covers neighbors on a held board, and the boards above and below it. A knock makes no difference to
+a held board, or to anything that's stacked on it. The compiler checks that a knock only enters by
+way of the table.
 
 A board that's clamped or carried doesn't roll, nor does one that a hand has caught and not dragged,
 and nothing but a step moves a board (`rules/board.stet`). The exception is the beginning of a
@@ -182,18 +187,18 @@ drifted apart.
 
 ### A knock changes no arrangement, and throws no board off its cans
 
-**Proved.** A knock leaves every metronome as it was, and every board's place and holds. Each free
-board on the table is due the same extra speed, and no other board changes (`rules/rig.stet`). In a
-step, a free board passes on just the knocks that reached it, and a held one passes on none. No board
-is ever past its stop, which is a rule of its type (`rules/board.stet`). So none is drawn more than
-32 units from its resting place, where the picture's margin is 60 (`rules/layout.stet`). The Knock
-command asks the speaker to wake (`bench.stet`).
+**Proved.** A knock changes no weight, no hold and no piece's place in the arrangement. It hands the
+same jolt to each free board on the table, and to nothing else (`rules/rig.stet`). A free board passes
+on just the jolts that reached it, and a held one passes on none. However often you knock, no board
+rolls past its stop (`rules/board.stet`), which is about a quarter of a metronome's width from its
+middle (`rules/layout.stet`). The Knock command asks the speaker to wake (`bench.stet`).
 
-**Only tested.** The button and the key give just one knock, and leave Undo, Back, the address, the
-hint and the selection alone. A knock adds its speed to each board, starts the five, and gives the
-same ticks at any speed and frame rate. Through forty knocks, the cans that are drawn stay under
-their boards, and the pieces stay in the picture. Nothing ticks after Stop all, whatever knocks and
-clamps came before it. `test/listen.mjs` hears nothing of a knock but the ticks that follow.
+**Only tested.** That the stop is near enough to keep each board on its cans, and every piece in the
+picture, is tested by forty knocks on The crowd. The button and the key give just one knock, and
+leave the weights, Undo, Back, the address, the hint and the selection alone. The jolt really moves
+each board that it reaches, starts the five, and gives the same ticks on the table's clock at any
+speed and frame rate. Nothing ticks after Stop all, whatever knocks and clamps came before it.
+`test/listen.mjs` hears nothing of a knock but the ticks that follow.
 
 ### Trying an experiment never costs you your table
 
@@ -201,14 +206,14 @@ Back returns it exactly, however recent your last change. A table that's reached
 takes no tick, color or finger's hold from the one that it replaces. A reload, Back or Forward in
 the middle of a run of changes can miss the last 0.4 seconds of them.
 
-**Proved.** Opening a table leaves just that table's pieces on the bench, with no tick on record and
-none on the roll (`bench.stet`). The compiler checks that only `sharing.step_to` sets up an
-experiment, or has the router add a step.
+**Proved.** A table that Back or Forward opens keeps no piece and no tick of the one that it replaces
+(`bench.stet`). The compiler checks that just one function, `sharing.step_to`, sets up an experiment
+or adds a step to the browser's history.
 
-**Only tested.** That function writes the old table to the address first, and Back and Forward end
-each gesture and open what the address says. One test follows random edits, experiments, reloads,
-Backs and Forwards with a model of the history. Others see that the address is never half a second
-behind, and that a repeating key doesn't flood it.
+**Only tested.** That you get your table back is only tested: an experiment writes the old table to
+the address first, and Back and Forward end each gesture and open what the address says. One test
+follows random edits, experiments, reloads, Backs and Forwards with a model of the history. Others
+see that the address is never half a second behind, and that a repeating key doesn't flood it.
 
 ### Every row is the result of a trial that nothing disturbed
 
@@ -233,13 +238,16 @@ That's in one browser, since another may round its sines differently.
 **Proved.** A trial begins with no tick on record, and every board at rest in its middle. From then
 on its motion goes by the number of steps alone, whatever the frames were, and it's judged once for
 each tenth of a second, and never runs past 120 seconds (`lab.stet`). The judge only says "In step"
-when every pair has earned a shared color, and doesn't give up sooner (`rules/trial.stet`).
+at a moment when every pair has earned a shared color, and never says "Not in step" before 120
+seconds (`rules/trial.stet`).
 
-**Only tested.** The arms begin at rest, and each one's wait goes only by the start and its place.
-Names and the order of building play no part: tables that are built at random give the same ticks
-and result as their links do. So do frames of any length. The five seconds are tested at their
-edges, and against a plain model. Where a metronome could join either of two camps, a trial settles
-that by its own order, so the camps' sizes repeat too.
+**Only tested.** No proof covers the result that you read: that it's the judge's, that its time or
+its camps are right, or that it repeats. The five seconds are tested at their edges, and against a
+plain model. The arms begin at rest, nothing is left of an earlier knock, and each arm's wait goes
+only by the start and its place. Names and the order of building play no part: tables that are built
+at random give the same ticks and result as their links do. So do frames of any length. Where a
+metronome could join either of two camps, a trial settles that by its own order, so the camps' sizes
+repeat too.
 
 ### The rest
 
