@@ -51,3 +51,61 @@ Each of these was seen. README.md names the first two.
    pixels outside Start them still presses it. As far outside Knock or Hold, it does nothing.
 5. **A deleted notebook row can't be brought back.** One click deletes it, with no question, and
    Undo doesn't return it.
+
+## 2027-01-08, at e005009
+
+A second look at the same code, in Chromium, at what the review above left out. Its bug and its five
+questions still stand.
+
+- Gestures cut short. A held board was let go properly after the help opened over it, after an Undo
+  moved it, after a right click, and on a release outside the picture. The Weight slider was cut
+  short in eight ways, and one of them is the bug below.
+- The notebook after Back from another page, with storage forbidden, with storage really full, and
+  in two windows at once. Odd text in Start, Caps Lock, and a reload of a bare table.
+- Sound. A touch that pulls an arm is enough to get it allowed. Twelve metronomes in each voice, at
+  1× and 3×, peak at 0.79 of full scale. Three minutes of twelve at 3× kept an even beat.
+- The physics, in a test of the rules. Alone on the table, every tempo from 60 to 200 ticks within
+  0.4 of its mark. Starts 1 to 300 of Falling into step all agree, the slowest at 34.1 seconds.
+- Six screens from 320 to 1366 pixels wide, with a full notebook. None scrolls sideways.
+
+### Bug: after an interrupted touch on the Weight slider, Copy a link copies the wrong table
+
+**Input.** On a touch screen at 390 by 844, open `?table=[120 130]`, and tap metronome 1's number.
+Drag the Weight slider to 163, and have the touch interrupted before the finger lifts, as a phone's
+own gesture or a call can do. I sent Chromium a `touchCancel` by `Input.dispatchTouchEvent`. Wait
+five seconds, press Copy a link, and reload.
+
+**Right answer.** The page keeps 163, so the address, the link and the reload should have
+`[163 130]`, and Undo should be able to take it back. README.md says that the address is never half
+a second behind, and that a reload can miss only the last 0.4 seconds. A weight that's dragged in the
+picture and interrupted in the same way does all of that.
+
+**What it did.** The picture showed 163, but the address stayed at `[120 130]`, and Undo stayed
+disabled. The page said "A link to this table has been copied", and the link had `[120 130]`. The
+reload lost the weight. Waiting doesn't help: after a whole trial, whose row read `163 130`, the
+address still had 120. Closing the metronome's controls did bring it up to date.
+
+### More on the stumble
+
+It isn't only on slow screens. With `?table=120 [159 162 160 [158 161 160 159 162] 161 158 160]` at
+60 frames a second, opening and closing the help five times made frames of up to 67 ms, and one of
+metronome 1's gaps was 555 ms.
+
+### For the owner to decide
+
+Each of these was seen. README.md names only the last.
+
+1. **One slide by the keyboard can use up all of Undo.** Open `?table=[60 120 130]`, remove
+   metronome 3, and keep → down on metronome 1's Weight slider until it reads 170, which takes about
+   four seconds. Each beat is a step, and Undo has only 100, so it stops at `[70 120]`. Metronome 3
+   can't be brought back.
+2. **On a phone, a weight in the picture begins with a jump.** The rebel's hint says to slide it "a
+   little at a time". At 390 by 844, eight pixels of a drag change nothing, and the ninth takes it
+   from 168 to 140. In The crowd, that pixel goes from 160 to 100.
+3. **Scrolling can change a weight.** On a phone, an upward swipe that begins on the Weight slider's
+   track scrolls the page, but also sets the weight to where it began, and interrupts a trial.
+4. **A board that an arrow key holds is let go when the mouse flicks an arm,** though the key is
+   still down. So you can't hold with one hand and flick with the other, as you can by touch.
+5. **Two windows can lose a notebook row, without a word.** With the same trial begun in both at the
+   same instant, five tries of eight kept only one row. Begun 50 to 250 ms apart, nine of nine kept
+   both, so it would be hard to do by hand.
