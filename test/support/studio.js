@@ -2,18 +2,20 @@
 // to memory, in step with frames that a test asks for. So a slow machine hears just the same.
 // Times are in milliseconds on the sound card's clock, which stands still while it sleeps.
 {
-  const samplesPerMs = Number(new URLSearchParams(location.search).get("kHz") ?? 48)
-  const longestRecording = 8000
+  const query = new URLSearchParams(location.search)
+  const samplesPerMs = Number(query.get("kHz") ?? 48)
+  const longestRecording = 1000 * Number(query.get("seconds") ?? 8)
 
   // This is a whole number of Web Audio's blocks of 128 samples.
-  const frameMs = 16
+  const usualFrameMs = 16
 
-  const kicks = [], starts = [], frameRequests = new Map()
-  let card = null, isSoundAllowed = true, pageTime = 1000, lastRequest = 0
+  const kicks = [], starts = [], pitches = [], frameRequests = new Map()
+  let card = null, isSoundAllowed = true, pageTime = 1000, lastRequest = 0, lastAges = new Map()
 
   window.AudioContext = class extends OfflineAudioContext {
     isAwake = false
     #rendered = null
+    #msDue = 0
 
     constructor() {
       super(2, longestRecording * samplesPerMs, 1000 * samplesPerMs)
@@ -35,9 +37,10 @@
       return this.#rendered ??= this.startRendering()
     }
 
-    async renderFrame() {
+    async renderFrame(frameMs) {
       // A stop is rounded up to a whole block, so this aims a little short.
-      const stopped = super.suspend((this.now + frameMs - 0.1) / 1000)
+      this.#msDue += frameMs
+      const stopped = super.suspend((this.#msDue - 0.1) / 1000)
       this.render()
       await stopped
     }
@@ -47,6 +50,7 @@
     const { start } = prototype
     prototype.start = function (when = 0, ...rest) {
       starts.push(Math.max(when * 1000, card.now))
+      pitches.push(this.playbackRate.value)
       start.call(this, when, ...rest)
     }
   }
@@ -59,8 +63,8 @@
 
   const letPageSettle = () => scheduler.postTask(() => {})
 
-  async function showFrame() {
-    if (card?.isAwake) await card.renderFrame()
+  async function showFrame(frameMs) {
+    if (card?.isAwake) await card.renderFrame(frameMs)
     pageTime += frameMs
     const callbacks = [...frameRequests.values()]
     frameRequests.clear()
@@ -68,10 +72,18 @@
     await letPageSettle()
   }
 
-  // How long ago each kick was, by the roll that the page draws.
-  function agesOnRoll() {
+  // The kicks that are new on the roll that the page draws, oldest first. Its rows count from 0.
+  function newKicks() {
     const paths = [...document.querySelectorAll(".roll .marks")].map(it => it.getAttribute("d"))
-    return [...paths.join("").matchAll(/M(-?\d+)/g)].map(([, x]) => -x).sort((a, b) => b - a)
+    const ages = new Map()
+    for (const [, x, y] of paths.join("").matchAll(/M(-?\d+) (\d+)/g)) {
+      const row = Math.floor(y / 10)
+      ages.set(row, Math.min(-x, ages.get(row) ?? Infinity))
+    }
+
+    const found = [...ages].filter(([row, age]) => age < (lastAges.get(row) ?? Infinity))
+    lastAges = ages
+    return found.map(([row, age]) => ({ row, age })).sort((a, b) => b.age - a.age)
   }
 
   async function control(label) {
@@ -108,14 +120,15 @@
     },
 
     // Lets time pass, and notes each kick under the name of this part of the test.
-    async play(ms, part = "") {
+    async play(ms, part = "", frameMs = usualFrameMs) {
       for (let played = 0; played < ms; played += frameMs) {
-        await showFrame()
-        for (const age of agesOnRoll()) {
-          if (age < frameMs) kicks.push({ part, at: (card?.now ?? 0) - age })
-        }
+        await showFrame(frameMs)
+        for (const { row, age } of newKicks()) kicks.push({ part, row, at: (card?.now ?? 0) - age })
       }
     },
+
+    // Gives the kicks so far, and when each source started, and at what pitch.
+    notes: () => ({ kicks, starts, pitches }),
 
     // Gives the kicks, the times when sources started, and each ear's peak in each millisecond.
     async finish() {
