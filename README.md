@@ -120,12 +120,28 @@ sound, kicks go unheard and aren't saved up, and sound only comes back with the 
 stands in for the sound card's clock and for the browser's permission, and no test uses a real
 loudspeaker. A touch screen's browser forbids sound until the first finger has lifted.
 
-That strokes are heard on time is tested at about 60 frames a second alone. At 12, a steady beat is
-heard to stumble by up to about 40 ms, which is a bug that REVIEWS.md describes.
-
 It's also only tested that each frame runs the world that's drawn, just once, at 12 to 144 frames a
 second and at every speed, that a flick wakes the speaker, and that a pause or a hidden tab neither
 plays ticks nor saves them up.
+
+### Ticks keep their spacing
+
+At any steady rate from 12 to 144 frames a second, each gap that you hear is within 10 ms of the gap
+between its kicks. To manage that, the sound lags by the slowest frame of the last ten seconds, and
+24 ms more. That's about 40 ms at 60 frames a second, and 110 at 12, besides the sound card's own.
+
+- A sudden slow frame may cost one stumble, even if it has no tick. Others like it in the next ten
+  seconds cost none, and each starts those ten seconds again. One that's 20 ms slower still may cost
+  another. Frames count from the first tick that's played.
+- After that, the sound catches up with the picture by 5 ms in each of the table's seconds. So it's
+  prompt again about 23 seconds after a frame of 80 ms, at 1×.
+- That covers frames of up to 120 ms. The table itself stands still for the rest of a longer one, so
+  each of those is heard. A gap of over a second is a pause, and leaves the sound as prompt as it was.
+
+**Only tested.** The schedule is tested with drawn frame rates, tempos and runs of slow frames, at
+every speed, on sound cards whose clocks move up to 12 ms at a time. `test/beat.mjs` listens to the
+built page for a minute at 12 and at 20 frames a second, and with a slow frame every five seconds.
+`slow/beat.sh`, which the gate doesn't run, adds 60 and 144.
 
 ### Two metronomes share a color only after staying close for several swings
 
@@ -270,7 +286,7 @@ In site/src, rules/ has the physics, the camps, the layout and the gestures, wit
 sound/ makes and schedules the ticks, and views/ draws. lab.stet keeps a world together with its
 trial, and the files beside it hold the page's state. saved/ records the notebook's stored form.
 test/ has the scripts that listen to the built page and come Back to it from another. They need node
-and Chromium on the PATH.
+and Chromium on the PATH, as does the one in slow/.
 
 The page uses Stet's look, icons, dialog, toasts, tooltips, shortcuts, undo and data table. It
 leaves out:

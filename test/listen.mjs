@@ -31,7 +31,7 @@ function onsets(take) {
   return found
 }
 
-// The page plays 40 ms after the frame that found the first kick, and its limiter adds 6.
+// With frames of 16 ms, the page plays 40 ms after a kick, and its limiter adds 6.
 function expectOneEach(sounds, kicks) {
   assert.equal(sounds.length, kicks.length, `sounds at ${sounds}, for kicks at ${times(kicks)}`)
   const delays = sounds.map((at, i) => at - kicks[i].at)
@@ -77,6 +77,18 @@ test("a crowd's ticks are each struck once, and keep their spacing", async () =>
   assert(take.kicks.length > 80)
   const delays = expectOneEach(take.starts, take.kicks)
   assert(Math.max(...delays) - Math.min(...delays) < 0.01, `the delays are ${delays}`)
+})
+
+test("the sound is just as prompt after a hidden tab comes back", async () => {
+  const take = await browser.visit("/?table=120&seconds=12", async () => {
+    await studio.flick(1)
+    await studio.play(1300)
+    await studio.play(5000, "hidden", 5000)
+    await studio.play(2000)
+    return studio.notes()
+  })
+  assert(take.kicks.length >= 6, `there were only ${take.kicks.length} kicks`)
+  expectOneEach(take.starts, take.kicks)
 })
 
 test("twelve kicks at the same moment are all struck, and don't clip", async () => {

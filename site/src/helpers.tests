@@ -4,12 +4,13 @@ import test_tabs { BoundingBox, BrowserTab, css, open_tab, role, wait }
 import ./rules/notebook { Entry, Notebook }
 import ./rules/rig { Tick }
 import ./rules/trial { Outcome, Start }
-import ./sound/playback { Cue, Speaker }
+import ./sound/playback { Cue, Frame, Speaker }
 
 pub data FakeSpeaker {}
 
 pub FakeSpeaker is Speaker {
   fn wake(self) {}
+  fn keep_pace(self, _frame: Frame) {}
   fn play(self, _tick: Tick, _cue: Cue) {}
 }
 

@@ -11,6 +11,9 @@ pub data Cue { voice: Voice, at: F64, pan: F64 }
 pub port Speaker {
   // A browser allows sound only after a click or a key press, so each of those calls this.
   wake()
+
+  // Hears of each frame before its ticks, since their timing has to allow for the slowest.
+  keep_pace(frame: Frame)
   play(tick: Tick, cue: Cue)
 }
 

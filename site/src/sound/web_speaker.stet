@@ -1,7 +1,8 @@
 // Plays ticks through the browser's Web Audio.
 import browser
+import ../rules/arm { step_seconds }
 import ../rules/rig { Tick }
-import ./playback { Cue, Speaker }
+import ./playback { Cue, Frame, Speaker }
 import ./schedule { Schedule }
 import ./voices { Voice }
 
@@ -18,7 +19,7 @@ data Output {
 }
 
 var output: Output? = none
-var schedule = Schedule {}
+var schedule = Schedule()
 pub var is_muted = false
 
 action resume() {
@@ -30,7 +31,7 @@ action resume() {
   // If the browser refuses, the next click tries again.
   if context.state != :running {
     // The sound card's clock has stood still, so the old lag no longer fits it.
-    @schedule = Schedule {}
+    @schedule = Schedule()
     drop_ringing_strokes()
     await context.resume() catch _ {}
   }
@@ -88,11 +89,22 @@ pub data WebSpeaker {}
 
 pub WebSpeaker is Speaker {
   fn wake(self) { resume() }
+  fn keep_pace(self, frame: Frame) { keep_pace(frame) }
   fn play(self, tick: Tick, cue: Cue) {
     claim strike.calls.size == 1 and strike(tick, cue) called
 
     strike(tick, cue)
   }
+}
+
+fn keep_pace(frame: Frame) {
+  context = (@output else return).context
+  began_at = frame.first(0).ends_at / 1000.0
+
+  // The compiler won't let the task that plays the ticks edit this var in place.
+  var paced = @schedule
+  paced.keep_pace(began_at, context.current_time, F64(frame.steps) * step_seconds)
+  @schedule = paced
 }
 
 fn strike(tick: Tick, cue: Cue) {
