@@ -63,6 +63,34 @@ test "marks go by the next older row, and bars by the longest time, even after a
   expect bars(tab) == ["width: 50%;", "width: 100%;", "width: 25%;"]
 }
 
+test "a control with its board clamped is in step by luck, and has no bar, even after a reload" {
+  set_time_limit(120s)
+  tab = open_fast("/?table=[120%20121]")
+  expect run_trial(tab) == "In step at 10.4 s"
+  tab.press_in("Hold board A", "enter")
+  expect run_trial(tab) == "In step by luck at 97.3 s"
+
+  // The result goes by the table that the trial had.
+  tab.press_in("Let go of board A", "enter")
+  expect clock(tab) == "In step by luck at 97.3 s"
+  for _ in 0..2 {
+    expect rows(tab)
+      == ["120 121 | Start 1 | In step by luck at 97.3 s", "120 121 | Start 1 | In step at 10.4 s"]
+    expect tab.count(css(".bar")) == 1
+    expect tab.attribute(css("tr:nth-child(2) .bar"), "style") == "width: 100%;"
+    tab.reload()
+  }
+}
+
+test "a row that was stored before the page spoke of luck says so too" {
+  tab = open_bench()
+  row = `"arrangement":"[!120 121]","experiment":"gather","start":1,"outcome":{"in_step":973}`
+  tab.store(:local, "notebook", `{"entries":[{"id":"old",` + row + "}]}")
+  tab.reload()
+  expect rows(tab) == ["120 121 | Start 1 | In step by luck at 97.3 s"]
+  expect tab.count(css(".bar")) == 0
+}
+
 test "after 21 results there are the last twenty, and a deletion survives a reload" {
   set_time_limit(180s)
   tab = open_fast("/?table=[200%20200]")
