@@ -3,6 +3,8 @@ import ../helpers {
   FakeSpeaker, clock, is_inside, is_running, marks, open_bench, rows, run_trial, store_rows,
   type_start,
 }
+import ../rules/arm { Arm }
+import ../rules/notation
 import ../rules/trial { Start }
 import ../sound/playback { Speaker }
 
@@ -89,6 +91,50 @@ test "a row that was stored before the page spoke of luck says so too" {
   tab.reload()
   expect rows(tab) == ["120 121 | Start 1 | In step by luck at 97.3 s"]
   expect tab.count(css(".bar")) == 0
+}
+
+// From two to four metronomes, on up to five boards, of which some are clamped.
+fn random_table() -> Text {
+  var words: List<Text> = List.filled(2 + Random.below(3), "120")
+  for _ in 0..Random.below(6) {
+    (from, to) = (Random.below(words.size + 1), Random.below(words.size + 1))
+    words.insert(max(from, to), "]")
+    words.insert(min(from, to), if Random.below(4) == 0 { "[!" } else { "[" })
+  }
+
+  if words.size < 12 and Random.below(2) == 0 { "[{words.join(" ")}]" } else { words.join(" ") }
+}
+
+// Whether a push on any one arm makes a difference to all the others, by the physics itself.
+fn all_feel_each_other(arrangement: Str) -> Bool {
+  rig = notation.read(arrangement) else panic("not an arrangement")
+  for pushed in 0..rig.metronomes.size {
+    var disturbed = copy rig
+    disturbed.metronomes[pushed].arm = Arm(angle: 0.5)
+    for _ in 0..20 { disturbed = disturbed.stepped() }
+    if disturbed.metronomes.any(it => it.arm.speed == 0.0) { return false }
+  }
+
+  true
+}
+
+test "a row has a plain In step, and a bar, just if its metronomes all feel each other" {
+  set_time_limit(120s)
+  tab = open_bench()
+  var earned = 0
+  for _ in 0..10 {
+    tables = List.filled_by(20, _ => random_table())
+    store_rows(tab, tables.map(it => (it, Start(1), Outcome.in_step(100))))
+    for i, said in tab.texts(css(".result")) {
+      is_earned = all_feel_each_other(tables[i])
+      expected = if is_earned { "In step at 10.0 s" } else { "In step by luck at 10.0 s" }
+      has_bar = tab.count(css("tr:nth-child({i + 1}) .bar")) == 1
+      expect (tables[i], said, has_bar) == (tables[i], expected, is_earned)
+      if is_earned { earned += 1 }
+    }
+  }
+
+  expect 50 < earned < 150
 }
 
 test "after 21 results there are the last twenty, and a deletion survives a reload" {
