@@ -80,15 +80,18 @@ and run another.
   shared one color for five seconds running, it's "In step at" the time when those seconds began.
   If they aren't over by 120 seconds, it's "Not in step", with the sizes of the camps at that moment.
   The result stays in the clock's place until the next trial, and the metronomes tick on.
+- It's **In step by luck** unless every metronome is joined to every other through unclamped boards
+  alone. The table joins nothing. That goes by the table that the trial had, so older rows say it too.
 - Whatever disturbs an arm or a board, or changes the table, ends a running trial as **Interrupted**,
   with no result, even in a pause. That includes Scatter, Stop all, Undo, experiments, Back and
   Forward. Selecting, Pause, a hidden tab, the speed, the voice, Mute and the Start number don't,
   and nor does an Undo with nothing to take back.
 - **The notebook** keeps the last twenty results, newest first, and you can delete any. A row draws
   each board as a box round what stands on it, with a lock for a clamp. The longest time in the
-  notebook has a full bar, and the rest are in proportion. Where a row differs from the next older
-  one only in weights, clamps or start, those are marked. The browser keeps it, for all its tabs,
-  and it's no part of a link. If the browser won't, the page says so, and it lasts until a reload.
+  notebook has a full bar, and the rest are in proportion. A time by luck has no bar, and doesn't
+  count as the longest. Where a row differs from the next older one only in weights, clamps or start,
+  those are marked. The browser keeps it, for all its tabs, and it's no part of a link. If the
+  browser won't, the page says so, and it lasts until a reload.
 - **Run again** brings back a row's table, hint and start, and runs the trial. For Undo and Back,
   it's like choosing an experiment. It scrolls the picture into sight. If it's refused, nothing
   changes.
@@ -246,6 +249,17 @@ selecting, pausing and the like leave a trial's ticks as they were, that each ki
 into its row and drawn rightly, with its marks and its bar, and that the notebook outlasts a reload,
 works when storage is full, and is shared by two tabs. If two tabs save within a few milliseconds of
 each other, the browser can lose one's row.
+
+### A plain "In step" is said only of metronomes that can all feel each other
+
+That's a trial's result. The Camps panel's "All in step" only describes the colors at that moment.
+
+**Proved.** Of metronomes that count as joined, none is fenced off from another by held boards or by
+the table, in the sense of the proof that such a fence stops all influence (`rules/joins.stet`).
+
+**Only tested.** A page that always said "by luck" would pass that proof. So on 200 random tables,
+it's tested that a row has the plain words and a bar just if a push on any arm really reaches all the
+others. It's also only tested that the clock and the row go by the trial's own table.
 
 ### The same table and start give the same trial
 

@@ -43,7 +43,7 @@ test "the explanation opens and closes" {
   if each(true, false) { tab.press("?") } else { tab.click("How it works") }
   expect tab.is_visible("Why do they fall into step?")
   expect tab.is_visible("Timing a trial") and tab.is_visible("Run a trial")
-  expect tab.is_visible("Knock on the table")
+  expect tab.is_visible("Knock on the table") and tab.is_visible("In step by luck")
   tab.click("Back to the table")
   expect not tab.is_visible("Why do they fall into step?")
 }

@@ -8,7 +8,7 @@ import ./rules/world { World, kicks_during, steps_add_up }
 import ./sound/playback { Frame, Speaker }
 import ./sound/voices { Voice }
 
-pub type Progress = not_begun | running(Trial) | interrupted | finished(Outcome)
+pub type Progress = not_begun | running(Trial) | interrupted | finished(Finding)
 
 // A trial's result, with the rig and the start that it began with.
 pub data Finding { rig: Rig, start: Start, outcome: Outcome }
@@ -83,8 +83,9 @@ pub fn Lab.advance(edit self, frame: Frame, voice: Voice) -> Finding? {
 
     var trial = judged
     if trial.judge(edit @world.camps) is some(outcome) {
-      finding = Finding { rig: trial.rig, start: trial.start, outcome }
-      @progress = :finished(outcome)
+      ended = Finding { rig: trial.rig, start: trial.start, outcome }
+      finding = ended
+      @progress = :finished(ended)
     } else {
       @progress = :running(trial)
     }

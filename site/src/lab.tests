@@ -52,6 +52,27 @@ test "the time to agree is that of a plain model, even where colors come and go"
   expect plain_time(rig, start) == if outcome is :in_step(tenths) { some(tenths) } else { none }
 }
 
+fn said_of(arrangement: Str) -> Text {
+  rig = read(arrangement)
+  (outcome, _) = run(Lab(rig), 1, 50)
+  camps = if outcome is :not_in_step(sizes) { ", {trial.describe_camps(sizes)}" } else { "" }
+  outcome.headline(rig) + camps
+}
+
+test said_of {
+  "[!120 121]"          => "In step by luck at 97.3 s"
+  "120 121"             => "In step by luck at 97.3 s"
+  "[[!120 121]]"        => "In step by luck at 97.3 s"
+  "[120 121] [121 122]" => "In step by luck at 97.7 s"
+  "[![120] [121]]"      => "In step by luck at 95.5 s"
+  "[120 121] 122"       => "Not in step, one camp of 2"
+  "[120 121]"           => "In step at 10.4 s"
+  "[120 121] []"        => "In step at 10.4 s"
+  "[[120] [121]]"       => "In step at 9.7 s"
+  "[![120 121]]"        => "In step at 12.3 s"
+  "[120 121 [!]]"       => "In step at 12.3 s"
+}
+
 // A frame has from no steps to 180.
 test "the ticks and the result are the same however long the frames are" {
   set_time_limit(120s)

@@ -19,6 +19,7 @@ pub var start = sharing.opening_start()
 
 live saved = storage.slot("notebook", Notebook(), shows_notice: false)
 pub live notebook = @saved.value
+pub live longest_time = @notebook.longest_time()
 pub live is_notebook_unsaved = @saved.has_failed
 
 pub fn set_start(chosen: Start) { @start = chosen }

@@ -69,5 +69,5 @@ pub fn Notebook.differences(self, id: Str) -> Differences {
 
 // The time that has a full bar, in tenths.
 pub fn Notebook.longest_time(self) -> Int? {
-  @entries.filter_map(it => if it.outcome is :in_step(tenths) { some(tenths) } else { none }).max()
+  @entries.filter_map(it => it.outcome.earned_time(it.rig())).max()
 }

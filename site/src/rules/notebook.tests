@@ -33,7 +33,7 @@ test marked {
   "[120 121] [] []", "[120 122] [[]]", 2 => ""
 }
 
-test "the longest time is among those that came into step" {
+test "the longest time is among those that came into step, and not by luck" {
   var book = Notebook()
   book.add(entry("none"))
   expect book.longest_time() is none
@@ -41,5 +41,6 @@ test "the longest time is among those that came into step" {
     book.add(Entry { ..entry("{tenths}"), outcome: :in_step(tenths) })
   }
 
+  book.add(Entry { ..entry("lucky", "[!120 121]"), outcome: :in_step(973) })
   expect book.longest_time() == 184
 }

@@ -32,6 +32,12 @@ pub view About(on.close) {
       "in step once all have shared a color for five seconds, and they have 120 seconds to do it."
     </p>
     <p>
+      <b>"In step by luck"</b>
+      " means that they kept time, but can't all feel each other, so some were only drifting past. "
+      "Only boards that aren't clamped join metronomes, and the table joins nothing. Such a time has "
+      "no bar in the notebook."
+    </p>
+    <p>
       "If you disturb an arm or a board, or change the table, the trial is interrupted. You can "
       "still pause it or change the speed. The notebook keeps the last twenty results, and marks the "
       "weights, clamps and start that differ from the row below. "

@@ -49,7 +49,7 @@ view Cell(entry: Entry, field: Str) {
       <span class="muted">"Start "</span>
       <Figure number={entry.start} is_marked={@differences.is_start}/>
     }
-    "result" => <Result outcome={entry.outcome}/>
+    "result" => <Result outcome={entry.outcome} rig={entry.rig()}/>
     else => <div class="actions">
       <button
         class="ghost small"
@@ -109,14 +109,12 @@ view Lock(is_clamped: Bool) {
   </span>
 }
 
-view Result(outcome: Outcome) {
+view Result(outcome: Outcome, rig: Rig) {
   <div class="result">
-    {outcome.headline()}
-    match outcome {
-      :in_step(tenths) => if trials.notebook.longest_time() is some(longest) {
-        <div class="bar" style.width="{(100.0 * F64(tenths) / F64(longest)).round_to(1)}%"></div>
-      }
-      :not_in_step(sizes) => { " " <small>{trial.describe_camps(sizes)}</small> }
+    {outcome.headline(rig)}
+    if outcome.earned_time(rig) is some(tenths) and trials.longest_time is some(longest) {
+      <div class="bar" style.width="{(100.0 * F64(tenths) / F64(longest)).round_to(1)}%"></div>
     }
+    if outcome is :not_in_step(sizes) { " " <small>{trial.describe_camps(sizes)}</small> }
   </div>
 }

@@ -53,10 +53,10 @@ fn bars(tab: BrowserTab) -> List<Text?> {
 test "marks go by the next older row, and bars by the longest time, even after a deletion" {
   tab = open_bench()
   store_rows(tab, [
-    ("[120 122]", 7, :in_step(50)),
-    ("[!120 121]", 7, :in_step(200)),
-    ("[120 122]", 8, :in_step(100)),
-    ("[120] 123", 9, :in_step(25)),
+    ("[] [120 122]", 7, :in_step(50)),
+    ("[!] [120 121]", 7, :in_step(200)),
+    ("[] [120 122]", 8, :in_step(100)),
+    ("[120 123]", 9, :in_step(25)),
   ])
   expect marks(tab) == ["Not clamped", "122", "Clamped", "121", "7"]
   expect bars(tab) == ["width: 25%;", "width: 100%;", "width: 50%;"]
@@ -210,7 +210,8 @@ fn open_crowded(width: Int, height: Int) -> BrowserTab {
   six = "188 ".repeat(6)
   arrangement = each("[![![![![!{six}{six}]]]]]", "188 [![![!{six}]] [!188 188 188]] [!188 188]")
   picture = tab.bounding_box(css("#stage"))
-  row: (Text, Start, Outcome) = (arrangement, 9999, :not_in_step([2, 2, 2, 2, 2, 2]))
+  outcome = each(Outcome.not_in_step([2, 2, 2, 2, 2, 2]), Outcome.in_step(1150))
+  row: (Text, Start, Outcome) = (arrangement, 9999, outcome)
   store_rows(tab, List.filled(20, row))
   expect tab.count(css("tbody tr")) == 20 and tab.bounding_box(css("#stage")) == picture
   expect not tab.overflows_horizontally(css("html, .trial, .results, td"))
@@ -240,6 +241,23 @@ test "a phone shows Knock, Run trial and the clock with the picture, even after 
     boxes = tab.bounding_boxes(css("#stage, .trial button, .clock")) + [tab.bounding_box("Knock")]
     expect is_running(tab) and boxes.all(it => is_inside(it, window(390.0, 844.0)))
   }
+}
+
+// Where the picture and the clock are, on a desktop and on two phones.
+fn places(tab: BrowserTab) -> List<List<BoundingBox>> {
+  [(1280, 800), (390, 844), (340, 640)].map(((width, height)) => {
+    tab.resize(width, height)
+    expect is_inside(tab.bounding_box(css(".clock [role=status]")), tab.bounding_box(css(".clock")))
+    expect not tab.overflows_horizontally(css("html, .clock"))
+    tab.bounding_boxes(css("#stage, .clock"))
+  })
+}
+
+test "a result by luck fits in the clock's place, and moves nothing" {
+  set_time_limit(180s)
+  tab = open_fast("/?table=[!120%20121]")
+  before = places(tab)
+  expect run_trial(tab) == "In step by luck at 97.3 s" and places(tab) == before
 }
 
 test "a full notebook fits a small phone and a tablet" {

@@ -1,5 +1,6 @@
 import icons { Icon }
 import ../bench
+import ../lab { Finding }
 import ../rules/trial
 import ../trials
 
@@ -40,8 +41,8 @@ view TrialClock() {
         :not_begun => <small>"No trial yet"</small>
         :running(_) => {}
         :interrupted => <b>"Interrupted"</b>
-        :finished(outcome) => {
-          <b>{outcome.headline()}</b>
+        :finished(Finding { rig, outcome, .. }) => {
+          <b>{outcome.headline(rig)}</b>
           if outcome is :not_in_step(sizes) { " " <small>{trial.describe_camps(sizes)}</small> }
         }
       }
