@@ -55,6 +55,39 @@ test "sliding a weight down quickens it, as far as the end of its scale" {
   expect tab.attribute(css("#metronome-3 .weight"), "transform") == "translate(0 -138)"
 }
 
+fn third_tempo(tab: BrowserTab) -> Int {
+  tab.texts(css("#metronome-3 .tempo"))[0].to_int() else panic("not a tempo")
+}
+
+// How much of the picture one pixel of the screen is.
+fn pixel_size(tab: BrowserTab) -> F64 { 122.0 / tab.bounding_box("Flick metronome 3").width }
+
+test "a weight that's dragged a pixel at a time sets out from where it stands, and is one Undo" {
+  set_time_limit(120s)
+  (name, width, height, is_touch) = each(("rebel", 390, 844, true), ("crowd", 1280, 800, false))
+  tab = open_bench("/?experiment={name}")
+  tab.resize(width, height)
+  (x, pixel, first) = (foot(tab, "metronome-3").0, pixel_size(tab), third_tempo(tab))
+  if is_touch {
+    tab.finger_down(css(stage), x, -180.0)
+  } else {
+    drag_from(tab, (x, -180.0), (x, -180.0))
+  }
+
+  var seen: List<Int> = [first]
+  for pixels in List.filled_by(16, i => F64(i + 1)) + [60.0, -30.0] {
+    y = -180.0 - pixels * pixel
+    if is_touch { tab.finger_move(css(stage), x, y) } else { tab.point_at(css(stage), x, y) }
+    seen.push(third_tempo(tab))
+  }
+
+  for i in 1..=16 { expect 0 <= seen[i - 1] - seen[i] <= 4 }
+  expect seen[16] < first - 20 and seen[17..] == [60, 200]
+  if is_touch { tab.finger_up() } else { tab.pointer_up() }
+  tab.click("Undo")
+  expect third_tempo(tab) == first and tab.is_disabled("Undo")
+}
+
 test "a board follows the hand that rolls it, and shakes its arms" {
   tab = open_bench()
   drag_from(tab, (150.0, -50.0), (164.0, -50.0))
