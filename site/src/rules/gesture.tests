@@ -1,5 +1,6 @@
 import ./board { Board }
 import ./experiments { Experiment }
+import ./notation
 
 type Stroke { patch: u8, moves: List<(i8, i8)>, is_canceled: Bool }
 
@@ -40,4 +41,32 @@ test "a tap counts even if the board has rolled its button out from under the po
   rig.boards[0] = Board(:a, position: 0.2)
   held.finish(edit rig)
   expect rig.boards[0].is_clamped
+}
+
+type Wobble = Int where -1 <= it <= 1
+type PixelSize = Int where 1 <= it <= 5
+
+// The scale's 140 beats take up 94 of the picture.
+const beats_per_unit = 140.0 / 94.0
+
+test "no move of a finger slides a weight further than the move is long, however it sets out" (
+  tempo: Tempo,
+  pixel_size: PixelSize,
+  wobbles: List<(Wobble, Wobble)>,
+) {
+  var rig = notation.read("{tempo}") else panic("not an arrangement")
+  (pixel, slack, way) = (F64(pixel_size), each(4.0, 8.0), each(-1, 1))
+  var held = Gesture.begin(edit rig, :arm(1), Point { x: 0.0, y: -100.0 }, slack * pixel)
+  for (x, y) in wobbles.map(it => (Int(it.0), Int(it.1))) + List.filled(30, (0, way)) {
+    (before, was_sliding) = (rig.metronomes[0].tempo, held.doing is :sliding(_, _))
+    held.move(edit rig, Point { x: held.at.x + F64(x) * pixel, y: held.at.y + F64(y) * pixel })
+    after = rig.metronomes[0].tempo
+    (change, worth) = (F64(after - before), F64(y) * pixel * beats_per_unit)
+    expect change.abs() <= worth.abs() + 1.0 and change * worth >= 0.0
+
+    // Nor is it any less, once the slide is under way and clear of the scale's ends.
+    if was_sliding and 60 < min(before, after) and max(before, after) < 200 {
+      expect change.is_near(worth, 1.0)
+    }
+  }
 }
