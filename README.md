@@ -15,7 +15,8 @@ It's written in Stet, whose pages are experimental. This one has only been tried
 
 Press **Start them**, or choose one of the seven experiments along the top.
 
-- Tap an arm to flick it, or drag it sideways and let go. Drag up or down to slide its weight.
+- Tap an arm to flick it, or drag it sideways and let go. Drag up or down to slide its weight,
+  which sets out from where it stands once a finger has gone 8 pixels, or the mouse 4.
 - Press a board to hold it, and drag to roll it. **Hold** clamps it until you let it go. On a narrow
   screen, each board has a larger Hold button just below the picture.
 - Drag a number or a letter to carry its metronome or board, even onto another board. Tap one for

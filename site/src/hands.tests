@@ -45,7 +45,9 @@ test "sliding a weight down quickens it, as far as the end of its scale" {
   tab = open_bench()
   tempo = css("#metronome-3 .tempo")
   drag_from(tab, (0.0, -200.0), (0.0, -180.0))
-  expect tab.texts(tempo) == ["150"]
+
+  // The first four pixels are slack, and the other 16 are 24 beats.
+  expect tab.texts(tempo) == ["144"]
   tab.point_at(css(stage), 90.0, 0.0)
   expect tab.texts(tempo) == ["200"]
   tab.point_at(css(stage), 0.0, -280.0)
@@ -249,7 +251,7 @@ fn expect_held_throughout(tab: BrowserTab) {
   }
 
   // The meddling did happen: 3 was tuned and carried off, 6 was added and 1 was removed.
-  expect tempos(tab) == "121 122 118 119 165"
+  expect tempos(tab) == "121 122 118 119 152"
 }
 
 test "a finger holds its board until it lifts, whatever else is done" {

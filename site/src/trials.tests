@@ -225,7 +225,9 @@ test "a tap on an arm, a press on a plank or a weight that's slid away and back 
     "plank" => drag_from(tab, (150.0, -50.0), (150.0, -50.0))
     else => {
       drag_from(tab, (0.0, -200.0), (0.0, -180.0))
-      tab.point_at(css(stage), 0.0, -200.0)
+
+      // The slide set out from four pixels below the press.
+      tab.point_at(css(stage), 0.0, -196.0)
     }
   }
 

@@ -1,5 +1,4 @@
 // What one finger, or the mouse, does to the rig between going down and coming up.
-import ./arm { Tempo }
 import ./arrange
 import ./handles { Handle }
 import ./holds { keeps_holds, keeps_other_holds }
@@ -11,7 +10,7 @@ import ./rig { Rig }
 pub type Doing =
   | pressing
   | pulling(Number)
-  | sliding(Number, from: Tempo)
+  | sliding(Number, from: F64)
   | rolling(Letter, from: F64)
   | carrying(Piece)
 
@@ -41,7 +40,7 @@ pub fn Gesture.move(edit self, edit rig: Rig, to: Point) {
     :carrying(piece) => arrange.set_lifted(edit rig, piece, true)
     :pulling(number) => pull(edit rig, number, to)
     :sliding(number, from) => if edit rig.metronome(number) is some(it) {
-      it.tempo = tempo_at(weight_height(from) - travel.y)
+      it.tempo = tempo_at(from - travel.y)
     }
     :rolling(letter, from) => if edit rig.board(letter) is some(it) {
       it.roll_to(from + travel.x / roll_scale)
@@ -54,7 +53,11 @@ pub fn Gesture.move(edit self, edit rig: Rig, to: Point) {
 fn Gesture.intent(self, rig: Rig) -> Doing? {
   match @handle {
     :arm(number) if @travel().x.abs() > @travel().y.abs() => :pulling(number)
-    :arm(number) => :sliding(number, (try rig.metronome(number)).tempo)
+    :arm(number) => {
+      // The slack doesn't count as part of the slide, or the weight would begin with a jump.
+      taken_up = @travel().y.clamp(-@slack, @slack)
+      :sliding(number, weight_height((try rig.metronome(number)).tempo) + taken_up)
+    }
     :plank(letter) => :rolling(letter, (try rig.board(letter)).motion.position)
     :label(piece) => :carrying(piece)
     :clamp(_) => none

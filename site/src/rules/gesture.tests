@@ -1,6 +1,7 @@
 import ./board { Board }
 import ./experiments { Experiment }
 import ./notation
+import ./arm { Tempo }
 
 type Stroke { patch: u8, moves: List<(i8, i8)>, is_canceled: Bool }
 
