@@ -88,6 +88,24 @@ test "the address is never more than half a second behind, however edits are spa
   }
 }
 
+test "a slide that's interrupted is in the address and a link, and one Undo takes it back" {
+  set_time_limit(120s)
+  tab = open_bench("/?table=[120%20130]")
+  tab.resize(390, 844)
+  tab.tap("Metronome 1")
+  width = tab.bounding_box("Weight").width
+  tab.finger_down("Weight", width * 0.43, 8.0)
+  tab.finger_move("Weight", width * 0.705, 8.0)
+  if each(true, false) { tab.cancel_touch() } else { tab.hide() }
+  wait(500ms)
+  tab.show()
+  expect tempos(tab) == "160 130" and table_in_address(tab) == "[160 130]"
+  tab.press_in("Copy a link", "enter")
+  expect tab.copied()?.ends_with("table=%5B160%20130%5D") == true
+  tab.press_in("Undo", "enter")
+  expect tempos(tab) == "120 130" and tab.value("Weight") == "120" and tab.is_disabled("Undo")
+}
+
 test "a key that repeats changes the address often enough, but doesn't flood the browser" {
   set_time_limit(120s)
   tab = open_bench("/?table=60")
