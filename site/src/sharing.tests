@@ -106,6 +106,61 @@ test "a slide that's interrupted is in the address and a link, and one Undo take
   expect tempos(tab) == "120 130" and tab.value("Weight") == "120" and tab.is_disabled("Undo")
 }
 
+data Slide { is_on_slider: Bool, is_touch: Bool }
+
+// Takes metronome 1's weight, in `[120 130]`, some way from where the slide began.
+fn Slide.go(self, tab: BrowserTab, distance: F64, is_first: Bool = false) {
+  (target, x, y) = if @is_on_slider {
+    ("Weight", 140.0 + distance, 8.0)
+  } else {
+    (css(stage), -61.0, -200.0 + distance)
+  }
+
+  if not @is_touch {
+    tab.point_at(target, x, y)
+    if is_first { tab.pointer_down() }
+  } else if is_first {
+    tab.finger_down(target, x, y)
+  } else {
+    tab.finger_move(target, x, y)
+  }
+}
+
+type Ending = lift | interrupt | leave_window | escape
+
+test "however a slide ends, the address has what's shown, and one Undo takes it back" {
+  set_time_limit(180s)
+  slide = Slide { is_on_slider: each(true, false), is_touch: each(true, false) }
+  tab = open_bench("/?table=[120%20130]")
+  for ending in Ending.all {
+    if ending == :interrupt and not slide.is_touch { continue }
+    select(tab, "Metronome 1")
+    slide.go(tab, 0.0, is_first: true)
+    slide.go(tab, 25.0)
+
+    // Something that's no change to the table comes in the middle.
+    tab.press_in(["Flick metronome 2", "Metronome 1"][Int(ending) % 2], "enter")
+    slide.go(tab, 45.0)
+    match ending {
+      :lift => if slide.is_touch { tab.finger_up() } else { tab.pointer_up() }
+      :interrupt => tab.cancel_touch()
+      :leave_window => tab.hide()
+      :escape => tab.press("escape")
+    }
+
+    wait(500ms)
+    tab.show()
+    expect tempos(tab) != "120 130"
+    expect (ending, table_in_address(tab)) == (ending, some("[{tempos(tab)}]"))
+    if ending is :leave_window | :escape {
+      if slide.is_touch { tab.finger_up() } else { tab.pointer_up() }
+    }
+
+    tab.press("ctrl+z")
+    expect (ending, tempos(tab), tab.is_disabled("Undo")) == (ending, "120 130", true)
+  }
+}
+
 test "a key that repeats changes the address often enough, but doesn't flood the browser" {
   set_time_limit(120s)
   tab = open_bench("/?table=60")
