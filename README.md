@@ -25,6 +25,9 @@ Press **Start them**, or choose one of the seven experiments along the top.
 - You can have up to twelve metronomes and five boards. **Undo** takes back a change to the
   arrangement, the weights or the clamps, and doesn't turn back time. It brings a removed metronome
   back ticking. A table that it brings back from under an experiment is scattered afresh.
+- However a slide of a weight ends, even by an interrupted touch or by leaving the window, the weight
+  that's shown is kept, and goes in the address. A dragged slide is one step for Undo, unless another
+  change to the table, a new selection or the end of another slide comes in the middle of it.
 - Sliding weights, moving pieces and holding boards keep an experiment's hint. While the table has a
   different number of metronomes, or of boards, from its experiment, no experiment is lit, and the
   hint reads "Your own table. See who falls into step." A link that names none goes by the first.
@@ -233,7 +236,8 @@ or adds a step to the browser's history.
 **Only tested.** That you get your table back is only tested: an experiment writes the old table to
 the address first, and Back and Forward end each gesture and open what the address says. One test
 follows random edits, experiments, reloads, Backs and Forwards with a model of the history. Others
-see that the address is never half a second behind, and that a repeating key doesn't flood it.
+see that the address is never half a second behind, however a slide ends, and that a repeating key
+doesn't flood it.
 
 ### Every row is the result of a trial that nothing disturbed
 

@@ -40,7 +40,7 @@ pub fn advance(frame: Frame, voice: Voice) -> Finding? { @lab.advance(frame, voi
 
 pub fn select(piece: Piece?) {
   // A slider that's taken away in the middle of a drag never reports its end.
-  settle()
+  if piece != @selected { settle() }
   @selected = piece
 }
 
@@ -80,14 +80,18 @@ pub fn stop_all() {
   @lab.disturb(it => it.stop_all())
 }
 
-// Makes part of a change, such as one move of a drag. `settle` finishes it, and so does the
-// start of any other change.
+// Makes part of a change, such as one move of a drag. `settle` finishes it, and so does any other
+// change to the arrangement.
 pub fn change<T>(make_change: fn(edit Rig) -> T) -> T { @lab.touch(make_change) }
 
+// Makes a whole change. One that's no step for Undo, such as a flick, doesn't cut a slide in two.
 pub fn rearrange(make_change: fn(edit Rig)) {
-  settle()
-  change(make_change)
-  settle()
+  var changed = copy @world.rig
+  make_change(edit changed)
+  is_step = arrangement(changed) != arrangement(@world.rig)
+  if is_step { settle() }
+  change(rig => rig = copy changed)
+  if is_step { settle() }
 }
 
 // Makes a step for Undo, if the arrangement has changed since the last one.

@@ -52,7 +52,7 @@ pub fn stand_on(piece: Piece, base: Letter?) {
   bench.rearrange(rig => arrange.move(edit rig, piece, arrange.right_end(rig, base)))
 }
 
-// The slider records its step for Undo when it's let go.
+// The slider records its step for Undo when the slide ends.
 pub fn slide_weight(number: Number, tempo: Int) {
   bench.change(rig => if edit rig.metronome(number) is some(it) {
     it.tempo = Tempo.of(tempo) else it.tempo

@@ -25,7 +25,8 @@ var fingers = Map<Int, Finger>()
 // The browser drags the Weight slider, so this only notes which pointers are on it.
 var on_slider = Set<Int>()
 
-pub live are_busy = not @fingers.is_empty() or not @on_slider.is_empty()
+pub live are_on_slider = not @on_slider.is_empty()
+pub live are_busy = not @fingers.is_empty() or @are_on_slider
 pub live landings = @fingers.values().filter_map(it => it.gesture.landing(bench.world.rig))
 
 // How far a piece has been carried, by its own label or on a board.
@@ -107,6 +108,7 @@ pub fn move(event: PointerEvent) {
 fn take_off(id: Int) -> Gesture? {
   held = copy @fingers.get(id)?.gesture else return none
   @fingers.retain((other, _) => other != id)
+  if held.doing is :sliding(_, _) { bench.settle() }
   if held.handle is :plank(_) and first_finger_on(held.handle) is not none { return none }
   held
 }
@@ -125,6 +127,7 @@ pub fn cancel(id: Int) {
 pub fn cancel_all() {
   for id in @fingers.keys() { cancel(id) }
   @on_slider.clear()
+  bench.settle()
 }
 
 pub fn press_slider(event: PointerEvent) {

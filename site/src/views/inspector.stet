@@ -62,7 +62,12 @@ view MetronomeControls(metronome: Metronome) {
       value={Int(metronome.tempo)}
       on.pointerdown={hands.press_slider(event)}
       on.input={editing.slide_weight(@number, value)}
-      on.change={bench.settle()}
+      // A browser reports a change in the middle of a drag if the focus moves, and none if the drag
+      // is interrupted. So a pointer's slide goes by its own end.
+      on.change={if not hands.are_on_slider { bench.settle() }}
+      on.pointerup={bench.settle()}
+      on.pointercancel={bench.settle()}
+      on.touchcancel={bench.settle()}
     />
   </label>
   <p class="report">{report(@number)}</p>
