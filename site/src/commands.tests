@@ -88,6 +88,24 @@ test "an arrow key rolls a board, and holds it there until the key is let go" {
   expect tab.count(css(".clamp")) == 0
 }
 
+test "an arrow key keeps its board while the mouse flicks an arm, selects it and knocks" {
+  tab = open_bench("/?table=[120%20130]")
+  tab.focus("Hold board A")
+  tab.key_down("right")
+  wait(2s)
+  for label in ["Flick metronome 1", "Metronome 1", "Knock"] {
+    tab.click(label)
+    tab.key_repeat("right")
+    wait(500ms)
+    expect (label, foot(tab, "board-a").0) == (label, 21.0)
+  }
+
+  expect Speaker.play.calls.count(call => call.args.tick.number == 1) >= 3
+  tab.key_up("right")
+  wait(500ms)
+  expect foot(tab, "board-a").0 < 15.0 and tempos(tab) == "120 130"
+}
+
 test "an arrow key holds an arm aside, until the key is let go or the focus leaves" {
   tab = open_bench("/?table=120")
   tab.focus("Flick metronome 1")
