@@ -21,7 +21,8 @@ Press **Start them**, or choose one of the seven experiments along the top.
   screen, each board has a larger Hold button just below the picture.
 - Drag a number or a letter to carry its metronome or board, even onto another board. Tap one for
   controls that also work from the keyboard.
-- Without a mouse, tab to an arm or a board, and keep ← or → down to pull it aside.
+- Without a mouse, tab to an arm or a board, and keep ← or → down to pull it aside. The key keeps it
+  whatever the mouse or a finger presses meanwhile, and its repeats move nothing else.
 - You can have up to twelve metronomes and five boards. **Undo** takes back a change to the
   arrangement, the weights or the clamps, and doesn't turn back time. It brings a removed metronome
   back ticking. A table that it brings back from under an experiment is scattered afresh.
@@ -182,6 +183,13 @@ Back or Forward replaces the table. A board is also held while it's carried by i
 Undo or Remove cuts short. A finger that only rests on a letter holds nothing, so selecting a board
 doesn't disturb it.
 
+An arrow key's hold, of a board or an arm, ends when the key comes up, at Tab, Escape or `?`, on
+leaving the window, or as a finger's does when the piece goes. Each of the two keys has its own hold.
+If both are on one piece, the later pulls it its way, and it's held until both are up. A browser's
+own menus hide a key's coming up from the page. So during such a hold a right click opens no menu,
+and the Voice and Stands on menus are drawn in the page, and close when it ends. In a browser that
+can't draw them so, a key that comes up under one may hold on until it's pressed again.
+
 **Proved.** Pieces that touch the rest only through held boards move in exactly the same way,
 however the rest are tuned and moving, and for any length of time (`rules/isolation.stet`). That
 covers neighbors on a held board, and the boards above and below it. A knock makes no difference to
@@ -204,9 +212,10 @@ gesture's end, and unclamped only by a tap, by Undo or by reading a table.
 gesture, a board waits for its last finger, and Undo goes back to the right arrangement. Other code
 could still swap a held board for another, so a test holds a board through fourteen kinds of
 meddling. Another gives Scatter, Stop all, Knock or Pause as the very first thing after the finger
-lands. A still finger doesn't count as a drag, even when the picture is rescaled, and influence does
-pass through a board that isn't held. Metronomes that are cut off keep their color until they've
-drifted apart.
+lands. A key's hold is tested against each kind of control, and each of its endings with the focus in
+three places. A still finger doesn't count as a drag, even when the picture is rescaled, and
+influence does pass through a board that isn't held. Metronomes that are cut off keep their color
+until they've drifted apart.
 
 ### A knock changes no arrangement, and throws no board off its cans
 

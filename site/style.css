@@ -55,6 +55,10 @@ h1 { margin: 0 auto 0 0; color: #f3e2c0; font-size: 1.55rem; font-weight: 500 }
   -webkit-user-select: none;
 }
 
+/* The browser's own menu would keep the page from hearing a key come up. This one is in the page. */
+.key-held select { appearance: base-select; align-items: center; min-width: 6.55rem }
+.key-held ::picker(select) { appearance: base-select }
+.key-held ::picker-icon { display: none }
 
 .panels {
   display: grid;

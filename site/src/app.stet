@@ -70,6 +70,7 @@ claim never uses Notebook.add except [trials.advance]
 view Page() {
   <main
     class="dark"
+    class.key-held={hands.are_on_keys}
     on.pointerup={
       Speaker.wake()
       hands.leave_slider(event.id)
@@ -79,7 +80,6 @@ view Page() {
       Speaker.wake()
       commands.hear(event)
     }
-    on.keyup={hands.lift_key(event)}
   >
     <header>
       <h1>"Metronomes on a Board"</h1>

@@ -106,7 +106,7 @@ test "an arrow key keeps its board while the mouse flicks an arm, selects it and
   expect foot(tab, "board-a").0 < 15.0 and tempos(tab) == "120 130"
 }
 
-test "an arrow key holds an arm aside, until the key is let go or the focus leaves" {
+test "an arrow key holds an arm aside, until the key is let go, or Tab, Escape or ? is pressed" {
   tab = open_bench("/?table=120")
   tab.focus("Flick metronome 1")
   tab.key_down("left")

@@ -1,5 +1,6 @@
 // The gestures that are under way. Each finger has its own, so one can hold a board while another
 // flicks an arm.
+import browser
 import ./bench
 import ./rules/arm { Side }
 import ./rules/arrange
@@ -9,10 +10,15 @@ import ./rules/layout { Point }
 import ./rules/pieces { Piece }
 import ./sound/playback { Speaker }
 
-// An arrow key counts as one more finger, under an id that no pointer has.
-const keyboard = -2
+// Each arrow key counts as one more finger, under an id that no pointer has.
+table key_id(side: Side) -> Int {
+  :left  => -2
+  :right => -3
+}
 
-// Its drag is enough for an arm's usual swing, or to roll a board from one end to the other.
+fn is_key(id: Int) -> Bool { Side.all.any(side => key_id(side) == id) }
+
+// A key's drag is enough for an arm's usual swing, or to roll a board from one end to the other.
 const key_height = 134.0
 const key_travel = 45.0
 
@@ -25,6 +31,10 @@ var fingers = Map<Int, Finger>()
 // The browser drags the Weight slider, so this only notes which pointers are on it.
 var on_slider = Set<Int>()
 
+// The arrow keys that went down on a piece. Their repeats do nothing, even once the hold has ended.
+var taken_keys = Set<Side>()
+
+pub live are_on_keys = @fingers.keys().any(is_key)
 pub live are_on_slider = not @on_slider.is_empty()
 pub live are_busy = not @fingers.is_empty() or @are_on_slider
 pub live landings = @fingers.values().filter_map(it => it.gesture.landing(bench.world.rig))
@@ -104,12 +114,12 @@ pub fn move(event: PointerEvent) {
   @fingers[event.id] = finger
 }
 
-// Returns the gesture that this ends, which is none if another finger still holds the same board.
+// Returns the gesture that this ends, which is none if another still holds the same board or arm.
 fn take_off(id: Int) -> Gesture? {
   held = copy @fingers.get(id)?.gesture else return none
   @fingers.retain((other, _) => other != id)
   if held.doing is :sliding(_, _) { bench.settle() }
-  if held.handle is :plank(_) and first_finger_on(held.handle) is not none { return none }
+  if held.handle is :plank(_) | :arm(_) and first_finger_on(held.handle) is not none { return none }
   held
 }
 
@@ -138,10 +148,10 @@ pub fn press_slider(event: PointerEvent) {
 pub fn leave_slider(id: Int) { _ = @on_slider.swap_remove(id) }
 
 // Makes a change that may take pieces away. That ends each drag, but a finger goes on holding its
-// board for as long as the board is there.
+// board, and a key its board or arm, for as long as that's there.
 pub fn interrupt(make_change: fn()) {
   for id, finger in copy @fingers {
-    if not finger.is_holding_board() { cancel(id) }
+    if not finger.is_holding_board() and not is_key(id) { cancel(id) }
   }
 
   make_change()
@@ -168,27 +178,53 @@ pub fn press_key(piece: Piece, event: KeyEvent) {
   if event.alt or event.ctrl or event.meta { return }
   event.prevent_default()
   if event.repeat { return }
-  cancel_key()
+  _ = @taken_keys.add(side)
   handle: Handle = match piece {
     :metronome(number) => :arm(number)
     :board(letter) => :plank(letter)
   }
 
-  if first_finger_on(handle) is not none { return }
+  if first_finger_on(handle) is some(id) and not is_key(id) { return }
   foot = bench.layout.stand(piece)?.foot else return
   at = Point { x: foot.x, y: foot.y - key_height }
   var held = begin(handle, at, 0.0)
   bench.change(rig => held.move(edit rig, Point { x: at.x + side.sign * key_travel, y: at.y }))
-  @fingers[keyboard] = Finger { gesture: held, pixel: at, pixel_size: 1.0 }
+  @fingers[key_id(side)] = Finger { gesture: held, pixel: at, pixel_size: 1.0 }
   bench.resume()
 }
 
-pub fn lift_key(event: KeyEvent) {
-  side = arrow_side(event.key) else return
-  if @fingers.get(keyboard)?.gesture.travel().x.sign() == side.sign { cancel_key() }
+fn lift_key(side: Side) {
+  _ = @taken_keys.swap_remove(side)
+  cancel(key_id(side))
+
+  // If both keys were on one piece, the other now has it.
+  for id, finger in copy @fingers {
+    var held = copy finger.gesture
+    if is_key(id) { bench.change(rig => held.move(edit rig, finger.gesture.at)) }
+  }
 }
 
-pub fn cancel_key() { cancel(keyboard) }
+fn hear_key_down(event: KeyboardEvent) {
+  if event.key is "Tab" | "Escape" | "?" {
+    for side in Side.all { cancel(key_id(side)) }
+  }
+
+  side = arrow_side(event.key) else return
+  if not @taken_keys.has(side) { return }
+
+  // A fresh press means that the key came up somewhere that the page couldn't hear it.
+  if event.repeat { event.prevent_default() } else { lift_key(side) }
+}
+
+// The focus can go anywhere while a key is down, even into the help, so the window hears it first.
+task follow_keys {
+  window.on_keydown(event => hear_key_down(event), capture: true)
+  window.on_keyup(event => if arrow_side(event.key) is some(side) { lift_key(side) }, capture: true)
+
+  // The page can't hear a key come up while one of the browser's own menus is open.
+  window.on_contextmenu(event => if @are_on_keys { event.prevent_default() })
+  await sleep(forever)
+}
 
 // A button that's let go in another window is never reported.
 task let_go_on_leaving {

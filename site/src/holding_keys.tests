@@ -98,6 +98,17 @@ test "a key's hold ends when it comes up, at Tab, Escape or ?, or on leaving, wh
   }
 }
 
+test "a key is heard coming up while a menu is open" {
+  tab = hold(:board)
+  tab.click("Metronome 1")
+  tab.point_at(each("Voice", "Stands on"), 20.0, 10.0)
+  tab.pointer_down()
+  tab.pointer_up()
+  expect is_kept(tab, :board) and tab.count(css("select:open")) == 1
+  tab.key_up("right")
+  expect tab.count(css(".clamp")) == 0
+}
+
 test "a key's hold goes with its piece, and its repeats still move nothing else" {
   held = Held.all[each(0, 1)]
   tab = open_bench("/?table=[120%20130%20140]")
@@ -105,6 +116,9 @@ test "a key's hold goes with its piece, and its repeats still move nothing else"
   tab.focus(held.button)
   tab.key_down("right")
   for label in each(["Remove", "Undo"], ["The rebel", "Undo"]) { tab.press_in(label, "enter") }
+
+  // A table that comes back is scattered, which draws its arms aside for a moment.
+  wait(2s)
   select(tab, "Metronome 1")
   tab.focus("Weight")
   expect not is_kept(tab, held) and tempos(tab) == "120 130 140" and is_let_go(tab)

@@ -23,7 +23,6 @@ view HoldButton(board: Board) {
     on.pointerup={if event.touch and is_on_target(event) { hands.tap(:clamp(board.letter)) }}
     on.touchend={event.prevent_default()}
     on.keydown={hands.press_key(:board(board.letter), event)}
-    on.blur={hands.cancel_key()}
   >
     <b>{board.letter.label}</b>
     if board.is_clamped { "Let go" } else { "Hold" }

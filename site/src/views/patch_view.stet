@@ -23,7 +23,6 @@ pub view PatchView(patch: Patch) {
       on.keydown.enter={if not event.repeat { hands.tap(patch.handle) }}
       on.keydown.space.prevent={if not event.repeat { hands.tap(patch.handle) }}
       on.keydown={hands.press_key(patch.handle.piece(), event)}
-      on.blur={hands.cancel_key()}
     />
   } else {
     <rect class="plank" x={@area.left} y={@area.top} width={@area.width} height={@area.height}/>
