@@ -33,9 +33,8 @@ pub view About(on.close) {
     </p>
     <p>
       <b>"In step by luck"</b>
-      " means that they kept time, but can't all feel each other, so some were only drifting past. "
-      "Only boards that aren't clamped join metronomes, and the table joins nothing. Such a time has "
-      "no bar in the notebook."
+      " means that they kept time, but can't all feel each other, so it was chance. Only unclamped "
+      "boards join metronomes, and the table joins nothing. Such a time has no bar in the notebook."
     </p>
     <p>
       "If you disturb an arm or a board, or change the table, the trial is interrupted. You can "

@@ -42,7 +42,8 @@ view TrialClock() {
         :running(_) => {}
         :interrupted => <b>"Interrupted"</b>
         :finished(Finding { rig, outcome, .. }) => {
-          <b>{outcome.headline(rig)}</b>
+          is_lucky = outcome is :in_step(_) and outcome.earned_time(rig) is none
+          <b class.long={is_lucky}>{outcome.headline(rig)}</b>
           if outcome is :not_in_step(sizes) { " " <small>{trial.describe_camps(sizes)}</small> }
         }
       }
