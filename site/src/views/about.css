@@ -1,4 +1,4 @@
-.about { width: 58rem }
+.about { width: 61rem }
 h2 { color: #f3e2c0; font-size: 1.45rem; font-weight: 500 }
 p { color: var(--foreground) }
 .keys { display: grid; grid-template-columns: 1fr 1fr; column-gap: 2rem }
