@@ -56,6 +56,7 @@ pub fn Lab.advance(edit self, frame: Frame, voice: Voice) -> Finding? {
 
   var rest = frame, finding: Finding? = none
   loop {
+    // The parts so far keep the frame's promises, and a trial that's still running is on course.
     invariant rest.steps <= frame.steps
     invariant identical(@world.rig, after(old @world.rig, frame.steps - rest.steps))
     invariant @world.now() == old @world.now() + (frame.steps - rest.steps) * step_ms
