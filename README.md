@@ -101,6 +101,15 @@ and run another.
   it's like choosing an experiment. It scrolls the picture into sight. If it's refused, nothing
   changes.
 
+## Limits
+
+- A swipe to scroll that begins on the Weight slider sets the weight, and interrupts a trial.
+- Undo keeps 100 steps, and each beat of a slide by the keyboard is one.
+- The picture's Hold buttons shrink with the table, to 18 pixels high for The crowd at 1280 by 800.
+- Knock and the phone's Hold buttons ignore a near miss.
+- Letter shortcuts don't work while a menu has the focus.
+- A deleted row can't be brought back.
+
 ## The rules
 
 Each heading is a rule, and under it is which part is proved and which is only tested. No proof says
