@@ -1,18 +1,14 @@
 import ./helpers { FakeSpeaker }
 import ./rules/arm { Side, Tempo }
 import ./rules/arrange { Spot }
+import ./rules/fixtures { Heard, heard_by_place, rig_of }
 import ./rules/layout { Layout }
 import ./rules/notation
 import ./rules/pieces { Letter }
 
 with Speaker = FakeSpeaker {}
 
-fn read(arrangement: Str) -> Rig { notation.read(arrangement) else panic("not an arrangement") }
-
 fn frame(steps: Size) -> Frame { Frame { steps, ends_at: 0.0, speed: 1.0 } }
-
-// A tick's time since the trial began, its place from the left, and whether it's to the right.
-type Heard = (Int, Int, Bool)
 
 // Runs a trial to its result, in frames of this many steps.
 fn run(take lab: Lab, start: Start, steps: Size) -> (Outcome, List<Heard>) {
@@ -22,14 +18,14 @@ fn run(take lab: Lab, start: Start, steps: Size) -> (Outcome, List<Heard>) {
     Finding { outcome, .. } = lab.advance(frame(steps), :clockwork) else continue
     end = if outcome is :in_step(tenths) { tenths * 100 + 5000 } else { 120_000 }
     expect end <= lab.world.now() < end + 2 * steps
-    row = Layout.of(lab.world.rig).numbers()
-    ticks = Speaker.play.calls[earlier..].map(call => call.args.tick).filter(it => it.at <= end)
-    heard = ticks.map(it => (it.at, row.find(it.number) else panic("no place"), it.side == :right))
-    return (outcome, heard.sorted())
+    row = Layout.of(lab.world.rig).numbers().map(it => Int(it))
+    ticks = Speaker.play.calls[earlier..].map(call => call.args.tick)
+    return (outcome, heard_by_place(ticks, row, end))
   }
 }
 
-// The ticket's rule for the time to agree, on a plain world that's looked at every tenth.
+// The first tenth from which all share one color for five seconds, if those are over by 120. It's
+// found on a plain world, with no trial to judge it.
 fn plain_time(rig: Rig, start: Start) -> Int? {
   var plain = World { rig: released(rig, start) }, in_one_color: List<Bool> = [false]
   for _ in 0..1200 {
@@ -46,14 +42,16 @@ fn plain_time(rig: Rig, start: Start) -> Int? {
 }
 
 test "the time to agree is that of a plain model, even where colors come and go" {
-  rig = read(each("[120 120]", "[120 126]", "[120 130]", "120 121", "[[118] [123]]", "[!100 140]"))
+  rig = rig_of(
+    each("[120 120]", "[120 126]", "[120 130]", "120 121", "[[118] [123]]", "[!100 140]")
+  )
   start: Start = each(1, 7, 9999)
   (outcome, _) = run(Lab(rig), start, 7)
   expect plain_time(rig, start) == if outcome is :in_step(tenths) { some(tenths) } else { none }
 }
 
 fn said_of(arrangement: Str) -> Text {
-  rig = read(arrangement)
+  rig = rig_of(arrangement)
   (outcome, _) = run(Lab(rig), 1, 50)
   camps = if outcome is :not_in_step(sizes) { ", {trial.describe_camps(sizes)}" } else { "" }
   outcome.headline(rig) + camps
@@ -76,7 +74,7 @@ test said_of {
 // A frame has from no steps to 180.
 test "the ticks and the result are the same however long the frames are" {
   set_time_limit(120s)
-  rig = read(each("[119 121 120 122 118]", "[120 121 168 119 120]", "120 120 120 120 121 [120]"))
+  rig = rig_of(each("[119 121 120 122 118]", "[120 121 168 119 120]", "120 120 120 120 121 [120]"))
   expect run(Lab(rig), 7, each(1, 8, 125, 180)) == run(Lab(rig), 7, 50)
 }
 
@@ -93,7 +91,7 @@ test "a trial repeats exactly from a link, however its table was built" (
   start: Start,
 ) {
   set_time_limit(120s)
-  var lab = Lab(read("[119 [121 122] 120] [118 120]"))
+  var lab = Lab(rig_of("[119 [121 122] 120] [118 120]"))
   lab.disturb(world => world.scatter(start))
   for move in moves {
     pieces = arrange.all_pieces(lab.world.rig)
@@ -110,12 +108,12 @@ test "a trial repeats exactly from a link, however its table was built" (
     })
   }
 
-  linked = Lab(read(notation.write(lab.world.rig)))
+  linked = Lab(rig_of(notation.write(lab.world.rig)))
   expect run(lab, start, 37) == run(linked, start, 50)
 }
 
 test "each tick of a frame that's cut at a tenth is cued at its own moment" {
-  var lab = Lab(read("187 [120 121]"))
+  var lab = Lab(rig_of("187 [120 121]"))
   lab.begin_trial(1)
   for count in 1..=12 {
     _ = lab.advance(Frame { steps: 180, ends_at: F64(count) * 120.0, speed: 3.0 }, :clockwork)
@@ -128,7 +126,7 @@ test "each tick of a frame that's cut at a tenth is cued at its own moment" {
 }
 
 test "a trial that's touched goes on only if nothing changed, and undoing a change doesn't help" {
-  var lab = Lab(read("[120 120]"))
+  var lab = Lab(rig_of("[120 120]"))
   lab.begin_trial(1)
   lab.touch(rig => rig.metronomes[0].tempo = 120)
   expect lab.progress is :running(_)
@@ -137,7 +135,7 @@ test "a trial that's touched goes on only if nothing changed, and undoing a chan
 }
 
 test "a trial keeps nothing of a knock, even one that no step has taken yet" {
-  rig = read("[120 [121]]")
+  rig = rig_of("[120 [121]]")
   var lab = Lab(rig)
   lab.touch(it => it.knock())
   _ = lab.advance(frame(each(0, 1, 100)), :clockwork)

@@ -4,6 +4,7 @@ import ./helpers {
   caption, own_table, run_trial, store_rows, open_bench, select, stage, tempos, type_start,
 }
 import ./rules/experiments { Experiment }
+import ./rules/fixtures { Heard, heard_by_place }
 import ./rules/rig { Tick }
 import ./sound/playback { Speaker }
 
@@ -78,9 +79,6 @@ test "an experiment and Undo keep the start, and Back and Forward return it with
   expect table_and_start(tab) == ("120 121 168 119 120", "8")
 }
 
-// A tick's time since the trial began, its place from the left, and whether it's to the right.
-type Heard = (Int, Int, Bool)
-
 // The result of a trial that ends in step, and every tick up to it.
 fn whole_trial(tab: BrowserTab, meanwhile: fn()) -> (Text, List<Heard>) {
   earlier = Speaker.play.calls.size
@@ -88,12 +86,10 @@ fn whole_trial(tab: BrowserTab, meanwhile: fn()) -> (Text, List<Heard>) {
   meanwhile()
   said = ending(tab)
   time = said.strip_prefix("In step at ")?.strip_suffix(" s")?.to_float() else panic("not in step")
-  row = tab.texts(css("#stage .serial"))
+  end = ((time + 5.0) * 1000.0).round().to_int() else panic("not a time")
+  row = tab.texts(css("#stage .serial")).map(it => it.to_int() else panic("not a number"))
   ticks = Speaker.play.calls[earlier..].map(call => call.args.tick)
-  heard = ticks
-    .filter(it => F64(it.at) <= (time + 5.0) * 1000.0)
-    .map(it => (it.at, row.find("{it.number}") else panic("no place"), it.side == :right))
-  (said, heard.sorted())
+  (said, heard_by_place(ticks, row, end))
 }
 
 test "the result replaces the clock five seconds after the time that it gives, and they tick on" {

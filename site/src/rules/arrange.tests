@@ -1,6 +1,5 @@
+import ./fixtures { rig_of }
 import ./notation
-
-fn rig_of(text: Str) -> Rig { notation.read(text) else panic("not an arrangement") }
 
 test "a board takes its riders with it, and can't be put on one of them" {
   var rig = rig_of("[60 70] [80 [90]]")

@@ -1,6 +1,6 @@
 import ./board { Board }
 import ./experiments { Experiment }
-import ./notation
+import ./fixtures { rig_of }
 import ./arm { Tempo }
 
 type Stroke { patch: u8, moves: List<(i8, i8)>, is_canceled: Bool }
@@ -55,7 +55,7 @@ test "no move of a finger slides a weight further than the move is long, however
   pixel_size: PixelSize,
   wobbles: List<(Wobble, Wobble)>,
 ) {
-  var rig = notation.read("{tempo}") else panic("not an arrangement")
+  var rig = rig_of("{tempo}")
   (pixel, slack, way) = (F64(pixel_size), each(4.0, 8.0), each(-1, 1))
   var held = Gesture.begin(edit rig, :arm(1), Point { x: 0.0, y: -100.0 }, slack * pixel)
   for (x, y) in wobbles.map(it => (Int(it.0), Int(it.1))) + List.filled(30, (0, way)) {

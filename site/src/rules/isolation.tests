@@ -1,9 +1,9 @@
 import ./arm { Arm }
-import ./notation
+import ./fixtures { rig_of }
 
 // Whether pushing one metronome's arm makes any difference to another's, two seconds later.
 fn is_felt(arrangement: Str, pushed: Int, watched: Int) -> Bool {
-  var calm = notation.read(arrangement) else panic("not an arrangement")
+  var calm = rig_of(arrangement)
   for edit metronome in calm.metronomes { metronome.arm = Arm(angle: 0.5) }
   var disturbed = copy calm
   disturbed.metronomes[pushed - 1].arm = Arm(angle: -0.8)
@@ -32,7 +32,7 @@ test is_felt {
 
 // The numbers of the metronomes to which a knock has made any difference, two seconds later.
 fn knock_is_felt_by(arrangement: Str) -> List<Int> {
-  var calm = notation.read(arrangement) else panic("not an arrangement")
+  var calm = rig_of(arrangement)
   for edit metronome in calm.metronomes { metronome.arm = Arm(angle: 0.5) }
   var knocked = copy calm
   knocked.knock()

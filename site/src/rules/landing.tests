@@ -1,8 +1,9 @@
+import ./fixtures { rig_of }
 import ./notation
 
 // Metronome 1 stands at -439, and metronome 2 at -273. Board B is at -45, and board C at 333.
 fn after_carrying(piece: Piece, x: F64, lowered: F64) -> Text {
-  var rig = notation.read("60 [70 [80]] []") else panic("not an arrangement")
+  var rig = rig_of("60 [70 [80]] []")
   landing = find(rig, piece, x, lowered) else panic("no landing")
   arrange.move(edit rig, piece, landing.spot)
   notation.write(rig)

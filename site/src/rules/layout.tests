@@ -1,18 +1,17 @@
 import ./board { Board }
-import ./notation
+import ./fixtures { rig_of }
 
 fn feet(rig: Rig) -> List<(F64, F64)> { Layout.of(rig).stands.map(it => (it.foot.x, it.foot.y)) }
 
 test "pieces stand side by side, and roll with the board that's directly under them" {
-  var rig = notation.read("[100 [110]]") else panic("not an arrangement")
+  var rig = rig_of("[100 [110]]")
   expect feet(rig) == [(0.0, 0.0), (-167.0, -64.0), (61.0, -64.0), (61.0, -128.0)]
   rig.boards[0] = Board(:a, position: 0.1)
   expect feet(rig) == [(7.0, 0.0), (-160.0, -64.0), (61.0, -64.0), (61.0, -128.0)]
 }
 
 test "the frame holds every piece" {
-  rig = notation.read(each("90", "[[[[[90]]]]]", "[[[[[]]]]]", "90 90 90 90 [] [90 90 90]"))
-    else panic("not an arrangement")
+  rig = rig_of(each("90", "[[[[[90]]]]]", "[[[[[]]]]]", "90 90 90 90 [] [90 90 90]"))
   layout = Layout.of(rig)
   for stand in layout.stands {
     expect stand.foot.x.abs() + stand.width / 2.0 < layout.frame.width / 2.0
@@ -25,7 +24,7 @@ test "however a table is knocked, its arms stay in the frame and its boards on t
   waits: List<u8>,
 ) {
   set_time_limit(120s)
-  var rig = notation.read(each("[60 [200] 60]", "[[[[![90]]]]]")) else panic("not an arrangement")
+  var rig = rig_of(each("[60 [200] 60]", "[[[[![90]]]]]"))
   for steps in waits {
     rig.knock()
     for _ in 0..Int(steps) { rig = rig.stepped() }

@@ -1,4 +1,4 @@
-import ./notation
+import ./fixtures { rig_of }
 
 fn run(edit rig: Rig, seconds: Int) -> List<Tick> {
   var ticks = List<Tick>()
@@ -83,15 +83,13 @@ test "yanking a board doesn't throw off the one above it" {
 }
 
 test "a table moves in just the same way, whichever of its pieces were added first" {
-  var rig = notation.read("[119 [121 90 150] 120 [122] 118 [160]]") else panic("not an arrangement")
+  var rig = rig_of("[119 [121 90 150] 120 [122] 118 [160]]")
   for i, edit it in rig.metronomes { it.arm = Arm(angle: 0.6 - 0.15 * F64(i)) }
   var other = Rig { metronomes: rig.metronomes.reversed(), boards: rig.boards.reversed() }
   _ = run(edit rig, 2)
   _ = run(edit other, 2)
   expect rig.metronomes == other.metronomes.reversed() and rig.boards == other.boards.reversed()
 }
-
-fn read(arrangement: Str) -> Rig { notation.read(arrangement) else panic("not an arrangement") }
 
 // Which boards are thrown well to the right in the next fifth of a second.
 fn thrown(take rig: Rig) -> List<Bool> {
@@ -100,7 +98,7 @@ fn thrown(take rig: Rig) -> List<Bool> {
 }
 
 fn thrown_by_a_knock(arrangement: Str) -> List<Bool> {
-  var rig = read(arrangement)
+  var rig = rig_of(arrangement)
   rig.knock()
   thrown(rig)
 }
@@ -114,7 +112,7 @@ test thrown_by_a_knock {
 }
 
 test "a knock climbs a stack, and adds the same speed to each board whatever it carries" {
-  var rig = read(each("[[[[[]]]]]", "[90 90 90 90 90 90 [[120 [[200 200 200 200 200]]]]]"))
+  var rig = rig_of(each("[[[[[]]]]]", "[90 90 90 90 90 90 [[120 [[200 200 200 200 200]]]]]"))
   rig.knock()
   for floor in 0..5 {
     expect rig.boards[floor].motion.speed == 0.0
@@ -125,13 +123,13 @@ test "a knock climbs a stack, and adds the same speed to each board whatever it 
 }
 
 test "two knocks before a step count as two" {
-  var rig = read("[[]]")
+  var rig = rig_of("[[]]")
   for _ in 0..2 { rig.knock() }
   expect rig.stepped().stepped().boards.all(it => it.motion.speed.is_near(4.8, 0.02))
 }
 
 test "a board that's against its stop passes a knock on, as hard as any other" {
-  var rig = read("[120 []]"), middle = read("[120 []]")
+  var rig = rig_of("[120 []]"), middle = rig_of("[120 []]")
   for edit it in rig.boards { it = Board(it.letter, it.place, position: 0.449) }
   rig.knock()
   middle.knock()
@@ -141,7 +139,7 @@ test "a board that's against its stop passes a knock on, as hard as any other" {
 }
 
 test "a board that's caught as a knock climbs toward it stops the knock" {
-  var rig = read("[[[]]]")
+  var rig = rig_of("[[[]]]")
   rig.knock()
   if each(true, false) { rig = rig.stepped() }
   match each("clamp", "hand", "carry") {
@@ -154,9 +152,9 @@ test "a board that's caught as a knock climbs toward it stops the knock" {
 }
 
 test "a held board doesn't save a knock up for when it's let go" {
-  var rig = read("[[]]")
+  var rig = rig_of("[[]]")
   rig.boards[0].place.is_lifted = true
   rig.knock()
   rig.boards[0].place.is_lifted = false
-  expect rig == read("[[]]")
+  expect rig == rig_of("[[]]")
 }

@@ -1,7 +1,7 @@
 import ./arm { Side }
 import ./arrange
 import ./experiments { Experiment }
-import ./notation
+import ./fixtures { rig_of }
 import ./rig { Tick }
 import ./world { World }
 
@@ -33,15 +33,13 @@ test describe_camps {
   [5, 3, 2] => "camps of 5, 3 and 2"
 }
 
-fn read(arrangement: Str) -> Rig { notation.read(arrangement) else panic("not an arrangement") }
-
 test "a trial begins at rest and in the middle, whatever was moving, and clamps stay on" {
   var world = World { rig: Experiment.tower.rig() }
   world.scatter(0)
   _ = world.advance(1500)
   world.rig.boards[1].clamp(true)
   rig = released(world.rig, 7)
-  expect rig == released(read("[118 [!119 [121 122] 121] 119]"), 7)
+  expect rig == released(rig_of("[118 [!119 [121 122] 121] 119]"), 7)
   expect rig.boards.map(it => it.is_clamped) == [false, true, false]
   expect rig.metronomes.all(it => it.arm.angle == 0.0 and it.arm.speed == 0.0)
 }
@@ -56,17 +54,17 @@ fn waits(rig: Rig, start: Start) -> List<F64> {
 }
 
 test "an arm's wait goes only by the start and its place from the left" (start: Start) {
-  var other = read("[!200 [60]] 90 150")
+  var other = rig_of("[!200 [60]] 90 150")
   arrange.move(edit other, :metronome(4), arrange.Spot { base: :a, index: 1 })
-  plain = waits(read("120 120 120 120 120"), start)
+  plain = waits(rig_of("120 120 120 120 120"), start)
   for place, wait in waits(other, start) { expect wait.is_near(plain[place], 0.002) }
-  expect plain != waits(read("120 120 120 120 120"), other_start(start, 0))
+  expect plain != waits(rig_of("120 120 120 120 120"), other_start(start, 0))
   expect plain.any(wait => wait != plain[0])
 }
 
 // Judges a pair who are given a fresh run of ticks at each tenth, either together or apart.
 fn judge_pair(is_together: fn(Int) -> Bool) -> (Int, Outcome) {
-  var trial = Trial(read("120 120"), 1)
+  var trial = Trial(rig_of("120 120"), 1)
   loop {
     var camps = Camps()
     late = if is_together(trial.tenths + 1) { 0 } else { 200 }
@@ -89,7 +87,7 @@ test "the result is when five whole seconds in one color began, if they're over 
 }
 
 test "one that could join either neighbor joins the left one, whatever their names" {
-  var rig = read("120 120 120"), camps = Camps()
+  var rig = rig_of("120 120 120"), camps = Camps()
   row: List<Number> = each([1, 2, 3], [3, 2, 1], [2, 3, 1])
   for number in row {
     arrange.move(edit rig, :metronome(number), arrange.right_end(rig, none))

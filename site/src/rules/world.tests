@@ -2,9 +2,9 @@ import ./arm { Tempo }
 import ./arrange
 import ./board { Motion }
 import ./experiments { Experiment }
+import ./fixtures { rig_of }
 import ./gesture { Gesture }
 import ./layout { Point }
-import ./notation
 import ./pieces { Letter }
 
 test "an arrangement that was saved in the middle of gestures comes back with nothing held" {
@@ -37,7 +37,7 @@ test "the record, the roll and the colors follow the ticks, however short the fr
 
 test "a tick keeps a color on the roll only if another was within 40 ms of it" {
   steps: Size = each(3, 8, 50)
-  var world = World { rig: notation.read("118 120 120 121 122") else panic("not an arrangement") }
+  var world = World { rig: rig_of("118 120 120 121 122") }
   var heard = List<Tick>(), judged = Set<Tick>()
   world.scatter(each(0..3))
   while world.now() < 40_000 {
@@ -70,7 +70,7 @@ test "nothing ticks after Stop all, on any table and at any moment" (
   camp: List<Letter>,
   moment: u8,
 ) {
-  var rig = notation.read("[60] [60 [60 [60]] [60]]") else panic("not an arrangement")
+  var rig = rig_of("[60] [60 [60 [60]] [60]]")
   for base in camp { _ = arrange.add_metronome(edit rig, base, camp_tempo) }
   var world = World { rig }
   world.scatter(moment)
@@ -87,7 +87,7 @@ fn ticks_after_stop_all(take world: World) -> List<Tick> {
 // A light board rebounds hardest from its stop.
 test "nothing ticks after Stop all, however soon after a knock it comes" {
   arrangement = each("[60]", "[66]", "[60 60 60]", "[60 []]", "[60 [!]]", "[[[[[60]]]]]")
-  var world = World { rig: notation.read(arrangement) else panic("not an arrangement") }
+  var world = World { rig: rig_of(arrangement) }
   for _ in 0..each(1, 5) {
     _ = world.advance(125)
     world.rig.knock()
@@ -106,7 +106,7 @@ test "nothing ticks after Stop all, whatever knocks and clamps came before it" (
 ) {
   set_time_limit(120s)
   arrangement = each("[60 [[60]]] [60 []]", "[[60] [60]] [60] [66]")
-  var world = World { rig: notation.read(arrangement) else panic("not an arrangement") }
+  var world = World { rig: rig_of(arrangement) }
   for (meddling, steps) in meddlings {
     match meddling {
       :knock => world.rig.knock()
@@ -131,7 +131,7 @@ test "a knock that follows Stop all is as hard as any other" {
 }
 
 test "nothing ticks after Stop all, when a board has swung away from one that's clamped far out" {
-  var world = World { rig: notation.read("[60 [[[[60]]]]]") else panic("not an arrangement") }
+  var world = World { rig: rig_of("[60 [[[[60]]]]]") }
   for _ in 0..2 {
     world.rig.knock()
     _ = world.advance(90)

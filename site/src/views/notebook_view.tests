@@ -4,7 +4,7 @@ import ../helpers {
   type_start,
 }
 import ../rules/arm { Arm }
-import ../rules/notation
+import ../rules/fixtures { rig_of }
 import ../rules/trial { Start }
 import ../sound/playback { Speaker }
 
@@ -107,7 +107,7 @@ fn random_table() -> Text {
 
 // Whether a push on any one arm makes a difference to all the others, by the physics itself.
 fn all_feel_each_other(arrangement: Str) -> Bool {
-  rig = notation.read(arrangement) else panic("not an arrangement")
+  rig = rig_of(arrangement)
   for pushed in 0..rig.metronomes.size {
     var disturbed = copy rig
     disturbed.metronomes[pushed].arm = Arm(angle: 0.5)
