@@ -1,5 +1,6 @@
 import test_tabs { css, wait }
-import ./helpers { FakeSpeaker, drag_from, foot, lean, open_bench, select, tempos }
+import ./aiming { beside_the_board, mouse, number_3 }
+import ./helpers { FakeSpeaker, foot, lean, open_bench, select, tempos }
 import ./sound/playback { Speaker }
 
 with test_tabs, Speaker = FakeSpeaker {}
@@ -32,9 +33,9 @@ test "keys remove the selected piece once, and bring it back" {
 
 test "Escape puts back what's being carried" {
   tab = open_bench()
-  drag_from(tab, (0.0, -88.0), (380.0, -30.0))
+  mouse.drag(tab, number_3, beside_the_board)
   tab.press("escape")
-  tab.pointer_up()
+  mouse.lift(tab)
   expect foot(tab, "metronome-3") == (0.0, -64.0) and tab.is_disabled("Undo")
 }
 

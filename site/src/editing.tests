@@ -1,5 +1,6 @@
 import test_tabs { BrowserTab, css, wait }
-import ./helpers { FakeSpeaker, drag_from, drawn_camps, foot, lean, open_bench, select, tempos }
+import ./aiming { at, beside_the_board, mouse, number_3, on_slider }
+import ./helpers { FakeSpeaker, drawn_camps, foot, lean, open_bench, select, tempos }
 import ./sound/playback { Speaker }
 
 with test_tabs, Speaker = FakeSpeaker {}
@@ -110,8 +111,8 @@ test "Undo takes back each change to the table, and a flick isn't one" {
 
 test "Undo takes back a swap of two metronomes that are set alike" {
   tab = open_bench("/?table=120%20120")
-  drag_from(tab, (-61.0, -20.0), (150.0, -20.0))
-  tab.pointer_up()
+  (number_1, past_the_other) = (at(-61.0, -20.0), at(150.0, -20.0))
+  mouse.drag_and_drop(tab, number_1, past_the_other)
   expect foot(tab, "metronome-1").0 == 61.0
   tab.press("ctrl+z")
   expect foot(tab, "metronome-1").0 == -61.0
@@ -119,27 +120,21 @@ test "Undo takes back a swap of two metronomes that are set alike" {
 
 test "a weight whose slider is closed in the middle of a drag is kept, and can be undone" {
   tab = open_bench("/?table=120")
-  drag_weight(tab)
+  select(tab, "Metronome 1")
+  mouse.drag(tab, on_slider(40.0), on_slider(0.0))
   tab.press("escape")
-  tab.pointer_up()
+  mouse.lift(tab)
   wait(1s)
   expect tab.address().ends_with("table=60")
   tab.press("ctrl+z")
   expect tempos(tab) == "120"
 }
 
-// Drags metronome 1's slider to its slow end, without letting go.
-fn drag_weight(tab: BrowserTab) {
-  select(tab, "Metronome 1")
-  tab.point_at("Weight", 40.0, 8.0)
-  tab.pointer_down()
-  tab.point_at("Weight", 0.0, 8.0)
-}
-
 test "whichever key cuts a slider's drag short, Undo goes back through it as a step of its own" {
   tab = open_bench("/?table=120")
   tab.click("Add a metronome")
-  drag_weight(tab)
+  select(tab, "Metronome 1")
+  mouse.drag(tab, on_slider(40.0), on_slider(0.0))
   for key in each("", "escape", "delete ctrl+z").words() { tab.press(key) }
   expect tempos(tab) == "60 120"
   tab.press("ctrl+z")
@@ -158,9 +153,8 @@ test "Undo retraces random moves one at a time, even among look-alikes" {
   for _ in 0..20 {
     piece = Random.below(5)
     (x, y) = feet(tab)[piece]
-    label = (if piece < 3 { x } else { x - 125.0 }, y - 20.0)
-    drag_from(tab, label, (F64(Random.below(1000) - 500), -F64(20 + Random.below(40))))
-    tab.pointer_up()
+    label = at(if piece < 3 { x } else { x - 125.0 }, y - 20.0)
+    mouse.drag_and_drop(tab, label, at(F64(Random.below(1000) - 500), -F64(20 + Random.below(40))))
     if seen.last() != feet(tab) { seen.push(feet(tab)) }
   }
 
@@ -173,17 +167,17 @@ test "Undo retraces random moves one at a time, even among look-alikes" {
 
 test "changing the experiment in the middle of a drag ends the drag" {
   tab = open_bench()
-  drag_from(tab, (0.0, -88.0), (380.0, -30.0))
+  mouse.drag(tab, number_3, beside_the_board)
   tab.press_in("The rebel", "enter")
   expect tab.count(css(".landing")) == 0
-  tab.pointer_up()
+  mouse.lift(tab)
   expect tempos(tab) == "120 121 168 119 120"
 }
 
 test "Undo and Remove each end a drag" {
   tab = open_bench()
   tab.press_in("Hold board A", "enter")
-  drag_from(tab, (0.0, -88.0), (380.0, -30.0))
+  mouse.drag(tab, number_3, beside_the_board)
   select(tab, "Metronome 1")
   expect tab.count(css(".landing")) == 1
   tab.press(each("ctrl+z", "delete"))

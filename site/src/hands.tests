@@ -1,9 +1,9 @@
-// In the first experiment, metronome 3 stands in the middle of the picture, on a board whose top is
-// at y = -64. Its neighbors are 122 to each side.
 import test_tabs { BrowserTab, css, wait }
-import ./helpers {
-  FakeSpeaker, drag_from, drawn_camps, foot, lean, open_bench, select, stage, tempos,
+import ./aiming {
+  Pointer, arm_2, arm_3, at, beside_the_board, finger, hold_button, left_of_plank, letter_a, mouse,
+  number_3, number_5, on_button, plank, second_finger, wall,
 }
+import ./helpers { FakeSpeaker, drawn_camps, foot, lean, open_bench, select, tempos }
 import ./sound/playback { Speaker }
 
 with test_tabs, Speaker = FakeSpeaker {}
@@ -23,19 +23,21 @@ test "a tap starts one arm, and its recoil only reaches the rest once the board 
 test "an arm that's pulled aside waits in silence, and swings when it's let go" {
   tab = open_bench()
   tab.click("Pause")
-  drag_from(tab, (0.0, -198.0), (50.0, -198.0))
+  above_pivot = arm_3.moved(down: 2.0)
+  mouse.drag(tab, above_pivot, above_pivot.moved(right: 50.0))
   wait(1s)
 
   // The pointer is 50 across and 100 up from the pivot.
   expect lean(tab, 3).is_near(26.57, 0.7) and Speaker.play.calls.is_empty()
-  tab.pointer_up()
+  mouse.lift(tab)
   wait(400ms)
   expect Speaker.play.calls.size == 1
 }
 
 test "an arm stays in the finger that holds it, through a Scatter, a Stop or a flick" {
   tab = open_bench("/?table=120")
-  drag_from(tab, (0.0, -134.0), (50.0, -134.0))
+  arm = at(0.0, -134.0)
+  mouse.drag(tab, arm, arm.moved(right: 50.0))
   tab.press_in("Flick metronome 1", each("s", "x", "enter"))
   wait(2s)
   expect Speaker.play.calls.is_empty() and lean(tab, 1).is_near(26.57, 0.7)
@@ -44,14 +46,14 @@ test "an arm stays in the finger that holds it, through a Scatter, a Stop or a f
 test "sliding a weight down quickens it, as far as the end of its scale" {
   tab = open_bench()
   tempo = css("#metronome-3 .tempo")
-  drag_from(tab, (0.0, -200.0), (0.0, -180.0))
+  mouse.drag(tab, arm_3, arm_3.moved(down: 20.0))
 
   // The first four pixels are slack, and the other 16 are 24 beats.
   expect tab.texts(tempo) == ["144"]
-  tab.point_at(css(stage), 90.0, 0.0)
+  mouse.move(tab, arm_3.moved(right: 90.0, down: 200.0))
   expect tab.texts(tempo) == ["200"]
-  tab.point_at(css(stage), 0.0, -280.0)
-  tab.pointer_up()
+  mouse.move(tab, arm_3.moved(down: -80.0))
+  mouse.lift(tab)
   wait(500ms)
   expect tab.texts(tempo) == ["60"] and lean(tab, 3) == 0.0
   expect tab.attribute(css("#metronome-3 .weight"), "transform") == "translate(0 -138)"
@@ -66,50 +68,42 @@ fn pixel_size(tab: BrowserTab) -> F64 { 122.0 / tab.bounding_box("Flick metronom
 
 test "a weight that's dragged a pixel at a time sets out from where it stands, and is one Undo" {
   set_time_limit(120s)
-  (name, width, height, is_touch) = each(("rebel", 390, 844, true), ("crowd", 1280, 800, false))
+  (name, width, height, pointer) = each(("rebel", 390, 844, finger), ("crowd", 1280, 800, mouse))
   tab = open_bench("/?experiment={name}")
   tab.resize(width, height)
-  (x, pixel, first) = (foot(tab, "metronome-3").0, pixel_size(tab), third_tempo(tab))
-  if is_touch {
-    tab.finger_down(css(stage), x, -180.0)
-  } else {
-    drag_from(tab, (x, -180.0), (x, -180.0))
-  }
-
+  (pixel, first) = (pixel_size(tab), third_tempo(tab))
+  weight = at(foot(tab, "metronome-3").0, -180.0)
+  pointer.rest_on(tab, weight)
   var seen: List<Int> = [first]
   for pixels in List.filled_by(16, i => F64(i + 1)) + [60.0, -30.0] {
-    y = -180.0 - pixels * pixel
-    if is_touch { tab.finger_move(css(stage), x, y) } else { tab.point_at(css(stage), x, y) }
+    pointer.move(tab, weight.moved(down: -pixels * pixel))
     seen.push(third_tempo(tab))
   }
 
   for i in 1..=16 { expect 0 <= seen[i - 1] - seen[i] <= 4 }
   expect seen[16] < first - 20 and seen[17..] == [60, 200]
-  if is_touch { tab.finger_up() } else { tab.pointer_up() }
+  pointer.lift(tab)
   tab.click("Undo")
   expect third_tempo(tab) == first and tab.is_disabled("Undo")
 }
 
 test "a board follows the hand that rolls it, and shakes its arms" {
   tab = open_bench()
-  drag_from(tab, (150.0, -50.0), (164.0, -50.0))
+  mouse.drag(tab, plank, plank.moved(right: 14.0))
   wait(700ms)
   expect foot(tab, "board-a").0.is_near(14.0, 1.0) and lean(tab, 1) != 0.0
   expect foot(tab, "metronome-3").0 == foot(tab, "board-a").0
   expect tab.count(css(".clamp")) == 1
-  tab.pointer_up()
+  mouse.lift(tab)
   expect tab.count(css(".clamp")) == 0
 }
 
 test "fingers work at the same time, and an interruption lets go of everything" {
   tab = open_bench()
-  tab.finger_down(css(stage), 150.0, -50.0, finger: 1)
-  tab.finger_down(css(stage), -150.0, -50.0, finger: 2)
-  tab.finger_up(finger: 2)
-  tab.finger_down(css(stage), -122.0, -200.0, finger: 2)
-  tab.finger_up(finger: 2)
-  tab.finger_down(css(stage), 0.0, -200.0, finger: 3)
-  tab.finger_move(css(stage), 50.0, -200.0, finger: 3)
+  finger.press(tab, plank)
+  second_finger.tap(tab, left_of_plank)
+  second_finger.tap(tab, arm_2)
+  Pointer.finger(3).drag(tab, arm_3, arm_3.moved(right: 50.0))
   wait(1s)
   expect foot(tab, "board-a").0 == 0.0
   expect Speaker.play.calls.map(call => call.args.tick.number) == [2, 2]
@@ -121,8 +115,7 @@ test "fingers work at the same time, and an interruption lets go of everything" 
 
 test "a press that slides off the Hold button does nothing" {
   tab = open_bench()
-  drag_from(tab, (0.0, -20.0), (200.0, -20.0))
-  tab.pointer_up()
+  mouse.drag_and_drop(tab, hold_button, hold_button.moved(right: 200.0))
   expect tab.is_visible("Hold board A")
 }
 
@@ -139,17 +132,16 @@ test "holding the bridge, by the keyboard, splits one camp into two" {
 
 test "a metronome is carried to where the arrow points" {
   tab = open_bench()
-  drag_from(tab, (0.0, -88.0), (380.0, -30.0))
+  mouse.drag(tab, number_3, beside_the_board)
   expect foot(tab, "metronome-3").0.is_near(380.0, 1.0)
   expect tab.attribute(css(".landing"), "d")?.starts_with("M 327 0 ") == true
-  tab.pointer_up()
+  mouse.lift(tab)
   expect foot(tab, "metronome-3") == (288.0, 0.0) and tab.count(css(".landing")) == 0
 }
 
 test "a board carries its riders, and goes back if the carrying is interrupted" {
   tab = open_bench()
-  tab.finger_down(css(stage), -305.0, -52.0)
-  tab.finger_move(css(stage), -305.0, -82.0)
+  finger.drag(tab, letter_a, letter_a.moved(down: -30.0))
   expect foot(tab, "metronome-3").1.is_near(-94.0, 1.0)
   tab.cancel_touch()
   expect foot(tab, "metronome-3") == (0.0, -64.0)
@@ -157,11 +149,11 @@ test "a board carries its riders, and goes back if the carrying is interrupted" 
 
 test "a board that's held up by its letter passes nothing on" {
   tab = open_bench()
-  drag_from(tab, (-305.0, -52.0), (-305.0, -92.0))
+  mouse.drag(tab, letter_a, letter_a.moved(down: -40.0))
   tab.press_in("Flick metronome 3", "enter")
   wait(2s)
   expect lean(tab, 3) != 0.0 and lean(tab, 2) == 0.0
-  tab.pointer_up()
+  mouse.lift(tab)
   wait(1s)
   expect lean(tab, 2) != 0.0
 }
@@ -172,16 +164,14 @@ test "a tap on a label selects its piece, and one on the wall brings back the gu
   expect tab.is_visible("Meddle with it")
   tab.click("Metronome 4")
   expect tab.value("Weight") == "122" and tab.name_of(css(".selected")) == "Metronome 4"
-  drag_from(tab, (370.0, -200.0), (370.0, -200.0))
+  mouse.rest_on(tab, wall)
   expect tab.is_visible("Meddle with it")
 }
 
 test "a wobbly tap on a phone is still a flick" {
   tab = open_bench()
   tab.resize(390, 800)
-  tab.finger_down(css(stage), 0.0, -200.0)
-  tab.finger_move(css(stage), 0.0, -188.0)
-  tab.finger_up()
+  finger.drag_and_drop(tab, arm_3, arm_3.moved(down: 12.0))
   wait(500ms)
   expect tab.texts(css("#metronome-3 .tempo")) == ["120"] and Speaker.play.calls.size == 1
 }
@@ -189,8 +179,8 @@ test "a wobbly tap on a phone is still a flick" {
 test "a long board is stacked on the short one that the pointer is over" {
   tab = open_bench()
   tab.click("Add a board")
-  drag_from(tab, (-470.0, -52.0), (350.0, -120.0))
-  tab.pointer_up()
+  (letter, over_board_b) = (at(-470.0, -52.0), at(350.0, -120.0))
+  mouse.drag_and_drop(tab, letter, over_board_b)
   expect foot(tab, "board-b") == (0.0, 0.0) and foot(tab, "board-a") == (0.0, -64.0)
 }
 
@@ -211,12 +201,6 @@ type Meddling =
   | undo
   | remove
 
-fn second_finger(tab: BrowserTab, from: (F64, F64), to: (F64, F64)) {
-  tab.finger_down(css(stage), from.0, from.1, finger: 2)
-  tab.finger_move(css(stage), to.0, to.1, finger: 2)
-  tab.finger_up(finger: 2)
-}
-
 fn meddle(tab: BrowserTab, meddling: Meddling) {
   select(tab, "Metronome 1")
   match meddling {
@@ -224,12 +208,13 @@ fn meddle(tab: BrowserTab, meddling: Meddling) {
     :stop => tab.press("x")
     :knock => tab.press("k")
     :pause => for _ in 0..2 { tab.press("p") }
-    :flick => second_finger(tab, (0.0, -200.0), (0.0, -200.0))
-    :pull => second_finger(tab, (0.0, -200.0), (50.0, -200.0))
-    :slide => second_finger(tab, (0.0, -200.0), (0.0, -170.0))
-    :carry => second_finger(tab, (0.0, -88.0), (380.0, -30.0))
-    :share_board => second_finger(tab, (-150.0, -50.0), (-130.0, -50.0))
-    :carry_board => second_finger(tab, (-305.0, -52.0), (-305.0, -82.0))
+    :flick => second_finger.drag_and_drop(tab, arm_3, arm_3)
+    :pull => second_finger.drag_and_drop(tab, arm_3, arm_3.moved(right: 50.0))
+    :slide => second_finger.drag_and_drop(tab, arm_3, arm_3.moved(down: 30.0))
+    :carry => second_finger.drag_and_drop(tab, number_3, beside_the_board)
+    :share_board =>
+      second_finger.drag_and_drop(tab, left_of_plank, left_of_plank.moved(right: 20.0))
+    :carry_board => second_finger.drag_and_drop(tab, letter_a, letter_a.moved(down: -30.0))
     :add => for label in ["Add a metronome", "Add a board"] { tab.press_in(label, "enter") }
     :move => tab.type("Stands on", "On the table")
     :remove => tab.press("delete")
@@ -257,11 +242,11 @@ fn expect_held_throughout(tab: BrowserTab) {
 test "a finger holds its board until it lifts, whatever else is done" {
   set_time_limit(120s)
   tab = open_bench()
-  tab.finger_down(css(stage), 150.0, -50.0)
+  finger.press(tab, plank)
   tab.press_in("Hold board A", "enter")
   tab.press_in("Let go of board A", "enter")
   expect_held_throughout(tab)
-  tab.finger_up()
+  finger.lift(tab)
   expect not is_held(tab)
 }
 
@@ -271,7 +256,7 @@ test "a finger holds its board through a command that's the very first thing don
   tab = open_bench()
   tab.click("Start them")
   wait(3s)
-  tab.finger_down(css(stage), 150.0, -50.0)
+  finger.press(tab, plank)
   match each("x", "s", "k", "p", "m", "ctrl+z", "Stop all", "Scatter", "Pause", "Copy a link") {
     label if label[0] is 'A'..='Z' => tab.press_in(label, "enter")
     key => tab.press(key)
@@ -279,7 +264,7 @@ test "a finger holds its board through a command that's the very first thing don
 
   wait(500ms)
   expect is_held(tab)
-  tab.finger_up()
+  finger.lift(tab)
   expect not is_held(tab)
 }
 
@@ -295,22 +280,23 @@ test "a clamp holds its board until it's taken off, whatever else is done" {
 test "a finger whose board has gone has no hold on the next board with that letter" {
   tab = open_bench("/?table=")
   tab.click("Add a board")
-  tab.finger_down(css(stage), 100.0, -50.0)
+  short_plank = at(100.0, plank.y)
+  finger.press(tab, short_plank)
   tab.press(each("delete", "ctrl+z"))
   expect tab.count(css("#board-a")) == 0
   tab.press_in("Add a board", "enter")
-  tab.finger_move(css(stage), 120.0, -50.0)
+  finger.move(tab, short_plank.moved(right: 20.0))
   expect tab.count(css("#board-a")) == 1 and tab.count(css(".clamp")) == 0
 }
 
 test "a board isn't rolled when the picture is rescaled under the finger that holds it" {
   tab = open_bench()
   tab.resize(390, 800)
-  tab.finger_down(css(stage), 150.0, -50.0)
+  finger.press(tab, plank)
   tab.press_in("Add a metronome", "enter")
 
   // The picture was 818 wide and is now 940, so this is within two pixels of where it went down.
-  tab.finger_move(css(stage), 176.0, -62.0)
+  finger.move(tab, plank.moved(right: 26.0, down: -12.0))
   wait(1s)
   expect foot(tab, "board-a") == (0.0, 0.0)
 }
@@ -318,38 +304,38 @@ test "a board isn't rolled when the picture is rescaled under the finger that ho
 test "a weight isn't slid when the picture is rescaled under a finger that rests on it" {
   tab = open_bench()
   tab.resize(390, 800)
-  tab.finger_down(css(stage), 0.0, -200.0)
+  finger.press(tab, arm_3)
   tab.press_in("Add a board", "enter")
 
   // The picture was 818 wide and is now 1152, so this is within two pixels of where it went down.
-  tab.finger_move(css(stage), 0.0, -293.0)
+  finger.move(tab, arm_3.moved(down: -93.0))
   expect tempos(tab) == "119 121 120 122 118"
 }
 
 test "a tap on any handle is still a tap if the picture is rescaled in the middle of it" {
   tab = open_bench()
   tab.resize(390, 800)
-  (handle, x, y) = each(
-    ("number", 244.0, -88.0),
-    ("letter", -305.0, -52.0),
-    ("arm", 0.0, -200.0),
-    ("Hold", 40.0, -30.0),
+  (handle, aim) = each(
+    ("number", number_5),
+    ("letter", letter_a),
+    ("arm", arm_3),
+    ("Hold", hold_button.moved(right: 40.0, down: -10.0)),
   )
-  tab.finger_down(css(stage), x, y)
+  finger.press(tab, aim)
   tab.press_in("Add a board", "enter")
 
   // It shrinks toward the middle of its bottom edge, which is at y = 34.
   scale = 1152.0 / 818.0
-  tab.finger_move(css(stage), x * scale + 4.0, (y - 34.0) * scale + 34.0)
+  finger.move(tab, at(aim.x * scale + 4.0, (aim.y - 34.0) * scale + 34.0))
   expect tab.count(css(".carried")) == 0
-  tab.finger_up()
+  finger.lift(tab)
   expect tempos(tab) == "119 121 120 122 118"
   expect tab.is_visible("Scatter") == (handle == "arm") and is_held(tab) == (handle == "Hold")
 }
 
 test "leaving the window lets go of a board, since the button's release won't be reported" {
   tab = open_bench()
-  drag_from(tab, (150.0, -50.0), (150.0, -50.0))
+  mouse.rest_on(tab, plank)
   expect is_held(tab)
   tab.hide()
   tab.show()
@@ -358,33 +344,31 @@ test "leaving the window lets go of a board, since the button's release won't be
 
 test "a board stays held when one of two thumbs lifts, or if the other has tapped Hold" {
   tab = open_bench()
-  tab.finger_down(css(stage), 150.0, -50.0)
+  finger.press(tab, plank)
   if each(true, false) {
-    tab.finger_down(css(stage), -150.0, -50.0, finger: 2)
+    second_finger.press(tab, left_of_plank)
   } else {
-    second_finger(tab, (0.0, -20.0), (0.0, -20.0))
+    second_finger.drag_and_drop(tab, hold_button, hold_button)
   }
 
-  tab.finger_up()
+  finger.lift(tab)
   expect is_held(tab)
 }
 
 test "a phone's Hold button takes a tap while another finger is on the board" {
   tab = open_bench()
   tab.resize(390, 844)
-  tab.finger_down(css(stage), 150.0, -50.0)
-  tab.finger_down("Hold board A", 20.0, 15.0, finger: 2)
-  tab.finger_up(finger: 2)
-  tab.finger_up()
+  finger.press(tab, plank)
+  second_finger.tap(tab, on_button("Hold board A"))
+  finger.lift(tab)
   expect is_held(tab)
 }
 
 test "a phone's Hold button takes a mouse or a key, and ignores a finger that slides off" {
   tab = open_bench()
   tab.resize(390, 844)
-  tab.finger_down("Hold board A", 20.0, 15.0)
-  tab.finger_move("Hold board A", 150.0, 15.0)
-  tab.finger_up()
+  button = on_button("Hold board A")
+  finger.drag_and_drop(tab, button, button.moved(right: 130.0))
   expect not is_held(tab)
   tab.click("Hold board A")
   tab.press_in("Let go of board A", "enter")
@@ -395,14 +379,13 @@ test "a phone's Hold button takes a mouse or a key, and ignores a finger that sl
 
 test "a second finger can't roll a board until the first has lifted, and doesn't jerk it then" {
   tab = open_bench()
-  tab.finger_down(css(stage), 150.0, -50.0)
-  tab.finger_down(css(stage), -150.0, -50.0, finger: 2)
-  tab.finger_move(css(stage), -100.0, -50.0, finger: 2)
-  tab.finger_up()
-  tab.finger_move(css(stage), -101.0, -50.0, finger: 2)
+  finger.press(tab, plank)
+  second_finger.drag(tab, left_of_plank, left_of_plank.moved(right: 50.0))
+  finger.lift(tab)
+  second_finger.move(tab, left_of_plank.moved(right: 49.0))
   wait(700ms)
   expect foot(tab, "board-a").0 == 0.0
-  tab.finger_move(css(stage), -114.0, -50.0, finger: 2)
+  second_finger.move(tab, left_of_plank.moved(right: 36.0))
   wait(700ms)
   expect foot(tab, "board-a").0.is_near(-14.0, 1.0)
 }
@@ -414,20 +397,20 @@ test "a board is held just while it's clamped or has a finger on it, as fingers 
   tab = open_bench()
   var touches = Map<Int, Touch>(), is_clamped = false
   for step in 0..80 {
-    finger = 1 + Random.below(3)
-    if touches.swap_remove(finger) is some(touch) {
-      tab.finger_up(finger: finger)
+    number = 1 + Random.below(3)
+    if touches.swap_remove(number) is some(touch) {
+      Pointer.finger(number).lift(tab)
       if touch == :hold_button { is_clamped = not is_clamped }
     } else {
       touch = Touch.all[Random.below(3)]
-      (x, y) = match touch {
-        :plank => (70.0 * F64(finger), -50.0)
-        :hold_button => (10.0 * F64(finger), -20.0)
-        :letter => (-325.0 + 10.0 * F64(finger), -52.0)
+      aim = match touch {
+        :plank => at(70.0 * F64(number), plank.y)
+        :hold_button => hold_button.moved(right: 10.0 * F64(number))
+        :letter => letter_a.moved(right: 10.0 * F64(number - 2))
       }
 
-      tab.finger_down(css(stage), x, y, finger: finger)
-      touches[finger] = touch
+      Pointer.finger(number).press(tab, aim)
+      touches[number] = touch
     }
 
     expect (step, is_held(tab)) == (step, is_clamped or touches.values().has(:plank))

@@ -21,15 +21,6 @@ pub fn open_bench(address: Str = "/") -> BrowserTab {
   tab
 }
 
-pub const stage = "#stage"
-
-// Presses at a point of the picture and moves to another, without letting go.
-pub fn drag_from(tab: BrowserTab, from: (F64, F64), to: (F64, F64)) {
-  tab.point_at(css(stage), from.0, from.1)
-  tab.pointer_down()
-  tab.point_at(css(stage), to.0, to.1)
-}
-
 // Where the piece with this id is drawn standing.
 pub fn foot(tab: BrowserTab, id: Str) -> (F64, F64) {
   transform = tab.attribute(css("g:has(> #{id})"), "transform") else panic("no such piece")

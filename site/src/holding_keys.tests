@@ -1,5 +1,6 @@
 // An arrow key that's kept down holds board A, or metronome 2's arm, whatever else is going on.
 import test_tabs { BrowserTab, css, wait }
+import ./aiming { Aim, mouse }
 import ./helpers { FakeSpeaker, foot, is_running, lean, open_bench, select, tempos }
 import ./sound/playback { Speaker }
 
@@ -101,9 +102,7 @@ test "a key's hold ends when it comes up, at Tab, Escape or ?, or on leaving, wh
 test "a key is heard coming up while a menu is open" {
   tab = hold(:board)
   tab.click("Metronome 1")
-  tab.point_at(each("Voice", "Stands on"), 20.0, 10.0)
-  tab.pointer_down()
-  tab.pointer_up()
+  mouse.tap(tab, Aim { x: 20.0, y: 10.0, control: each("Voice", "Stands on") })
   expect is_kept(tab, :board) and tab.count(css("select:open")) == 1
   tab.key_up("right")
   expect tab.count(css(".clamp")) == 0

@@ -1,4 +1,5 @@
 import test_tabs { BoundingBox, BrowserTab, css, wait }
+import ./aiming { at, finger, on_button, second_finger }
 import ./helpers { FakeSpeaker, caption, foot, is_inside, lean, open_bench, select, tempos }
 import ./rules/rig { Tick }
 import ./sound/playback { Speaker }
@@ -162,12 +163,9 @@ test "one finger can knock while another holds a board, and each tap knocks once
 
   tab = open_bench("/?table=[[[120]]]")
   tab.resize(1280, 800)
-  tab.finger_down(css("#stage"), 120.0, -116.0)
-  found = jolted(tab, () => {
-    tab.finger_down("Knock", 20.0, 15.0, finger: 2)
-    tab.finger_up(finger: 2)
-  })
-
+  plank_b = at(120.0, -116.0)
+  finger.press(tab, plank_b)
+  found = jolted(tab, () => second_finger.tap(tab, on_button("Knock")))
   expect found == [true, false, false] and tab.count(css("#board-b .clamp")) == 1
 }
 

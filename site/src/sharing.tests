@@ -1,8 +1,10 @@
 import test_tabs { BrowserTab, becomes_true, css, wait }
 import web
+import ./aiming {
+  arm_3, at, beside_the_board, finger, hold_button, letter_a, mouse, number_3, on_slider, plank,
+}
 import ./helpers {
-  FakeSpeaker, caption, drag_from, drawn_camps, edit_at_random, foot, open_bench, own_table, select,
-  stage, tempos,
+  FakeSpeaker, caption, drawn_camps, edit_at_random, foot, open_bench, own_table, select, tempos,
 }
 import ./sound/playback { Speaker }
 
@@ -94,8 +96,7 @@ test "a slide that's interrupted is in the address and a link, and one Undo take
   tab.resize(390, 844)
   tab.tap("Metronome 1")
   width = tab.bounding_box("Weight").width
-  tab.finger_down("Weight", width * 0.43, 8.0)
-  tab.finger_move("Weight", width * 0.705, 8.0)
+  finger.drag(tab, on_slider(width * 0.43), on_slider(width * 0.705))
   if each(true, false) { tab.cancel_touch() } else { tab.hide() }
   wait(500ms)
   tab.show()
@@ -106,43 +107,27 @@ test "a slide that's interrupted is in the address and a link, and one Undo take
   expect tempos(tab) == "120 130" and tab.value("Weight") == "120" and tab.is_disabled("Undo")
 }
 
-data Slide { is_on_slider: Bool, is_touch: Bool }
-
-// Takes metronome 1's weight, in `[120 130]`, some way from where the slide began.
-fn Slide.go(self, tab: BrowserTab, distance: F64, is_first: Bool = false) {
-  (target, x, y) = if @is_on_slider {
-    ("Weight", 140.0 + distance, 8.0)
-  } else {
-    (css(stage), -61.0, -200.0 + distance)
-  }
-
-  if not @is_touch {
-    tab.point_at(target, x, y)
-    if is_first { tab.pointer_down() }
-  } else if is_first {
-    tab.finger_down(target, x, y)
-  } else {
-    tab.finger_move(target, x, y)
-  }
-}
-
 type Ending = lift | interrupt | leave_window | escape
 
 test "however a slide ends, the address has what's shown, and one Undo takes it back" {
   set_time_limit(180s)
-  slide = Slide { is_on_slider: each(true, false), is_touch: each(true, false) }
+  weight_1 = at(-61.0, -200.0)
+  [from, part_way, to] = each(
+    [140.0, 165.0, 185.0].map(x => on_slider(x)),
+    [0.0, 25.0, 45.0].map(down => weight_1.moved(down: down)),
+  ) else panic("not three places")
+  pointer = each(finger, mouse)
   tab = open_bench("/?table=[120%20130]")
   for ending in Ending.all {
-    if ending == :interrupt and not slide.is_touch { continue }
+    if ending == :interrupt and pointer == mouse { continue }
     select(tab, "Metronome 1")
-    slide.go(tab, 0.0, is_first: true)
-    slide.go(tab, 25.0)
+    pointer.drag(tab, from, part_way)
 
     // Something that's no change to the table comes in the middle.
     tab.press_in(["Flick metronome 2", "Metronome 1"][Int(ending) % 2], "enter")
-    slide.go(tab, 45.0)
+    pointer.move(tab, to)
     match ending {
-      :lift => if slide.is_touch { tab.finger_up() } else { tab.pointer_up() }
+      :lift => pointer.lift(tab)
       :interrupt => tab.cancel_touch()
       :leave_window => tab.hide()
       :escape => tab.press("escape")
@@ -152,9 +137,7 @@ test "however a slide ends, the address has what's shown, and one Undo takes it 
     tab.show()
     expect tempos(tab) != "120 130"
     expect (ending, table_in_address(tab)) == (ending, some("[{tempos(tab)}]"))
-    if ending is :leave_window | :escape {
-      if slide.is_touch { tab.finger_up() } else { tab.pointer_up() }
-    }
+    if ending is :leave_window | :escape { pointer.lift(tab) }
 
     tab.press("ctrl+z")
     expect (ending, tempos(tab), tab.is_disabled("Undo")) == (ending, "120 130", true)
@@ -322,19 +305,18 @@ test "Back ends each kind of drag, and the finger has no hold on the table that 
   tab = open_bench()
   tab.click("The rebel")
   (from, to) = each(
-    ((150.0, -50.0), (164.0, -50.0)),
-    ((0.0, -200.0), (50.0, -200.0)),
-    ((0.0, -200.0), (0.0, -170.0)),
-    ((0.0, -88.0), (360.0, -30.0)),
-    ((-305.0, -52.0), (-305.0, -92.0)),
-    ((0.0, -20.0), (0.0, -20.0)),
+    (plank, plank.moved(right: 14.0)),
+    (arm_3, arm_3.moved(right: 50.0)),
+    (arm_3, arm_3.moved(down: 30.0)),
+    (number_3, beside_the_board.moved(right: -20.0)),
+    (letter_a, letter_a.moved(down: -40.0)),
+    (hold_button, hold_button),
   )
-  tab.finger_down(css(stage), from.0, from.1)
-  tab.finger_move(css(stage), to.0, to.1)
+  finger.drag(tab, from, to)
   tab.back()
-  tab.finger_move(css(stage), to.0 + 2.0, to.1)
+  finger.move(tab, to.moved(right: 2.0))
   expect tab.count(css(".clamp, .carried, .landing")) == 0
-  tab.finger_up()
+  finger.lift(tab)
   heard = Speaker.play.calls.size
   wait(1s)
   expect Speaker.play.calls.size == heard and foot(tab, "board-a") == (0.0, 0.0)
@@ -344,16 +326,14 @@ test "Back ends each kind of drag, and the finger has no hold on the table that 
 test "Back returns a weight that was still being dragged when the experiment was chosen" {
   tab = open_bench()
   if each(true, false) {
-    drag_from(tab, (0.0, -180.0), (0.0, -280.0))
+    mouse.drag(tab, arm_3.moved(down: 20.0), arm_3.moved(down: -80.0))
   } else {
     select(tab, "Metronome 3")
-    tab.point_at("Weight", 40.0, 8.0)
-    tab.pointer_down()
-    tab.point_at("Weight", 0.0, 8.0)
+    mouse.drag(tab, on_slider(40.0), on_slider(0.0))
   }
 
   tab.press_in("Falling into step", "enter")
-  tab.pointer_up()
+  mouse.lift(tab)
   tab.back()
   expect tempos(tab) == "119 121 60 122 118"
 }

@@ -1,7 +1,10 @@
 import test_tabs { BrowserTab, css, wait }
+import ./aiming {
+  arm_3, at, beside_the_board, finger, mouse, number_3, on_button, on_slider, plank, second_finger,
+}
 import ./helpers {
-  FakeSpeaker, clock, drag_from, drawn_camps, ending, foot, is_running, lean, marks, rows, no_trial,
-  caption, own_table, run_trial, store_rows, open_bench, select, stage, tempos, type_start,
+  FakeSpeaker, caption, clock, drawn_camps, ending, foot, is_running, lean, marks, no_trial,
+  open_bench, own_table, rows, run_trial, select, store_rows, tempos, type_start,
 }
 import ./rules/experiments { Experiment }
 import ./rules/fixtures { Heard, heard_by_place }
@@ -118,9 +121,9 @@ test "a trial repeats after a flick and a roll, at 3×, muted and with a pause i
   tab = open_bench("/?start=7")
   first = whole_trial(tab, () => {})
   tab.click("Flick metronome 2")
-  drag_from(tab, (150.0, -50.0), (170.0, -50.0))
+  mouse.drag(tab, plank, plank.moved(right: 20.0))
   wait(500ms)
-  tab.pointer_up()
+  mouse.lift(tab)
   for label in ["3×", "Mute"] { tab.click(label) }
   second = whole_trial(
     tab,
@@ -149,8 +152,8 @@ test "a table that was built by hand repeats from its link, where the pieces hav
   set_time_limit(120s)
   tab = open_bench("/?table=[[121%20122%20121]%20[119%20118%20119]]&start=42")
   tab.click("3×")
-  drag_from(tab, (-410.0, -116.0), (450.0, -116.0))
-  tab.pointer_up()
+  (letter_b, past_board_c) = (at(-410.0, -116.0), at(450.0, -116.0))
+  mouse.drag_and_drop(tab, letter_b, past_board_c)
   expect tempos(tab) == "119 118 119 121 122 121"
   first = whole_trial(tab, () => {})
   expect tab.texts(css("#stage :is(.serial, .letter)")).join("") == "AC456B123"
@@ -217,17 +220,17 @@ test "a tap on an arm, a press on a plank or a weight that's slid away and back 
   is_paused = each(false, true)
   if is_paused { tab.click("Pause") }
   match each("arm", "plank", "weight") {
-    "arm" => drag_from(tab, (0.0, -200.0), (0.0, -200.0))
-    "plank" => drag_from(tab, (150.0, -50.0), (150.0, -50.0))
+    "arm" => mouse.rest_on(tab, arm_3)
+    "plank" => mouse.rest_on(tab, plank)
     else => {
-      drag_from(tab, (0.0, -200.0), (0.0, -180.0))
+      mouse.drag(tab, arm_3, arm_3.moved(down: 20.0))
 
       // The slide set out from four pixels below the press.
-      tab.point_at(css(stage), 0.0, -196.0)
+      mouse.move(tab, arm_3.moved(down: 4.0))
     }
   }
 
-  tab.pointer_up()
+  mouse.lift(tab)
   expect clock(tab) == "Interrupted" and tempos(tab) == "119 121 120 122 118"
   if is_paused { return }
   tab.click("3×")
@@ -314,20 +317,17 @@ test "a knock that no board takes ends a pause, and leaves a trial running" {
 test "no trial begins while a finger is on a plank, and the board is still held" {
   tab = open_bench()
   store_rows(tab, [("[90 90]", 7, :in_step(100))])
-  tab.finger_down(css(stage), 150.0, -50.0)
+  finger.press(tab, plank)
   match each("r", "enter", "Run trial", "Run again") {
     "r" => tab.press("r")
     "enter" => tab.press_in("Run again", "enter")
-    button => {
-      tab.finger_down(button, 20.0, 15.0, finger: 2)
-      tab.finger_up(finger: 2)
-    }
+    button => second_finger.tap(tab, on_button(button))
   }
 
   expect clock(tab) == no_trial and tab.is_visible(busy_message)
   expect table_and_start(tab) == ("119 121 120 122 118", "1") and tab.is_disabled("Undo")
   expect tab.count(css("#board-a .clamp")) == 1
-  tab.finger_up()
+  finger.lift(tab)
   tab.press("r")
   expect clock(tab) == "0.0 s"
 }
@@ -338,23 +338,20 @@ test "no trial begins in the middle of any drag, and one does once it's over" {
   select(tab, "Metronome 1")
   drag = each("arm", "weight", "piece", "key", "slider", "removed slider")
   match drag {
-    "arm" => drag_from(tab, (0.0, -200.0), (50.0, -200.0))
-    "weight" => drag_from(tab, (0.0, -200.0), (0.0, -170.0))
-    "piece" => drag_from(tab, (0.0, -88.0), (380.0, -30.0))
+    "arm" => mouse.drag(tab, arm_3, arm_3.moved(right: 50.0))
+    "weight" => mouse.drag(tab, arm_3, arm_3.moved(down: 30.0))
+    "piece" => mouse.drag(tab, number_3, beside_the_board)
     "key" => {
       tab.focus("Flick metronome 1")
       tab.key_down("left")
     }
-    else => {
-      tab.point_at("Weight", 40.0, 8.0)
-      tab.pointer_down()
-    }
+    else => mouse.press(tab, on_slider(40.0))
   }
 
   tab.press("r")
   expect clock(tab) == no_trial and tab.is_visible(busy_message)
   if drag == "removed slider" { tab.press("delete") }
-  if drag == "key" { tab.key_up("left") } else { tab.pointer_up() }
+  if drag == "key" { tab.key_up("left") } else { mouse.lift(tab) }
   tab.press("r")
   expect clock(tab) == "0.0 s"
 }

@@ -1,5 +1,6 @@
-import test_tabs { css, wait }
-import ../helpers { FakeSpeaker, drag_from, open_bench, stage }
+import test_tabs { wait }
+import ../aiming { mouse, plank }
+import ../helpers { FakeSpeaker, open_bench }
 import ../rules/arm { Arm }
 
 with test_tabs, Speaker = FakeSpeaker {}
@@ -79,10 +80,10 @@ test "a flick wakes the speaker before its first tick, by mouse, finger or key" 
 
 test "arms that are shaken awake are heard, though the mouse has never been let go" {
   tab = open_bench()
-  drag_from(tab, (150.0, -50.0), (170.0, -50.0))
-  for x in [130.0, 170.0, 130.0] {
+  mouse.drag(tab, plank, plank.moved(right: 20.0))
+  for right in [-20.0, 20.0, -20.0] {
     wait(500ms)
-    tab.point_at(css(stage), x, -50.0)
+    mouse.move(tab, plank.moved(right: right))
   }
 
   expect Speaker.play.calls.size > 0
