@@ -1,8 +1,9 @@
-import test_tabs { BoundingBox, BrowserTab, css, open_blank_tab, wait }
-import ./rules/rig { Tick }
+import test_tabs { BrowserTab, css, open_blank_tab, wait }
 import ./helpers {
-  FakeSpeaker, caption, drawn_camps, edit_at_random, is_inside, lean, open_bench, own_table, select,
+  FakeSpeaker, caption, drawn_camps, edit_at_random, is_inside, lean, open_bench, own_table, phone,
+  played, resize, select,
 }
+import ./rules/rig { Tick }
 
 with test_tabs, Speaker = FakeSpeaker {}
 
@@ -37,9 +38,9 @@ test "Stop all stops a slow metronome that shares its board with a quick camp" {
   tab.click("Start them")
   wait(8300ms)
   tab.click("Stop all")
-  heard = Speaker.play.calls.size
+  heard = played().size
   wait(5s)
-  expect Speaker.play.calls.size == heard
+  expect played().size == heard
 }
 
 test "an empty table, or a friend's, has no experiment's light or hint" {
@@ -63,7 +64,7 @@ test "a weight or a clamp keeps the hint, a removal loses it, and Undo brings it
 
 test "a phone's buttons stay where they are when the hint changes" {
   tab = open_bench()
-  tab.resize(390, 844)
+  resize(tab, phone)
   expect tab.has_text(css(".hint"), "in about half a minute")
   before = tab.bounding_boxes(css(".toolbar .row"))
   tab.tap("Add a metronome")
@@ -97,17 +98,15 @@ test "the page fits a phone and a tablet" {
   }
 }
 
-const phone = BoundingBox { x: 0.0, y: 0.0, width: 390.0, height: 844.0 }
-
 test "a phone shows all seven experiments" {
   tab = open_bench()
-  tab.resize(390, 844)
-  expect tab.bounding_boxes(css(".experiments button")).count(it => is_inside(it, phone)) == 7
+  resize(tab, phone)
+  expect tab.bounding_boxes(css(".experiments button")).count(it => phone.shows(it)) == 7
 }
 
 test "on a phone, a tap on a button that fits a finger clamps one of the crowd's boards" {
   tab = open_bench()
-  tab.resize(390, 844)
+  resize(tab, phone)
   tab.tap("The crowd")
   button = tab.bounding_box("Hold board B")
   expect min(button.width, button.height) >= 24.0
@@ -121,7 +120,7 @@ test "on a phone, each board of any table has its own button, in sight and clear
   set_time_limit(120s)
   tab = open_blank_tab()
   tab.add_touch_screen()
-  tab.resize(390, 844)
+  resize(tab, phone)
   twelve = "120%20".repeat(12)
 
   // The smallest, the widest and the tallest, and one that gets a gap in its letters.
@@ -135,11 +134,11 @@ test "on a phone, each board of any table has its own button, in sight and clear
   pieces = tab.bounding_boxes(css("#stage :is(.art, .letter)"))
   for letter in tab.texts(css("#stage .letter")) {
     button = tab.bounding_box("Hold board {letter}")
-    expect min(button.width, button.height) >= 24.0 and is_inside(button, phone)
+    expect min(button.width, button.height) >= 24.0 and phone.shows(button)
     expect not pieces.any(it => it.overlaps(button))
     tab.tap("Hold board {letter}")
     expect tab.texts(css("[id^=board-]:has(.clamp) .letter")) == [letter]
-    expect is_inside(tab.bounding_box(css("#stage")), phone)
+    expect phone.shows(tab.bounding_box(css("#stage")))
     expect is_inside(button, tab.bounding_box(css(".holds")))
     tab.tap("Let go of board {letter}")
     expect tab.count(css(".clamp")) == 0
@@ -177,7 +176,7 @@ test "metronomes that are drawn in one color have been heard ticking together" {
     if second == 15 { tab.press_in("Hold board B", "enter") }
     if second == 22 { tab.click("Scatter") }
     wait(1s)
-    heard = Speaker.play.calls.map(call => call.args.tick)
+    heard = played()
     for camp in drawn_camps(tab) {
       for one in camp {
         expect camp.all(other => sounded_together(heard, one, other))

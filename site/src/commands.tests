@@ -1,6 +1,6 @@
 import test_tabs { css, wait }
 import ./aiming { beside_the_board, mouse, number_3 }
-import ./helpers { FakeSpeaker, foot, lean, open_bench, select, tempos }
+import ./helpers { FakeSpeaker, foot, lean, open_bench, played, select, tempos }
 import ./sound/playback { Speaker }
 
 with test_tabs, Speaker = FakeSpeaker {}
@@ -101,7 +101,7 @@ test "an arrow key keeps its board while the mouse flicks an arm, selects it and
     expect (label, foot(tab, "board-a").0) == (label, 21.0)
   }
 
-  expect Speaker.play.calls.count(call => call.args.tick.number == 1) >= 3
+  expect played().count(it => it.number == 1) >= 3
   tab.key_up("right")
   wait(500ms)
   expect foot(tab, "board-a").0 < 15.0 and tempos(tab) == "120 130"
@@ -112,14 +112,14 @@ test "an arrow key holds an arm aside, until the key is let go, or Tab, Escape o
   tab.focus("Flick metronome 1")
   tab.key_down("left")
   wait(2s)
-  expect lean(tab, 1) < -20.0 and Speaker.play.calls.is_empty()
+  expect lean(tab, 1) < -20.0 and played().is_empty()
   match each("left", "tab", "escape", "?") {
     "left" => tab.key_up("left")
     key => tab.press(key)
   }
 
   wait(400ms)
-  expect Speaker.play.calls.size == 1
+  expect played().size == 1
 }
 
 test "the explanation opens at its beginning, though it's too long for the screen" {

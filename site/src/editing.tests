@@ -1,6 +1,6 @@
 import test_tabs { BrowserTab, css, wait }
 import ./aiming { at, beside_the_board, mouse, number_3, on_slider }
-import ./helpers { FakeSpeaker, drawn_camps, foot, lean, open_bench, select, tempos }
+import ./helpers { FakeSpeaker, drawn_camps, foot, lean, open_bench, played, select, tempos }
 import ./sound/playback { Speaker }
 
 with test_tabs, Speaker = FakeSpeaker {}
@@ -56,7 +56,7 @@ test "Undo brings a removed metronome back ticking, though it was at rest" {
   select(tab, "Metronome 2")
   for label in ["Remove", "Undo"] { tab.click(label) }
   wait(2s)
-  expect Speaker.play.calls.map(call => call.args.tick.number) == [2, 2, 2, 2]
+  expect played().map(it => it.number) == [2, 2, 2, 2]
 }
 
 test "a table that comes back by Undo doesn't wear the colors of the experiment that replaced it" {

@@ -3,7 +3,10 @@ import ./aiming {
   Pointer, arm_2, arm_3, at, beside_the_board, finger, hold_button, left_of_plank, letter_a, mouse,
   number_3, number_5, on_button, plank, second_finger, wall,
 }
-import ./helpers { FakeSpeaker, drawn_camps, foot, lean, open_bench, select, tempos }
+import ./helpers {
+  FakeSpeaker, desktop, drawn_camps, foot, is_held, lean, open_bench, phone, played, resize, select,
+  tempos,
+}
 import ./sound/playback { Speaker }
 
 with test_tabs, Speaker = FakeSpeaker {}
@@ -13,7 +16,7 @@ test "a tap starts one arm, and its recoil only reaches the rest once the board 
   tab.click("Hold board A")
   tab.click("Flick metronome 3")
   wait(2s)
-  expect Speaker.play.calls.map(call => call.args.tick.number) == [3, 3, 3, 3]
+  expect played().map(it => it.number) == [3, 3, 3, 3]
   expect lean(tab, 2) == 0.0 and foot(tab, "board-a") == (0.0, 0.0)
   tab.click("Let go of board A")
   wait(1s)
@@ -28,10 +31,10 @@ test "an arm that's pulled aside waits in silence, and swings when it's let go" 
   wait(1s)
 
   // The pointer is 50 across and 100 up from the pivot.
-  expect lean(tab, 3).is_near(26.57, 0.7) and Speaker.play.calls.is_empty()
+  expect lean(tab, 3).is_near(26.57, 0.7) and played().is_empty()
   mouse.lift(tab)
   wait(400ms)
-  expect Speaker.play.calls.size == 1
+  expect played().size == 1
 }
 
 test "an arm stays in the finger that holds it, through a Scatter, a Stop or a flick" {
@@ -40,7 +43,7 @@ test "an arm stays in the finger that holds it, through a Scatter, a Stop or a f
   mouse.drag(tab, arm, arm.moved(right: 50.0))
   tab.press_in("Flick metronome 1", each("s", "x", "enter"))
   wait(2s)
-  expect Speaker.play.calls.is_empty() and lean(tab, 1).is_near(26.57, 0.7)
+  expect played().is_empty() and lean(tab, 1).is_near(26.57, 0.7)
 }
 
 test "sliding a weight down quickens it, as far as the end of its scale" {
@@ -68,9 +71,9 @@ fn pixel_size(tab: BrowserTab) -> F64 { 122.0 / tab.bounding_box("Flick metronom
 
 test "a weight that's dragged a pixel at a time sets out from where it stands, and is one Undo" {
   set_time_limit(120s)
-  (name, width, height, pointer) = each(("rebel", 390, 844, finger), ("crowd", 1280, 800, mouse))
+  (name, screen, pointer) = each(("rebel", phone, finger), ("crowd", desktop, mouse))
   tab = open_bench("/?experiment={name}")
-  tab.resize(width, height)
+  resize(tab, screen)
   (pixel, first) = (pixel_size(tab), third_tempo(tab))
   weight = at(foot(tab, "metronome-3").0, -180.0)
   pointer.rest_on(tab, weight)
@@ -106,11 +109,10 @@ test "fingers work at the same time, and an interruption lets go of everything" 
   Pointer.finger(3).drag(tab, arm_3, arm_3.moved(right: 50.0))
   wait(1s)
   expect foot(tab, "board-a").0 == 0.0
-  expect Speaker.play.calls.map(call => call.args.tick.number) == [2, 2]
+  expect played().map(it => it.number) == [2, 2]
   tab.cancel_touch()
   wait(1s)
-  expect foot(tab, "board-a").0 != 0.0
-    and Speaker.play.calls.any(call => call.args.tick.number == 3)
+  expect foot(tab, "board-a").0 != 0.0 and played().any(it => it.number == 3)
 }
 
 test "a press that slides off the Hold button does nothing" {
@@ -173,7 +175,7 @@ test "a wobbly tap on a phone is still a flick" {
   tab.resize(390, 800)
   finger.drag_and_drop(tab, arm_3, arm_3.moved(down: 12.0))
   wait(500ms)
-  expect tab.texts(css("#metronome-3 .tempo")) == ["120"] and Speaker.play.calls.size == 1
+  expect tab.texts(css("#metronome-3 .tempo")) == ["120"] and played().size == 1
 }
 
 test "a long board is stacked on the short one that the pointer is over" {
@@ -224,9 +226,6 @@ fn meddle(tab: BrowserTab, meddling: Meddling) {
     }
   }
 }
-
-// The clamp is drawn for a finger's hold too.
-fn is_held(tab: BrowserTab) -> Bool { tab.count(css("#board-a .clamp")) == 1 }
 
 fn expect_held_throughout(tab: BrowserTab) {
   for meddling in Meddling.all {
@@ -357,7 +356,7 @@ test "a board stays held when one of two thumbs lifts, or if the other has tappe
 
 test "a phone's Hold button takes a tap while another finger is on the board" {
   tab = open_bench()
-  tab.resize(390, 844)
+  resize(tab, phone)
   finger.press(tab, plank)
   second_finger.tap(tab, on_button("Hold board A"))
   finger.lift(tab)
@@ -366,7 +365,7 @@ test "a phone's Hold button takes a tap while another finger is on the board" {
 
 test "a phone's Hold button takes a mouse or a key, and ignores a finger that slides off" {
   tab = open_bench()
-  tab.resize(390, 844)
+  resize(tab, phone)
   button = on_button("Hold board A")
   finger.drag_and_drop(tab, button, button.moved(right: 130.0))
   expect not is_held(tab)

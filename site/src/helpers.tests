@@ -14,6 +14,9 @@ pub FakeSpeaker is Speaker {
   fn play(self, _tick: Tick, _cue: Cue) {}
 }
 
+// Every tick that the speaker has been sent in this test.
+pub fn played() -> List<Tick> { Speaker.play.calls.map(call => call.args.tick) }
+
 // Opens the page with few frames a second, so that long waits are quick.
 pub fn open_bench(address: Str = "/") -> BrowserTab {
   tab = open_tab(address)
@@ -86,6 +89,9 @@ pub fn lean(tab: BrowserTab, number: Int) -> F64 {
   rest?.strip_suffix(")")?.to_float() else panic("the arm isn't turned")
 }
 
+// Whether board A is held. Its clamp is drawn for a finger's hold, or a key's, too.
+pub fn is_held(tab: BrowserTab) -> Bool { tab.count(css("#board-a .clamp")) == 1 }
+
 // The numbers of the metronomes that are drawn in each camp's color.
 pub fn drawn_camps(tab: BrowserTab) -> List<List<Int>> {
   var camps = Map<Text, List<Int>>()
@@ -131,4 +137,16 @@ pub fn is_inside(inner: BoundingBox, outer: BoundingBox) -> Bool {
     and outer.y <= inner.y
     and inner.x + inner.width <= outer.x + outer.width
     and inner.y + inner.height <= outer.y + outer.height
+}
+
+pub data Screen { width: Int, height: Int }
+
+pub const desktop = Screen { width: 1280, height: 800 }
+pub const phone = Screen { width: 390, height: 844 }
+
+pub fn resize(tab: BrowserTab, screen: Screen) { tab.resize(screen.width, screen.height) }
+
+// Whether all of a box is in sight.
+pub fn Screen.shows(self, box: BoundingBox) -> Bool {
+  is_inside(box, BoundingBox { x: 0.0, y: 0.0, width: F64(@width), height: F64(@height) })
 }

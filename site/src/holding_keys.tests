@@ -1,7 +1,7 @@
 // An arrow key that's kept down holds board A, or metronome 2's arm, whatever else is going on.
 import test_tabs { BrowserTab, css, wait }
 import ./aiming { Aim, mouse }
-import ./helpers { FakeSpeaker, foot, is_running, lean, open_bench, select, tempos }
+import ./helpers { FakeSpeaker, foot, is_held, is_running, lean, open_bench, select, tempos }
 import ./sound/playback { Speaker }
 
 with test_tabs, Speaker = FakeSpeaker {}
@@ -25,7 +25,7 @@ fn is_kept(tab: BrowserTab, held: Held) -> Bool {
     tab.key_repeat("right")
     wait(200ms)
     is_aside = match held {
-      :board => tab.count(css("#board-a .clamp")) == 1
+      :board => is_held(tab)
       :arm => lean(tab, 2) > 20.0
     }
 

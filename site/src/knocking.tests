@@ -1,12 +1,12 @@
 import test_tabs { BoundingBox, BrowserTab, css, wait }
 import ./aiming { at, finger, on_button, second_finger }
-import ./helpers { FakeSpeaker, caption, foot, is_inside, lean, open_bench, select, tempos }
+import ./helpers {
+  FakeSpeaker, caption, desktop, foot, is_inside, lean, open_bench, played, resize, select, tempos,
+}
 import ./rules/rig { Tick }
 import ./sound/playback { Speaker }
 
 with test_tabs, Speaker = FakeSpeaker {}
-
-fn heard() -> List<Tick> { Speaker.play.calls.map(call => call.args.tick) }
 
 fn numbers(ticks: [Tick]) -> List<Int> {
   List.filled_by(12, i => i + 1).filter(n => ticks.any(it => it.number == n))
@@ -19,7 +19,7 @@ fn planks(tab: BrowserTab) -> List<F64> {
 
 // Whether each board goes at least 5 pixels to the right, within a second of being knocked.
 fn jolted(tab: BrowserTab, knock: fn()) -> List<Bool> {
-  tab.resize(1280, 800)
+  resize(tab, desktop)
   before = planks(tab)
   var found = List.filled(before.size, false)
   knock()
@@ -39,11 +39,11 @@ test "a knock that's the first thing done starts all five, and changes nothing e
   before = (tab.address(), caption(tab))
   expect jolted(tab, () => tab.click("Knock")) == [true]
   wait(2s)
-  expect Speaker.wake.calls.size > 0 and numbers(heard()) == [1, 2, 3, 4, 5]
+  expect Speaker.wake.calls.size > 0 and numbers(played()) == [1, 2, 3, 4, 5]
   wait(10s)
-  earlier = heard().size
+  earlier = played().size
   wait(1s)
-  expect numbers(heard()[earlier..]) == [1, 2, 3, 4, 5]
+  expect numbers(played()[earlier..]) == [1, 2, 3, 4, 5]
   expect tab.is_disabled("Undo") and (tab.address(), caption(tab)) == before
   tab.back()
   expect tab.address().ends_with("table=60")
@@ -65,7 +65,7 @@ test "K jolts the tower from its bottom to its top, or as far as a clamp" {
 test "an empty board rolls back to its middle, and a metronome on the table never stirs" {
   set_time_limit(120s)
   tab = open_bench("/?table=[]%20120")
-  tab.resize(1280, 800)
+  resize(tab, desktop)
   middle = planks(tab)[0]
   expect jolted(tab, () => tab.click("Knock")) == [true]
   for half_seconds in 3..=40 {
@@ -74,7 +74,7 @@ test "an empty board rolls back to its middle, and a metronome on the table neve
     if half_seconds >= 30 { expect planks(tab)[0].is_near(middle, 1.0) }
   }
 
-  expect heard().is_empty()
+  expect played().is_empty()
 }
 
 test "with no boards, a knock moves nothing" {
@@ -87,20 +87,20 @@ test "with no boards, a knock moves nothing" {
     expect (foot(tab, "metronome-1"), foot(tab, "metronome-2")) == before
   }
 
-  expect heard().is_empty()
+  expect played().is_empty()
 }
 
 test "a metronome on the table keeps its beat through five knocks" {
   tab = open_bench("/?table=120%20[121%20122]")
   tab.click("Start them")
   wait(20s)
-  earlier = heard().size
+  earlier = played().size
   for _ in 0..5 {
     tab.click("Knock")
     wait(1s)
   }
 
-  own = heard()[earlier - 6..].filter(it => it.number == 1)
+  own = played()[earlier - 6..].filter(it => it.number == 1)
   expect own.size > 10
   for i in 1..own.size { expect (own[i].at - own[i - 1].at - 500).abs() <= 10 }
 }
@@ -110,11 +110,11 @@ fn ticks_after(frame_rate: Int, speed: Str, knock: fn(BrowserTab)) -> List<Tick>
   tab = open_bench()
   tab.set_frame_rate(frame_rate)
   tab.click(speed)
-  earlier = heard().size
+  earlier = played().size
   knock(tab)
-  while heard().size < earlier + 20 { wait(200ms) }
+  while played().size < earlier + 20 { wait(200ms) }
   tab.close()
-  heard()[earlier..earlier + 20]
+  played()[earlier..earlier + 20]
 }
 
 fn keep_down(tab: BrowserTab, key: Str) {
@@ -151,9 +151,9 @@ test "a knock ends a pause and keeps the selection, and Stop all stops it before
   expect tab.texts(css("[aria-label=Selection] h2")) == ["Metronome 2"]
   wait(1s)
   for label in ["Knock", "Stop all"] { tab.click(label) }
-  earlier = heard().size
+  earlier = played().size
   wait(10s)
-  expect earlier > 10 and heard().size == earlier
+  expect earlier > 10 and played().size == earlier
 }
 
 test "one finger can knock while another holds a board, and each tap knocks once" {
@@ -162,7 +162,7 @@ test "one finger can knock while another holds a board, and each tap knocks once
   expect ticks_after(12, "1×", tab => tab.tap("Knock")) == once
 
   tab = open_bench("/?table=[[[120]]]")
-  tab.resize(1280, 800)
+  resize(tab, desktop)
   plank_b = at(120.0, -116.0)
   finger.press(tab, plank_b)
   found = jolted(tab, () => second_finger.tap(tab, on_button("Knock")))
@@ -176,7 +176,7 @@ fn is_over(outer: BoundingBox, inner: BoundingBox) -> Bool {
 test "forty knocks leave the crowd's boards on their cans, and every piece in the picture" {
   set_time_limit(180s)
   tab = open_bench()
-  tab.resize(1280, 800)
+  resize(tab, desktop)
   tab.click("The crowd")
   wait(500ms)
   before = (tempos(tab), tab.address())

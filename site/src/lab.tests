@@ -1,4 +1,4 @@
-import ./helpers { FakeSpeaker }
+import ./helpers { FakeSpeaker, played }
 import ./rules/arm { Side, Tempo }
 import ./rules/arrange { Spot }
 import ./rules/fixtures { Heard, heard_by_place, rig_of }
@@ -19,7 +19,7 @@ fn run(take lab: Lab, start: Start, steps: Size) -> (Outcome, List<Heard>) {
     end = if outcome is :in_step(tenths) { tenths * 100 + 5000 } else { 120_000 }
     expect end <= lab.world.now() < end + 2 * steps
     row = Layout.of(lab.world.rig).numbers().map(it => Int(it))
-    ticks = Speaker.play.calls[earlier..].map(call => call.args.tick)
+    ticks = played()[earlier..]
     return (outcome, heard_by_place(ticks, row, end))
   }
 }

@@ -4,7 +4,8 @@ import ./aiming {
   arm_3, at, beside_the_board, finger, hold_button, letter_a, mouse, number_3, on_slider, plank,
 }
 import ./helpers {
-  FakeSpeaker, caption, drawn_camps, edit_at_random, foot, open_bench, own_table, select, tempos,
+  FakeSpeaker, caption, drawn_camps, edit_at_random, foot, open_bench, own_table, phone, played,
+  resize, select, tempos,
 }
 import ./sound/playback { Speaker }
 
@@ -93,7 +94,7 @@ test "the address is never more than half a second behind, however edits are spa
 test "a slide that's interrupted is in the address and a link, and one Undo takes it back" {
   set_time_limit(120s)
   tab = open_bench("/?table=[120%20130]")
-  tab.resize(390, 844)
+  resize(tab, phone)
   tab.tap("Metronome 1")
   width = tab.bounding_box("Weight").width
   finger.drag(tab, on_slider(width * 0.43), on_slider(width * 0.705))
@@ -171,11 +172,11 @@ test "Back returns a table after an experiment and a reload, and Forward goes th
   tab.back()
   expect tempos(tab) == "90 91 150 151" and caption(tab) == [own_table]
   expect tab.is_visible("Let go of board A") and tab.is_visible("Hold board B")
-  heard = Speaker.play.calls.size
+  heard = played().size
   tab.forward()
   wait(3s)
   expect tempos(tab) == "108 161 108 160 108 159" and caption(tab)[0] == "Two camps"
-  expect Speaker.play.calls.size == heard
+  expect played().size == heard
 }
 
 test "Back returns the very latest change, however often the experiment was chosen" {
@@ -187,9 +188,9 @@ test "Back returns the very latest change, however often the experiment was chos
   tab.back()
   expect tempos(tab) == "119 121 90 122 118"
   expect drawn_camps(tab).is_empty() and tab.is_disabled("Undo")
-  heard = Speaker.play.calls.size
+  heard = played().size
   wait(5s)
-  expect Speaker.play.calls.size == heard
+  expect played().size == heard
 }
 
 test "a change just before Back isn't written over the table that Back returns" {
@@ -295,9 +296,9 @@ test "a table reached by Back or Forward is at rest, even if it's just like the 
   expect tab.is_visible("Meddle with it") and tab.is_disabled("Undo")
   expect ["3×", "Mute"].all(it => tab.attribute(it, "aria-pressed") == "true")
   expect tab.value("Voice") == "bells" and tab.attribute("Pause", "aria-pressed") == "false"
-  heard = Speaker.play.calls.size
+  heard = played().size
   wait(2s)
-  expect Speaker.play.calls.size == heard and tab.is_visible("All quiet")
+  expect played().size == heard and tab.is_visible("All quiet")
 }
 
 test "Back ends each kind of drag, and the finger has no hold on the table that it brings" {
@@ -317,9 +318,9 @@ test "Back ends each kind of drag, and the finger has no hold on the table that 
   finger.move(tab, to.moved(right: 2.0))
   expect tab.count(css(".clamp, .carried, .landing")) == 0
   finger.lift(tab)
-  heard = Speaker.play.calls.size
+  heard = played().size
   wait(1s)
-  expect Speaker.play.calls.size == heard and foot(tab, "board-a") == (0.0, 0.0)
+  expect played().size == heard and foot(tab, "board-a") == (0.0, 0.0)
   expect tempos(tab) == "119 121 120 122 118" and tab.is_disabled("Undo")
 }
 

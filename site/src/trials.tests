@@ -3,8 +3,8 @@ import ./aiming {
   arm_3, at, beside_the_board, finger, mouse, number_3, on_button, on_slider, plank, second_finger,
 }
 import ./helpers {
-  FakeSpeaker, caption, clock, drawn_camps, ending, foot, is_running, lean, marks, no_trial,
-  open_bench, own_table, rows, run_trial, select, store_rows, tempos, type_start,
+  FakeSpeaker, caption, clock, drawn_camps, ending, foot, is_held, is_running, lean, marks,
+  no_trial, open_bench, own_table, played, rows, run_trial, select, store_rows, tempos, type_start,
 }
 import ./rules/experiments { Experiment }
 import ./rules/fixtures { Heard, heard_by_place }
@@ -28,7 +28,7 @@ test "a link opens at rest with its start, or else with 1, and says so if its ow
   tab = open_bench("/?table=90%20150&{query}")
   wait(1s)
   expect tab.value("Start") == shown and tab.is_visible(bad_link) == is_bad
-  expect tempos(tab) == "90 150" and Speaker.play.calls.is_empty() and clock(tab) == no_trial
+  expect tempos(tab) == "90 150" and played().is_empty() and clock(tab) == no_trial
 }
 
 test "a bad entry leaves the start as it was" {
@@ -84,14 +84,14 @@ test "an experiment and Undo keep the start, and Back and Forward return it with
 
 // The result of a trial that ends in step, and every tick up to it.
 fn whole_trial(tab: BrowserTab, meanwhile: fn()) -> (Text, List<Heard>) {
-  earlier = Speaker.play.calls.size
+  earlier = played().size
   tab.click("Run trial")
   meanwhile()
   said = ending(tab)
   time = said.strip_prefix("In step at ")?.strip_suffix(" s")?.to_float() else panic("not in step")
   end = ((time + 5.0) * 1000.0).round().to_int() else panic("not a time")
   row = tab.texts(css("#stage .serial")).map(it => it.to_int() else panic("not a number"))
-  ticks = Speaker.play.calls[earlier..].map(call => call.args.tick)
+  ticks = played()[earlier..]
   (said, heard_by_place(ticks, row, end))
 }
 
@@ -110,9 +110,9 @@ test "the result replaces the clock five seconds after the time that it gives, a
   expect shown.size < 600
   expect shown.all(text => text == trial.seconds(shown.find(text) else 0))
   expect clock(tab) == "In step at {trial.seconds(shown.size - 50)}"
-  (said, heard) = (clock(tab), Speaker.play.calls.size)
+  (said, heard) = (clock(tab), played().size)
   wait(2s)
-  expect Speaker.play.calls.size >= heard + 20 and drawn_camps(tab) == [[1, 2, 3, 4, 5]]
+  expect played().size >= heard + 20 and drawn_camps(tab) == [[1, 2, 3, 4, 5]]
   expect clock(tab) == said and rows(tab) == ["119 121 120 122 118 | Start 7 | {said}"]
 }
 
@@ -178,10 +178,10 @@ test "in a trial, nothing passes a clamped board, and another start gives other 
 
 // The ticks of all but metronome 1, in the first 30 seconds of a trial at 3×.
 fn upper_ticks(tab: BrowserTab) -> List<Tick> {
-  earlier = Speaker.play.calls.size
+  earlier = played().size
   tab.click("Run trial")
   wait(10500ms)
-  ticks = Speaker.play.calls[earlier..].map(call => call.args.tick)
+  ticks = played()[earlier..]
   ticks.filter(it => it.number != 1 and it.at <= 30_000)
 }
 
@@ -326,7 +326,7 @@ test "no trial begins while a finger is on a plank, and the board is still held"
 
   expect clock(tab) == no_trial and tab.is_visible(busy_message)
   expect table_and_start(tab) == ("119 121 120 122 118", "1") and tab.is_disabled("Undo")
-  expect tab.count(css("#board-a .clamp")) == 1
+  expect is_held(tab)
   finger.lift(tab)
   tab.press("r")
   expect clock(tab) == "0.0 s"
@@ -361,7 +361,7 @@ test "a trial needs two metronomes" {
   tab.click("Run trial")
   wait(1s)
   expect clock(tab) == no_trial and tab.is_visible("A trial needs at least two metronomes.")
-  expect Speaker.play.calls.is_empty()
+  expect played().is_empty()
 }
 
 test "an R that's kept down begins just one trial" {
@@ -396,9 +396,9 @@ test "the rebel is tamed by one weight, is run again, and Back returns the tamed
   wait(1s)
   expect clock(tab) == "3.0 s"
   tab.back()
-  heard = Speaker.play.calls.size
+  heard = played().size
   wait(10s)
-  expect tempos(tab) == "120 121 122 119 120" and Speaker.play.calls.size == heard
+  expect tempos(tab) == "120 121 122 119 120" and played().size == heard
   expect clock(tab) == "Interrupted" and rows(tab) == expected
   tab.reload()
   expect rows(tab) == expected

@@ -1,6 +1,6 @@
 import test_tabs { wait }
 import ../aiming { mouse, plank }
-import ../helpers { FakeSpeaker, open_bench }
+import ../helpers { FakeSpeaker, open_bench, played }
 import ../rules/arm { Arm }
 
 with test_tabs, Speaker = FakeSpeaker {}
@@ -25,7 +25,7 @@ test "a metronome on the table is heard at its tempo, from its own side, at any 
 test "nothing is heard before the start, during a pause, in a hidden tab or after a stop" {
   tab = open_bench()
   wait(2s)
-  expect Speaker.play.calls.is_empty()
+  expect played().is_empty()
   tab.click("Start them")
   expect Speaker.wake.calls.size > 0
   wait(5s)
@@ -35,9 +35,9 @@ test "nothing is heard before the start, during a pause, in a hidden tab or afte
     else => tab.click("Stop all")
   }
 
-  heard = Speaker.play.calls.size
+  heard = played().size
   wait(10s)
-  expect heard > 30 and Speaker.play.calls.size == heard
+  expect heard > 30 and played().size == heard
 }
 
 test "a tab that comes back doesn't play the ticks that it missed" {
@@ -73,7 +73,7 @@ test "a flick wakes the speaker before its first tick, by mouse, finger or key" 
     else => tab.press_in("Flick metronome 3", "enter")
   }
 
-  expect Speaker.wake.calls.size > 0 and Speaker.play.calls.is_empty()
+  expect Speaker.wake.calls.size > 0 and played().is_empty()
   wait(1s)
   expect not cues(3).is_empty()
 }
@@ -86,7 +86,7 @@ test "arms that are shaken awake are heard, though the mouse has never been let 
     mouse.move(tab, plank.moved(right: right))
   }
 
-  expect Speaker.play.calls.size > 0
+  expect played().size > 0
   expect Speaker.wake.calls.size > 0
 }
 

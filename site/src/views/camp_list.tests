@@ -1,5 +1,5 @@
-import test_tabs { BoundingBox, BrowserTab, css, open_blank_tab, wait }
-import ../helpers { FakeSpeaker, is_inside, open_bench }
+import test_tabs { BrowserTab, css, open_blank_tab, wait }
+import ../helpers { FakeSpeaker, Screen, desktop, is_inside, open_bench, phone, played, resize }
 import ../rules/camps { Color }
 import ../sound/playback { Speaker }
 
@@ -9,9 +9,7 @@ fn lines(tab: BrowserTab) -> List<Text> {
   tab.texts(css("[aria-label=Camps] :is(h2, li:has(small))"))
 }
 
-fn times(number: Int) -> List<Int> {
-  Speaker.play.calls.filter(call => call.args.tick.number == number).map(call => call.args.tick.at)
-}
+fn times(number: Int) -> List<Int> { played().filter(it => it.number == number).map(it => it.at) }
 
 test "the list names each camp and the tempo that's heard, and who is left out" {
   set_time_limit(120s)
@@ -55,12 +53,17 @@ test "four camps and a loner are all in sight, under a picture that keeps its si
   wait(14s)
   expect lines(tab)[0] == "4 camps" and lines(tab).last() == "9 In no camp"
   expect_whole_rows(tab)
-  screen = BoundingBox { x: 0.0, y: 0.0, width: 1280.0, height: 800.0 }
-  expect is_inside(tab.bounding_box(css(list)), screen)
+  expect desktop.shows(tab.bounding_box(css(list)))
   expect tab.bounding_box(css("#stage")) == picture
 }
 
-const screens: List<(Int, Int)> = [(1280, 800), (390, 844), (320, 640), (844, 390), (690, 360)]
+const screens: List<Screen> = [
+  desktop,
+  phone,
+  Screen { width: 320, height: 640 },
+  Screen { width: 844, height: 390 },
+  Screen { width: 690, height: 360 },
+]
 
 test "however twelve metronomes split up, every row is whole and the picture keeps its size" {
   set_time_limit(180s)
@@ -77,7 +80,7 @@ test "however twelve metronomes split up, every row is whole and the picture kee
   if each(true, false) { tab.add_touch_screen() }
   tab.visit("/?table={arrangement}")
   tab.set_frame_rate(10)
-  pictures = screens.map(((width, height)) => picture_size(tab, width, height))
+  pictures = screens.map(screen => picture_size(tab, screen))
   tab.click("3×")
   for number in 1..=12 { tab.press_in("Flick metronome {number}", "enter") }
   wait(2500ms)
@@ -85,14 +88,14 @@ test "however twelve metronomes split up, every row is whole and the picture kee
 
   // If the list could scroll, this would cut off its first row.
   tab.scroll_by(css(list), 0.0, 50.0)
-  for i, (width, height) in screens {
-    expect picture_size(tab, width, height) == pictures[i]
+  for i, screen in screens {
+    expect picture_size(tab, screen) == pictures[i]
     expect_whole_rows(tab)
   }
 }
 
-fn picture_size(tab: BrowserTab, screen_width: Int, screen_height: Int) -> (F64, F64) {
-  tab.resize(screen_width, screen_height)
+fn picture_size(tab: BrowserTab, screen: Screen) -> (F64, F64) {
+  resize(tab, screen)
   picture = tab.bounding_box(css("#stage"))
   (picture.width, picture.height)
 }

@@ -1,7 +1,7 @@
 import test_tabs { BoundingBox, BrowserTab, css, open_blank_tab, wait }
 import ../helpers {
-  FakeSpeaker, clock, is_inside, is_running, marks, open_bench, rows, run_trial, store_rows,
-  type_start,
+  FakeSpeaker, Screen, clock, desktop, is_inside, is_running, marks, open_bench, phone, resize,
+  rows, run_trial, store_rows, type_start,
 }
 import ../rules/arm { Arm }
 import ../rules/fixtures { rig_of }
@@ -201,10 +201,10 @@ test "a notebook that can't be read is started afresh" {
 }
 
 // Opens a page whose notebook is full of rows that take as much room as any can.
-fn open_crowded(width: Int, height: Int) -> BrowserTab {
+fn open_crowded(screen: Screen) -> BrowserTab {
   tab = open_blank_tab()
   if each(true, false) { tab.add_touch_screen() }
-  tab.resize(width, height)
+  resize(tab, screen)
   tab.visit("/?experiment=crowd")
   tab.set_frame_rate(10)
   six = "188 ".repeat(6)
@@ -218,16 +218,14 @@ fn open_crowded(width: Int, height: Int) -> BrowserTab {
   tab
 }
 
-fn window(width: F64, height: F64) -> BoundingBox { BoundingBox { x: 0.0, y: 0.0, width, height } }
-
 test "a desktop shows the picture, the controls, the clock and three rows, with no piece covered" {
   set_time_limit(120s)
-  tab = open_crowded(1280, 800)
+  tab = open_crowded(desktop)
   tab.click("Run trial")
   picture = tab.bounding_box(css("#stage"))
   beside = tab.bounding_boxes(css(".trial :is(button, input), [role=timer], .results"))
-  expect is_inside(picture, window(1280.0, 800.0)) and beside.size == 5
-  expect beside.all(it => is_inside(it, window(1280.0, 800.0)) and not it.overlaps(picture))
+  expect desktop.shows(picture) and beside.size == 5
+  expect beside.all(it => desktop.shows(it) and not it.overlaps(picture))
   expect tab.bounding_boxes(css("#stage :is(.case, .plank)")).all(it => is_inside(it, picture))
   list = tab.bounding_box(css(".results"))
   expect tab.bounding_boxes(css("tbody tr"))[..3].all(it => is_inside(it, list))
@@ -235,18 +233,20 @@ test "a desktop shows the picture, the controls, the clock and three rows, with 
 
 test "a phone shows Knock, Run trial and the clock with the picture, even after Run again" {
   set_time_limit(120s)
-  tab = open_crowded(390, 844)
+  tab = open_crowded(phone)
   for button in [css("button", text: "Run trial"), css("tr:last-child button", text: "Run again")] {
     tab.click(button)
     boxes = tab.bounding_boxes(css("#stage, .trial button, .clock")) + [tab.bounding_box("Knock")]
-    expect is_running(tab) and boxes.all(it => is_inside(it, window(390.0, 844.0)))
+    expect is_running(tab) and boxes.all(it => phone.shows(it))
   }
 }
 
+const small_phone = Screen { width: 340, height: 640 }
+
 // Where the picture and the clock are, on a desktop and on two phones.
 fn places(tab: BrowserTab) -> List<List<BoundingBox>> {
-  [(1280, 800), (390, 844), (340, 640)].map(((width, height)) => {
-    tab.resize(width, height)
+  [desktop, phone, small_phone].map(screen => {
+    resize(tab, screen)
     expect is_inside(tab.bounding_box(css(".clock [role=status]")), tab.bounding_box(css(".clock")))
     expect not tab.overflows_horizontally(css("html, .clock"))
     tab.bounding_boxes(css("#stage, .clock"))
@@ -262,6 +262,5 @@ test "a result by luck fits in the clock's place, and moves nothing" {
 
 test "a full notebook fits a small phone and a tablet" {
   set_time_limit(120s)
-  (width, height) = each((340, 640), (800, 1280))
-  _ = open_crowded(width, height)
+  _ = open_crowded(each(small_phone, Screen { width: 800, height: 1280 }))
 }

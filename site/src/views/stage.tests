@@ -1,5 +1,5 @@
 import test_tabs { css, wait }
-import ../helpers { FakeSpeaker, foot, open_bench }
+import ../helpers { FakeSpeaker, foot, open_bench, played }
 import ../sound/playback { Speaker }
 
 with test_tabs, Speaker = FakeSpeaker {}
@@ -10,7 +10,7 @@ test "an arm sparks when its tick is heard, and the spark fades before the next"
   tab.click("Start them")
   spark = css("#metronome-1 .spark")
   expect tab.attribute(spark, "opacity") == "0"
-  while Speaker.play.calls.is_empty() { wait(20ms) }
+  while played().is_empty() { wait(20ms) }
   expect (tab.attribute(spark, "opacity")?.to_float() else 0.0) > 0.8
   wait(200ms)
   expect tab.attribute(spark, "opacity") == "0"

@@ -1,5 +1,5 @@
 import test_tabs { css, role, wait }
-import ../helpers { FakeSpeaker, open_bench }
+import ../helpers { FakeSpeaker, open_bench, played }
 import ../sound/playback { Speaker }
 
 with test_tabs, Speaker = FakeSpeaker {}
@@ -17,7 +17,7 @@ test "the roll has one stroke for each tick that was heard, in its metronome's r
   first_x = path[1..].cut(' ').0.to_int() else panic("no first stroke")
   expect -2800 < first_x < -1500
 
-  ticks = Speaker.play.calls.map(call => call.args.tick)
+  ticks = played()
   var expected = ""
   for tick in ticks {
     (x, middle) = (first_x + tick.at - ticks[0].at, [45, 5, 15, 25, 35][tick.number - 1])
