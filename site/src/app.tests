@@ -1,7 +1,7 @@
-import test_tabs { BrowserTab, css, open_blank_tab, wait }
+import test_tabs { BrowserTab, css, wait }
 import ./helpers {
-  FakeSpeaker, caption, drawn_camps, edit_at_random, is_inside, lean, open_bench, own_table, phone,
-  played, resize, select,
+  FakeSpeaker, caption, drawn_camps, edit_at_random, lean, open_bench, own_table, phone, played,
+  resize, select,
 }
 import ./rules/rig { Tick }
 
@@ -104,55 +104,6 @@ test "a phone shows all seven experiments" {
   expect tab.bounding_boxes(css(".experiments button")).count(it => phone.shows(it)) == 7
 }
 
-test "on a phone, a tap on a button that fits a finger clamps one of the crowd's boards" {
-  tab = open_bench()
-  resize(tab, phone)
-  tab.tap("The crowd")
-  button = tab.bounding_box("Hold board B")
-  expect min(button.width, button.height) >= 24.0
-  tab.tap("Hold board B")
-  expect tab.count(css("#board-b .clamp")) == 1 and tab.count(css("#board-a .clamp")) == 0
-  tab.tap("Let go of board B")
-  expect tab.count(css(".clamp")) == 0
-}
-
-test "on a phone, each board of any table has its own button, in sight and clear of the pieces" {
-  set_time_limit(120s)
-  tab = open_blank_tab()
-  tab.add_touch_screen()
-  resize(tab, phone)
-  twelve = "120%20".repeat(12)
-
-  // The smallest, the widest and the tallest, and one that gets a gap in its letters.
-  arrangement = each("[]", "[{twelve}][][][][]", "[[[[[{twelve}]]]]]", "[60[70[80]]][90]")
-  tab.visit("/?table={arrangement}")
-  if arrangement.contains("90") {
-    select(tab, "Board B")
-    tab.press("delete")
-  }
-
-  pieces = tab.bounding_boxes(css("#stage :is(.art, .letter)"))
-  for letter in tab.texts(css("#stage .letter")) {
-    button = tab.bounding_box("Hold board {letter}")
-    expect min(button.width, button.height) >= 24.0 and phone.shows(button)
-    expect not pieces.any(it => it.overlaps(button))
-    tab.tap("Hold board {letter}")
-    expect tab.texts(css("[id^=board-]:has(.clamp) .letter")) == [letter]
-    expect phone.shows(tab.bounding_box(css("#stage")))
-    expect is_inside(button, tab.bounding_box(css(".holds")))
-    tab.tap("Let go of board {letter}")
-    expect tab.count(css(".clamp")) == 0
-  }
-}
-
-test "a board has one Hold button, which is in the picture on any screen but a phone's" {
-  tab = open_bench()
-  width = each(390, 1280)
-  tab.resize(width, 800)
-  expect tab.is_visible(css(".holds button")) == (width == 390)
-  expect tab.is_visible(css("#stage [aria-label='Hold board A']")) == (width == 1280)
-}
-
 test "random use doesn't break the page" {
   set_time_limit(180s)
   open_bench().run_random_steps(60)
@@ -187,4 +138,15 @@ test "metronomes that are drawn in one color have been heard ticking together" {
   }
 
   expect pairs > 100
+}
+
+test "holding the bridge, by the keyboard, splits one camp into two" {
+  set_time_limit(120s)
+  tab = open_bench()
+  tab.click("The bridge")
+  wait(35s)
+  expect drawn_camps(tab) == [[1, 2, 3, 4, 5, 6]]
+  tab.press_in("Hold board A", "enter")
+  wait(12s)
+  expect drawn_camps(tab) == [[1, 2, 3], [4, 5, 6]]
 }

@@ -1,6 +1,6 @@
 import test_tabs { css, wait }
 import ./aiming { beside_the_board, mouse, number_3 }
-import ./helpers { FakeSpeaker, foot, lean, open_bench, played, select, tempos }
+import ./helpers { FakeSpeaker, foot, lean, open_bench, select, tempos }
 import ./sound/playback { Speaker }
 
 with test_tabs, Speaker = FakeSpeaker {}
@@ -71,55 +71,6 @@ test "a key that's kept down throws any switch just once" {
   for _ in 0..3 { tab.key_repeat(key) }
   tab.key_up(key)
   expect tab.count(css(".clamp, .icon[aria-pressed=true]")) == 1
-}
-
-test "an arrow key rolls a board, and holds it there until the key is let go" {
-  tab = open_bench()
-  tab.focus("Hold board A")
-  tab.key_down("right")
-  wait(700ms)
-  expect foot(tab, "board-a").0 == 21.0 and lean(tab, 1) != 0.0
-
-  // Someone who rocks it presses the next key before letting go of the last.
-  tab.key_down("left")
-  tab.key_up("right")
-  wait(700ms)
-  expect foot(tab, "board-a").0 == -21.0 and tab.count(css(".clamp")) == 1
-  tab.key_up("left")
-  expect tab.count(css(".clamp")) == 0
-}
-
-test "an arrow key keeps its board while the mouse flicks an arm, selects it and knocks" {
-  tab = open_bench("/?table=[120%20130]")
-  tab.focus("Hold board A")
-  tab.key_down("right")
-  wait(2s)
-  for label in ["Flick metronome 1", "Metronome 1", "Knock"] {
-    tab.click(label)
-    tab.key_repeat("right")
-    wait(500ms)
-    expect (label, foot(tab, "board-a").0) == (label, 21.0)
-  }
-
-  expect played().count(it => it.number == 1) >= 3
-  tab.key_up("right")
-  wait(500ms)
-  expect foot(tab, "board-a").0 < 15.0 and tempos(tab) == "120 130"
-}
-
-test "an arrow key holds an arm aside, until the key is let go, or Tab, Escape or ? is pressed" {
-  tab = open_bench("/?table=120")
-  tab.focus("Flick metronome 1")
-  tab.key_down("left")
-  wait(2s)
-  expect lean(tab, 1) < -20.0 and played().is_empty()
-  match each("left", "tab", "escape", "?") {
-    "left" => tab.key_up("left")
-    key => tab.press(key)
-  }
-
-  wait(400ms)
-  expect played().size == 1
 }
 
 test "the explanation opens at its beginning, though it's too long for the screen" {

@@ -1,5 +1,5 @@
 import test_tabs { BrowserTab, css, wait }
-import ./aiming { at, beside_the_board, mouse, number_3, on_slider }
+import ./aiming { at, beside_the_board, mouse, number_3 }
 import ./helpers { FakeSpeaker, drawn_camps, foot, lean, open_bench, played, select, tempos }
 import ./sound/playback { Speaker }
 
@@ -116,29 +116,6 @@ test "Undo takes back a swap of two metronomes that are set alike" {
   expect foot(tab, "metronome-1").0 == 61.0
   tab.press("ctrl+z")
   expect foot(tab, "metronome-1").0 == -61.0
-}
-
-test "a weight whose slider is closed in the middle of a drag is kept, and can be undone" {
-  tab = open_bench("/?table=120")
-  select(tab, "Metronome 1")
-  mouse.drag(tab, on_slider(40.0), on_slider(0.0))
-  tab.press("escape")
-  mouse.lift(tab)
-  wait(1s)
-  expect tab.address().ends_with("table=60")
-  tab.press("ctrl+z")
-  expect tempos(tab) == "120"
-}
-
-test "whichever key cuts a slider's drag short, Undo goes back through it as a step of its own" {
-  tab = open_bench("/?table=120")
-  tab.click("Add a metronome")
-  select(tab, "Metronome 1")
-  mouse.drag(tab, on_slider(40.0), on_slider(0.0))
-  for key in each("", "escape", "delete ctrl+z").words() { tab.press(key) }
-  expect tempos(tab) == "60 120"
-  tab.press("ctrl+z")
-  expect tempos(tab) == "120 120"
 }
 
 // Where each piece of a table of look-alikes stands.

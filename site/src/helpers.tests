@@ -1,6 +1,7 @@
 // Ways to read the page, which the page tests share.
 import json
 import test_tabs { BoundingBox, BrowserTab, css, open_tab, role, wait }
+import web
 import ./rules/notebook { Entry, Notebook }
 import ./rules/rig { Tick }
 import ./rules/trial { Outcome, Start }
@@ -149,4 +150,8 @@ pub fn resize(tab: BrowserTab, screen: Screen) { tab.resize(screen.width, screen
 // Whether all of a box is in sight.
 pub fn Screen.shows(self, box: BoundingBox) -> Bool {
   is_inside(box, BoundingBox { x: 0.0, y: 0.0, width: F64(@width), height: F64(@height) })
+}
+
+pub fn table_in_address(tab: BrowserTab) -> Text? {
+  web.query_pairs(tab.address()).first_where(it => it.0 == "table").map(it => it.1)
 }
