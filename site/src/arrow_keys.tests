@@ -1,6 +1,6 @@
 // An arrow key that's kept down holds a board or an arm, whatever else is going on.
 import test_tabs { BrowserTab, css, wait }
-import ./aiming { Aim, mouse }
+import ./aiming { Aim, finger, mouse, plank }
 import ./helpers {
   FakeSpeaker, foot, is_held, is_running, lean, open_bench, played, select, tempos,
 }
@@ -190,4 +190,45 @@ test "the other arrow key doesn't end a hold, on the same piece or on another" {
   expect is_kept(tab, held)
   tab.key_up("right")
   expect is_let_go(tab)
+}
+
+// test/right_click.mjs sees that it opens no menu.
+test "a right click on an arm doesn't end a key's hold" {
+  tab = hold(:board)
+  tab.right_click("Flick metronome 1")
+  expect is_kept(tab, :board)
+}
+
+test "an arrow key holds nothing with Ctrl, Alt or Meta down, but does with Shift" {
+  tab = open_bench("/?table=[120%20130]")
+  tab.focus("Hold board A")
+  modifier = each("ctrl", "alt", "meta", "shift")
+  tab.key_down(modifier)
+  tab.key_down("right")
+  expect is_held(tab) == (modifier == "shift")
+}
+
+test "of a key and a finger on one board, the first rolls it, and a later key holds nothing" {
+  tab = open_bench()
+  tab.focus("Hold board A")
+  tab.key_down("right")
+  wait(700ms)
+  finger.drag(tab, plank, plank.moved(right: -40.0))
+  wait(700ms)
+  expect foot(tab, "board-a").0 == 21.0
+
+  // The finger is first now.
+  tab.key_up("right")
+  tab.focus("Hold board A")
+  tab.key_down("left")
+  wait(700ms)
+  expect foot(tab, "board-a").0 == 21.0
+  finger.lift(tab)
+  expect not is_held(tab)
+
+  // Even so, the key went down on a piece, so its repeats move nothing else.
+  select(tab, "Metronome 1")
+  tab.focus("Weight")
+  tab.key_repeat("left")
+  expect tab.value("Weight") == "119"
 }

@@ -1,6 +1,6 @@
 // However a slide of a weight ends, it's kept, it goes in the address, and it's a step for Undo.
-import test_tabs { wait }
-import ./aiming { arm_3, at, finger, mouse, on_slider }
+import test_tabs { BrowserTab, wait }
+import ./aiming { Aim, arm_3, at, finger, mouse, on_slider }
 import ./helpers { FakeSpeaker, open_bench, phone, resize, select, table_in_address, tempos }
 import ./sound/playback { Speaker }
 
@@ -96,4 +96,48 @@ test "Back returns a weight that was still being dragged when the experiment was
   mouse.lift(tab)
   tab.back()
   expect tempos(tab) == "119 121 60 122 118"
+}
+
+test "each beat of a slide by the keyboard is a step for Undo, which keeps the last 100" {
+  set_time_limit(120s)
+  tab = open_bench("/?table=60")
+  select(tab, "Metronome 1")
+  tab.focus("Weight")
+  for _ in 0..110 { tab.press("right") }
+  expect tempos(tab) == "170"
+  tab.click("Undo")
+  expect tempos(tab) == "169"
+  for _ in 1..100 { tab.click("Undo") }
+  expect tempos(tab) == "70" and tab.is_disabled("Undo")
+}
+
+// The point of the Weight slider that sets this tempo. Its thumb is 16 pixels wide.
+fn on_slider_at(tab: BrowserTab, tempo: F64) -> Aim {
+  on_slider(8.0 + (tab.bounding_box("Weight").width - 16.0) * (tempo - 60.0) / 140.0)
+}
+
+test "a change in the middle of a slide is a step of its own, between the slide's two parts" {
+  tab = open_bench("/?table=[120%20130]")
+  select(tab, "Metronome 1")
+  mouse.drag(tab, on_slider_at(tab, 120.0), on_slider_at(tab, 140.0))
+  tab.press_in("Hold board A", "enter")
+  mouse.move(tab, on_slider_at(tab, 160.0))
+  mouse.lift(tab)
+  for expected in ["[!160 130]", "[!140 130]", "[140 130]", "[120 130]"] {
+    wait(500ms)
+    expect table_in_address(tab) == expected
+    tab.press("ctrl+z")
+  }
+}
+
+test "a new selection in the middle of a slide cuts it into two steps" {
+  tab = open_bench()
+  mouse.drag(tab, arm_3, arm_3.moved(down: 20.0))
+  select(tab, "Metronome 1")
+  mouse.move(tab, arm_3.moved(down: 200.0))
+  mouse.lift(tab)
+  for expected in ["119 121 200 122 118", "119 121 144 122 118", "119 121 120 122 118"] {
+    expect tempos(tab) == expected
+    tab.press("ctrl+z")
+  }
 }

@@ -148,6 +148,30 @@ test "a trial repeats at 12 and at 144 frames a second" {
   expect whole_trial(tab, () => {}) == first
 }
 
+test "no frame counts for more than 120 ms, and a trial in slower frames has the same result" {
+  tab = open_bench("/?start=7")
+  tab.set_frame_rate(5)
+  tab.click("Run trial")
+  wait(10s)
+  expect ["5.8 s", "5.9 s", "6.0 s", "6.1 s", "6.2 s"].any(it => it == clock(tab))
+  expect ending(tab) == "In step at 17.5 s"
+}
+
+test "a trial keeps nothing of a Stop all that's still easing the boards, even after a knock" {
+  set_time_limit(120s)
+  tab = open_bench("/?table=[117%20117%20123%20123]&start=8843")
+  said = "In step at 15.6 s"
+  expect run_trial(tab) == said
+  tab.click("Stop all")
+  expect run_trial(tab) == said
+  tab.click("Knock")
+  wait(100ms)
+  tab.click("Stop all")
+  expect run_trial(tab) == said
+  expect rows(tab) == List.filled(3, "117 117 123 123 | Start 8843 | {said}")
+  expect marks(tab).is_empty()
+}
+
 test "a table that was built by hand repeats from its link, where the pieces have other names" {
   set_time_limit(120s)
   tab = open_bench("/?table=[[121%20122%20121]%20[119%20118%20119]]&start=42")
@@ -304,6 +328,14 @@ test "looking, listening and waiting don't disturb a trial" {
 
   expect second == first and tab.value("Start") == "8"
   expect rows(tab) == List.filled(2, "119 121 120 122 118 | Start 7 | {first.0}")
+}
+
+test "a right click neither clamps a board nor flicks an arm, so it leaves a trial running" {
+  tab = open_bench("/?table=[120%20130]")
+  tab.click("Run trial")
+  wait(1s)
+  for label in ["Hold board A", "Flick metronome 1"] { tab.right_click(label) }
+  expect not is_held(tab) and is_running(tab)
 }
 
 test "a knock that no board takes ends a pause, and leaves a trial running" {
