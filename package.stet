@@ -8,7 +8,7 @@ limits site
   only site/src/sound/web_speaker may use Media
   only site/src/app may use site/src/sound/playback.Speaker.implement
 
-  // Only the file that knows which finger a gesture belongs to may end it.
+  // Only the file that knows which pointer or key a gesture belongs to may end it.
   only site/src/hands may use site/src/rules/gesture.Gesture.cancel
   only site/src/hands may use site/src/rules/gesture.Gesture.finish
 

@@ -2,6 +2,7 @@ import icons { Icon }
 import router
 import widgets/toasts
 import widgets/tooltips
+import ./arrow_keys
 import ./bench
 import ./commands
 import ./editing
@@ -70,7 +71,7 @@ claim never uses Notebook.add except [trials.advance]
 view Page() {
   <main
     class="dark"
-    class.key-held={hands.are_on_keys}
+    class.key-held={arrow_keys.are_holding}
     on.pointerup={
       Speaker.wake()
       hands.leave_slider(event.id)

@@ -1,4 +1,5 @@
 // On a phone the picture's Hold buttons are too small for a finger, so these stand in for them.
+import ../arrow_keys
 import ../bench
 import ../hands
 import ../rules/board { Board }
@@ -22,7 +23,7 @@ view HoldButton(board: Board) {
     on.click={hands.tap(:clamp(board.letter))}
     on.pointerup={if event.touch and is_on_target(event) { hands.tap(:clamp(board.letter)) }}
     on.touchend={event.prevent_default()}
-    on.keydown={hands.press_key(:board(board.letter), event)}
+    on.keydown={arrow_keys.press(:board(board.letter), event)}
   >
     <b>{board.letter.label}</b>
     if board.is_clamped { "Let go" } else { "Hold" }

@@ -1,4 +1,5 @@
 // The invisible shapes that give each handle its cursor, its name and its keys.
+import ../arrow_keys
 import ../bench
 import ../hands
 import ../rules/handles { Handle, Patch }
@@ -22,7 +23,7 @@ pub view PatchView(patch: Patch) {
       aria-label={name}
       on.keydown.enter={if not event.repeat { hands.tap(patch.handle) }}
       on.keydown.space.prevent={if not event.repeat { hands.tap(patch.handle) }}
-      on.keydown={hands.press_key(patch.handle.piece(), event)}
+      on.keydown={arrow_keys.press(patch.handle.piece(), event)}
     />
   } else {
     <rect class="plank" x={@area.left} y={@area.top} width={@area.width} height={@area.height}/>

@@ -1,6 +1,7 @@
 // The picture of the table and all that stands on it.
 import ../bench
 import ../hands
+import ../pointers
 import ../rules/handles
 import ../rules/layout { Stand }
 import ../rules/pieces { Number }
@@ -21,10 +22,10 @@ pub view Stage() {
     preserveAspectRatio="xMidYMax meet"
     role="group"
     aria-label="The table"
-    on.pointerdown={hands.press(event)}
-    on.pointermove={hands.move(event)}
-    on.pointerup={hands.lift(event.id)}
-    on.pointercancel={hands.cancel(event.id)}
+    on.pointerdown={pointers.press(event)}
+    on.pointermove={pointers.move(event)}
+    on.pointerup={pointers.lift(event.id)}
+    on.pointercancel={pointers.cancel(event.id)}
   >
     <Scenery/>
     for stand in @back_to_front { <Standing stand={stand}/> }
