@@ -12,4 +12,7 @@ limits site
   only site/src/hands may use site/src/rules/gesture.Gesture.cancel
   only site/src/hands may use site/src/rules/gesture.Gesture.finish
 
+  // The top of bench.stet says when a change is finished, and nothing else may finish one.
+  only site/src/bench, site/src/hands, site/src/sharing, site/src/weight_slider may use site/src/bench.finish_change
+
 ui site/

@@ -29,6 +29,7 @@ import ./views/stage { Stage }
 import ./views/tick_roll { TickRoll }
 import ./views/toolbar { Toolbar }
 import ./views/trial_controls { TrialControls }
+import ./weight_slider
 
 with Speaker = WebSpeaker {}
 
@@ -74,9 +75,9 @@ view Page() {
     class.key-held={arrow_keys.are_holding}
     on.pointerup={
       Speaker.wake()
-      hands.leave_slider(event.id)
+      weight_slider.forget_pointer(event.id)
     }
-    on.pointercancel={hands.leave_slider(event.id)}
+    on.pointercancel={weight_slider.forget_pointer(event.id)}
     on.keydown={
       Speaker.wake()
       commands.hear(event)

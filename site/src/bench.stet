@@ -1,5 +1,13 @@
 // The page's state: the world and its trial, the piece that's selected, and the steps to undo.
-import extra/undo
+//
+// A change to the table reaches Undo and the address once it's finished, by `finish_change`. Every
+// change is finished as soon as it's made, except the slide of a weight. A slide is finished:
+//
+// - when its pointer or key is done with it, or is made to let go. hands.stet says so of a slide in
+//   the picture, and weight_slider.stet of one on the slider.
+// - before another change, an Undo or an experiment, so that each is a step of its own.
+// - when the selection changes, since that takes the slider away before it can report its end.
+import extra/undo { History }
 import ./lab { Finding, Lab }
 import ./rules/arrange
 import ./rules/experiments { Experiment }
@@ -25,7 +33,7 @@ pub var selected: Piece? = none
 pub var is_paused = false
 var lab = Lab(@settled.rig)
 var generation = 0
-var history = undo.History<Setup>.new(max_steps: 100)
+var history = History<Setup>.new(max_steps: 100)
 
 pub live world = @lab.world
 pub live progress = @lab.progress
@@ -39,8 +47,7 @@ pub live is_at_rest =
 pub fn advance(frame: Frame, voice: Voice) -> Finding? { @lab.advance(frame, voice) }
 
 pub fn select(piece: Piece?) {
-  // A slider that's taken away in the middle of a drag never reports its end.
-  if piece != @selected { settle() }
+  if piece != @selected { finish_change() }
   @selected = piece
 }
 
@@ -64,7 +71,7 @@ pub fn knock() {
 
   Speaker.wake()
   resume()
-  @lab.touch(rig => rig.knock())
+  @lab.change_rig(rig => rig.knock())
 }
 
 pub fn begin_trial(start: Start) {
@@ -80,44 +87,46 @@ pub fn stop_all() {
   @lab.disturb(it => it.stop_all())
 }
 
-// Makes part of a change, such as one move of a drag. `settle` finishes it, and so does any other
-// change to the arrangement.
-pub fn change<T>(make_change: fn(edit Rig) -> T) -> T { @lab.touch(make_change) }
+// Changes how pieces are moving or held, or slides a weight part of the way. It finishes nothing.
+pub fn change<T>(make_change: fn(edit Rig) -> T) -> T { @lab.change_rig(make_change) }
 
 // Makes a whole change. One that's no step for Undo, such as a flick, doesn't cut a slide in two.
 pub fn rearrange(make_change: fn(edit Rig)) {
   var changed = copy @world.rig
   make_change(edit changed)
-  is_step = arrangement(changed) != arrangement(@world.rig)
-  if is_step { settle() }
+  is_step = is_undo_step(@world.rig, changed)
+  if is_step { finish_change() }
   change(rig => rig = copy changed)
-  if is_step { settle() }
+  if is_step { finish_change() }
 }
 
-// Makes a step for Undo, if the arrangement has changed since the last one.
-pub fn settle() {
-  if arrangement(@world.rig) != arrangement(@settled.rig) { @history.record(@settled) }
-  tidy_up()
+// Makes a step for Undo of what has changed since the last one, if anything has.
+pub fn finish_change() {
+  if is_undo_step(@settled.rig, @world.rig) { @history.record(@settled) }
+  settle()
 }
 
 // The notation has no names, so by itself it would miss a swap of two pieces that look alike.
-fn arrangement(rig: Rig) -> (Text, List<Piece>) {
-  (notation.write(rig), Layout.of(rig).stands.map(it => it.piece))
+fn is_undo_step(from: Rig, to: Rig) -> Bool {
+  notation.write(from) != notation.write(to) or names_in_order(from) != names_in_order(to)
 }
 
-fn tidy_up() {
+fn names_in_order(rig: Rig) -> List<Piece> { Layout.of(rig).stands.map(it => it.piece) }
+
+// Takes the table as it stands for the settled one, and forgets the pieces that have left it.
+fn settle() {
   @settled = Setup { experiment: @experiment, rig: @world.rig, generation: @generation }
   @lab.forget_the_missing()
   if @selected is some(piece) and arrange.place_of(@world.rig, piece) is none { @selected = none }
 }
 
+// Replaces the table. Its one caller, `sharing.step_to`, has finished any slide on the old one.
 pub fn set_up(experiment: Experiment, rig: Rig) {
-  settle()
   @experiment = experiment
   @generation += 1
   @lab.disturb(it => it = World { rig })
   @selected = none
-  settle()
+  finish_change()
   scatter()
 }
 
@@ -132,11 +141,11 @@ pub fn open(setup: Setup) {
   @selected = none
   @history.clear()
   resume()
-  tidy_up()
+  settle()
 }
 
-pub fn go_back() {
-  settle()
+pub fn undo() {
+  finish_change()
   if not @history.undo(edit @settled) { return }
   @experiment = @settled.experiment
   @lab.disturb(it => it.restore(@settled.rig))
@@ -146,5 +155,5 @@ pub fn go_back() {
     scatter()
   }
 
-  tidy_up()
+  settle()
 }

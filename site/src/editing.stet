@@ -52,13 +52,6 @@ pub fn stand_on(piece: Piece, base: Letter?) {
   bench.rearrange(rig => arrange.move(edit rig, piece, arrange.right_end(rig, base)))
 }
 
-// The slider records its step for Undo when the slide ends.
-pub fn slide_weight(number: Number, tempo: Int) {
-  bench.change(rig => if edit rig.metronome(number) is some(it) {
-    it.tempo = Tempo.of(tempo) else it.tempo
-  })
-}
-
 pub fn stop(number: Number) {
   bench.change(rig => if edit rig.metronome(number) is some(it) { it.arm.stop() })
   bench.resume()
@@ -69,4 +62,4 @@ pub fn set_up(experiment: Experiment) {
   sharing.step_to(experiment, experiment.rig(), trials.start)
 }
 
-pub fn undo() { hands.interrupt(() => bench.go_back()) }
+pub fn undo() { hands.interrupt(() => bench.undo()) }

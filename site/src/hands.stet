@@ -8,6 +8,7 @@ import ./rules/handles { Handle }
 import ./rules/layout { Point }
 import ./rules/pieces { Piece }
 import ./sound/playback { Speaker }
+import ./weight_slider
 
 pub type Holder = pointer(id: Int) | key(Side)
 
@@ -15,12 +16,8 @@ pub type Holder = pointer(id: Int) | key(Side)
 // even with no gesture, because its repeats still mustn't work whatever has the focus.
 var holders = Map<Holder, Gesture?>()
 
-// The browser drags the Weight slider, so this only notes which pointers are on it.
-var on_slider = Set<Int>()
-
 pub live gestures = @holders.values().filter_map(it => it)
-pub live are_on_slider = not @on_slider.is_empty()
-pub live are_busy = not @gestures.is_empty() or @are_on_slider
+pub live are_busy = not @gestures.is_empty() or weight_slider.is_pressed
 pub live landings = @gestures.filter_map(it => it.landing(bench.world.rig))
 
 pub fn is_down(holder: Holder) -> Bool { @holders.has(holder) }
@@ -85,15 +82,14 @@ pub fn cancel(holder: Holder) {
 
 pub fn cancel_all() {
   for holder in @holders.keys() { cancel(holder) }
-  @on_slider.clear()
-  bench.settle()
+  weight_slider.let_go()
 }
 
 // Returns the gesture that this ends, which is none if another still holds the same board or arm.
 fn take_off(holder: Holder) -> Gesture? {
   held = copy gesture_of(holder) else return none
   drop_gesture(holder)
-  if held.doing is :sliding(_, _) { bench.settle() }
+  if held.doing is :sliding(_, _) { bench.finish_change() }
   if held.handle is :plank(_) | :arm(_) and first_on(held.handle) is not none { return none }
   held
 }
@@ -103,13 +99,6 @@ fn drop_gesture(holder: Holder) {
 }
 
 fn forget(holder: Holder) { @holders.retain((other, _) => other != holder) }
-
-pub fn press_slider(event: PointerEvent) {
-  if event.button == 0 { _ = @on_slider.add(event.id) }
-}
-
-// The whole page reports this, since the slider may have gone by the time that the pointer lifts.
-pub fn leave_slider(id: Int) { _ = @on_slider.swap_remove(id) }
 
 // Makes a change that may take pieces away. That ends each drag, but a pointer goes on holding its
 // board, and a key its board or arm, for as long as that's there.

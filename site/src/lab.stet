@@ -112,7 +112,7 @@ pub fn Lab.disturb(edit self, make_change: fn(edit World)) {
 }
 
 // Ends a running trial, unless the rig is left just as it was, as it is by a tap on a label.
-pub fn Lab.touch<T>(edit self, make_change: fn(edit Rig) -> T) -> T {
+pub fn Lab.change_rig<T>(edit self, make_change: fn(edit Rig) -> T) -> T {
   var rig = @world.rig
   answer = make_change(edit rig)
   if rig != @world.rig { @disturb(world => world.rig = rig) }

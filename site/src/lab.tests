@@ -96,7 +96,7 @@ test "a trial repeats exactly from a link, however its table was built" (
   for move in moves {
     pieces = arrange.all_pieces(lab.world.rig)
     if move is :wait(steps) { _ = lab.advance(frame(Int(steps)), :clockwork) }
-    lab.touch(rig => match move {
+    lab.change_rig(rig => match move {
       :add_metronome(base, tempo) => _ = arrange.add_metronome(edit rig, base, tempo)
       :add_board(base) => _ = arrange.add_board(edit rig, base)
       :carry(piece, base, index) if not pieces.is_empty() =>
@@ -125,19 +125,19 @@ test "each tick of a frame that's cut at a tenth is cued at its own moment" {
   }
 }
 
-test "a trial that's touched goes on only if nothing changed, and undoing a change doesn't help" {
+test "a trial goes on only if its rig is left as it was, and undoing a change doesn't help" {
   var lab = Lab(rig_of("[120 120]"))
   lab.begin_trial(1)
-  lab.touch(rig => rig.metronomes[0].tempo = 120)
+  lab.change_rig(rig => rig.metronomes[0].tempo = 120)
   expect lab.progress is :running(_)
-  for tempo in [Tempo(121), 120] { lab.touch(rig => rig.metronomes[0].tempo = tempo) }
+  for tempo in [Tempo(121), 120] { lab.change_rig(rig => rig.metronomes[0].tempo = tempo) }
   expect lab.advance(frame(60_000), :clockwork) is none and lab.progress is :interrupted
 }
 
 test "a trial keeps nothing of a knock, even one that no step has taken yet" {
   rig = rig_of("[120 [121]]")
   var lab = Lab(rig)
-  lab.touch(it => it.knock())
+  lab.change_rig(it => it.knock())
   _ = lab.advance(frame(each(0, 1, 100)), :clockwork)
   expect run(lab, 7, 50) == run(Lab(rig), 7, 50)
 }

@@ -68,7 +68,8 @@ fn update_address() {
 
 // Sets up a table with an experiment's hint, as a step for Back unless it's the table that's there.
 pub fn step_to(experiment: Experiment, rig: Rig, start: Start) {
-  bench.settle()
+  // The table is left for Back just as it's shown.
+  bench.finish_change()
   update_address()
   is_new_table = @arrangement != notation.write(rig)
   bench.set_up(experiment, rig)

@@ -1,10 +1,17 @@
 // However a slide of a weight ends, it's kept, it goes in the address, and it's a step for Undo.
 import test_tabs { BrowserTab, wait }
 import ./aiming { Aim, arm_3, at, finger, mouse, on_slider }
-import ./helpers { FakeSpeaker, open_bench, phone, resize, select, table_in_address, tempos }
+import ./helpers {
+  FakeSpeaker, open_bench, phone, resize, select, store_rows, table_in_address, tempos,
+}
 import ./sound/playback { Speaker }
 
 with test_tabs, Speaker = FakeSpeaker {}
+
+// The point of the Weight slider that sets this tempo. Its thumb is 16 pixels wide.
+fn on_slider_at(tab: BrowserTab, tempo: F64) -> Aim {
+  on_slider(8.0 + (tab.bounding_box("Weight").width - 16.0) * (tempo - 60.0) / 140.0)
+}
 
 type Ending = lift | interrupt | leave_window | escape
 
@@ -60,6 +67,48 @@ test "a slide that's interrupted is in the address and a link, and one Undo take
   expect tempos(tab) == "120 130" and tab.value("Weight") == "120" and tab.is_disabled("Undo")
 }
 
+test "a slide is finished when its pointer lifts, though the browser reported its change earlier" {
+  tab = open_bench("/?table=120")
+  select(tab, "Metronome 1")
+  mouse.drag(tab, on_slider(40.0), on_slider(0.0))
+  tab.focus("Knock")
+  wait(500ms)
+  expect table_in_address(tab) == "120"
+  mouse.lift(tab)
+  wait(500ms)
+  expect table_in_address(tab) == "60"
+}
+
+test "a swipe to scroll that begins on the slider sets the weight, which is kept at once" {
+  tab = open_bench("/?table=120")
+  resize(tab, phone)
+  tab.tap("Metronome 1")
+  finger.drag(tab, on_slider(4.0), on_slider(4.0).moved(down: -80.0))
+  wait(500ms)
+  expect tempos(tab) == "60" and table_in_address(tab) == "60"
+}
+
+// Chromium takes a diagonal swipe for a scroll, and cancels its pointer, yet goes on sliding.
+test "a slide that outlasts its pointer is kept when the touch is interrupted, or by Run again" {
+  tab = open_bench("/?table=120")
+  store_rows(tab, [("[90 90]", 1, :in_step(100))])
+  resize(tab, phone)
+  tab.tap("Metronome 1")
+  finger.drag(tab, on_slider(40.0), on_slider(40.0).moved(right: 30.0, down: -30.0))
+  finger.move(tab, on_slider_at(tab, 180.0))
+  expect tempos(tab) == "180"
+  if each(true, false) {
+    tab.cancel_touch()
+  } else {
+    tab.press_in("Run again", "enter")
+    expect tempos(tab) == "90 90"
+    tab.back()
+  }
+
+  wait(500ms)
+  expect table_in_address(tab) == "180"
+}
+
 test "a weight whose slider is closed in the middle of a drag is kept, and can be undone" {
   tab = open_bench("/?table=120")
   select(tab, "Metronome 1")
@@ -109,11 +158,6 @@ test "each beat of a slide by the keyboard is a step for Undo, which keeps the l
   expect tempos(tab) == "169"
   for _ in 1..100 { tab.click("Undo") }
   expect tempos(tab) == "70" and tab.is_disabled("Undo")
-}
-
-// The point of the Weight slider that sets this tempo. Its thumb is 16 pixels wide.
-fn on_slider_at(tab: BrowserTab, tempo: F64) -> Aim {
-  on_slider(8.0 + (tab.bounding_box("Weight").width - 16.0) * (tempo - 60.0) / 140.0)
 }
 
 test "a change in the middle of a slide is a step of its own, between the slide's two parts" {

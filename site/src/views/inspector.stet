@@ -3,11 +3,11 @@ import icons { Icon }
 import ../bench
 import ../editing
 import ../hands
-import ../rules/arm { fastest, slowest }
 import ../rules/arrange
 import ../rules/board { Board }
 import ../rules/pieces { Letter, Number, Piece }
 import ../rules/rig { Metronome }
+import ../weight_slider { WeightSlider }
 
 pub view Inspector() {
   <section class="panel" aria-label="Selection" tabindex="-1">
@@ -54,21 +54,7 @@ view MetronomeControls(metronome: Metronome) {
   <Heading piece={:metronome(@number)}/>
   <label>
     <span>"Weight " <span class="muted">"set to {metronome.tempo} a minute"</span></span>
-    <input
-      type="range"
-      aria-label="Weight"
-      min={slowest}
-      max={fastest}
-      value={Int(metronome.tempo)}
-      on.pointerdown={hands.press_slider(event)}
-      on.input={editing.slide_weight(@number, value)}
-      // A browser reports a change in the middle of a drag if the focus moves, and none if the drag
-      // is interrupted. So a pointer's slide goes by its own end.
-      on.change={if not hands.are_on_slider { bench.settle() }}
-      on.pointerup={bench.settle()}
-      on.pointercancel={bench.settle()}
-      on.touchcancel={bench.settle()}
-    />
+    <WeightSlider number={@number} tempo={metronome.tempo}/>
   </label>
   <p class="report">{report(@number)}</p>
   <div class="row">
