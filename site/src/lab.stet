@@ -4,6 +4,7 @@ import ./rules/arm { step_ms }
 import ./rules/holds { keeps_holds }
 import ./rules/rig { Rig, after, cause }
 import ./rules/trial { Outcome, Start, Trial, released, tenth_ms }
+import ./rules/verdict { Verdict }
 import ./rules/world { World, kicks_during, steps_add_up }
 import ./sound/playback { Frame, Speaker }
 import ./sound/voices { Voice }
@@ -12,6 +13,8 @@ pub type Progress = not_begun | running(Trial) | interrupted | finished(Finding)
 
 // A trial's result, with the rig and the start that it began with.
 pub data Finding { rig: Rig, start: Start, outcome: Outcome }
+
+pub fn Finding.verdict(self) -> Verdict { Verdict.of(@outcome, @rig) }
 
 pub type Lab { pub readonly world: World, pub readonly progress: Progress }
   claim if @progress is :running(trial) { is_on_course(@world, trial) }

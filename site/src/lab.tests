@@ -53,8 +53,9 @@ test "the time to agree is that of a plain model, even where colors come and go"
 fn said_of(arrangement: Str) -> Text {
   rig = rig_of(arrangement)
   (outcome, _) = run(Lab(rig), 1, 50)
-  camps = if outcome is :not_in_step(sizes) { ", {trial.describe_camps(sizes)}" } else { "" }
-  outcome.headline(rig) + camps
+  said = Finding { rig, start: 1, outcome }.verdict()
+  camps = if said is :not_in_step(sizes) { ", {verdict.describe_camps(sizes)}" } else { "" }
+  said.headline() + camps
 }
 
 test said_of {

@@ -6,6 +6,7 @@ import ./notation
 import ./pieces { Piece }
 import ./rig { Rig }
 import ./trial { Outcome, Start }
+import ./verdict { Verdict }
 
 const most_entries = 20
 
@@ -43,6 +44,8 @@ pub fn Notebook.delete(edit self, id: Str) {
 // Only an entry that was written by hand could fail to read, and it's then a bare table.
 pub fn Entry.rig(self) -> Rig { notation.read(@arrangement) else Rig {} }
 
+pub fn Entry.verdict(self) -> Verdict { Verdict.of(@outcome, @rig()) }
+
 // A metronome is here for its weight, and a board for its clamp.
 pub data Differences { pieces: List<Piece> = [], is_start: Bool = false }
 
@@ -69,5 +72,5 @@ pub fn Notebook.differences(self, id: Str) -> Differences {
 
 // The time that has a full bar, in tenths.
 pub fn Notebook.longest_time(self) -> Int? {
-  @entries.filter_map(it => it.outcome.earned_time(it.rig())).max()
+  @entries.filter_map(it => it.verdict().earned_time()).max()
 }

@@ -4,7 +4,6 @@ import ./arm { Arm }
 import ./board { Motion }
 import ./camps { Camps }
 import ./holds { keeps_holds }
-import ./joins { are_all_joined }
 import ./layout { Layout }
 import ./pieces { Number }
 import ./rig { Rig }
@@ -52,30 +51,7 @@ pub fn released(take rig: Rig, start: Start) -> Rig {
 // `sizes` are those of the camps, largest first.
 pub type Outcome = in_step(tenths: Int) | not_in_step(sizes: List<Int>)
 
-// The time that a trial of this rig took to agree, unless it didn't, or only did by luck.
-pub fn Outcome.earned_time(self, rig: Rig) -> Int? {
-  if self is :in_step(tenths) and are_all_joined(rig) { tenths } else { none }
-}
-
-// What's said of a trial of this rig.
-pub fn Outcome.headline(self, rig: Rig) -> Text {
-  if @earned_time(rig) is some(tenths) { return "In step at {seconds(tenths)}" }
-  match self {
-    :in_step(tenths) => "In step by luck at {seconds(tenths)}"
-    :not_in_step(_) => "Not in step"
-  }
-}
-
 pub fn seconds(tenths: Int) -> Text { "{tenths / 10}.{tenths % 10} s" }
-
-pub fn describe_camps(sizes: [Int]) -> Text {
-  words = sizes.map(size => "{size}")
-  match words {
-    [] => "no camps"
-    [only] => "one camp of {only}"
-    [.., last] => "camps of {words[..words.size - 1].join(", ")} and {last}"
-  }
-}
 
 pub type Trial {
   pub readonly rig: Rig,

@@ -26,13 +26,6 @@ test other_start {
   9999, 9997 => 9998
 }
 
-test describe_camps {
-  []        => "no camps"
-  [4]       => "one camp of 4"
-  [3, 3]    => "camps of 3 and 3"
-  [5, 3, 2] => "camps of 5, 3 and 2"
-}
-
 test "a trial begins at rest and in the middle, whatever was moving, and clamps stay on" {
   var world = World { rig: Experiment.tower.rig() }
   world.scatter(0)

@@ -38,7 +38,8 @@ mark { padding: 0 2px; border-radius: 3px; background: #f5cf86; color: #16120e }
 .lock { position: relative; display: flex; align-items: center; height: 1.3em; color: #ff8b7d }
 mark .lock { color: inherit }
 .lock :global(svg) { width: 0.85rem; height: 0.85rem }
-.result small { color: var(--muted-foreground); font-size: inherit }
+.result :global(b) { font-weight: inherit }
+.result :global(small) { color: var(--muted-foreground); font-size: inherit }
 .bar { height: 5px; border-radius: 2px; background: #35d0ba }
 .actions { display: flex; align-items: center; justify-content: end }
 .actions button { height: 1.8rem; min-height: 0; padding: 0 0.4rem; font-size: inherit }

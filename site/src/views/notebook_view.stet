@@ -4,8 +4,9 @@ import ../rules/arrange
 import ../rules/notebook { Entry }
 import ../rules/pieces { Letter, Piece }
 import ../rules/rig { Rig }
-import ../rules/trial { Outcome }
+import ../rules/verdict { Verdict }
 import ../trials
+import ./verdict_view { VerdictView }
 
 pub view NotebookView() {
   <section class="panel notebook" aria-label="Notebook" tabindex="-1">
@@ -49,7 +50,7 @@ view Cell(entry: Entry, field: Str) {
       <span class="muted">"Start "</span>
       <Figure number={entry.start} is_marked={@differences.is_start}/>
     }
-    "result" => <Result outcome={entry.outcome} rig={entry.rig()}/>
+    "result" => <Result verdict={entry.verdict()}/>
     else => <div class="actions">
       <button
         class="ghost small"
@@ -109,12 +110,11 @@ view Lock(is_clamped: Bool) {
   </span>
 }
 
-view Result(outcome: Outcome, rig: Rig) {
+view Result(verdict: Verdict) {
   <div class="result">
-    {outcome.headline(rig)}
-    if outcome.earned_time(rig) is some(tenths) and trials.longest_time is some(longest) {
+    <VerdictView verdict={verdict}/>
+    if verdict.earned_time() is some(tenths) and trials.longest_time is some(longest) {
       <div class="bar" style.width="{(100.0 * F64(tenths) / F64(longest)).round_to(1)}%"></div>
     }
-    if outcome is :not_in_step(sizes) { " " <small>{trial.describe_camps(sizes)}</small> }
   </div>
 }

@@ -5,7 +5,7 @@ import ../helpers {
 }
 import ../rules/arm { Arm }
 import ../rules/fixtures { rig_of }
-import ../rules/trial { Start }
+import ../rules/trial { Outcome, Start }
 import ../sound/playback { Speaker }
 
 with test_tabs, Speaker = FakeSpeaker {}

@@ -6,6 +6,6 @@ button:not(.icon) { padding-inline: 0.7rem }
 
 /* It keeps its size whatever it says, so that nothing moves as a trial ends. */
 .clock { display: flex; flex: 1 0 10.5rem; align-items: center; height: 2.6rem; line-height: 1.15; white-space: nowrap }
-b { color: #f5cf86; font-size: 1.3rem; font-weight: 500; font-variant-numeric: tabular-nums }
-b.long { display: block; font-size: 1.1rem; white-space: normal; text-wrap: balance }
-small { display: block; color: var(--muted-foreground); font-size: 0.8125rem }
+.clock :global(b) { color: #f5cf86; font-size: 1.3rem; font-weight: 500; font-variant-numeric: tabular-nums }
+.clock :global(b.lucky) { display: block; font-size: 1.1rem; white-space: normal; text-wrap: balance }
+.clock :global(small) { display: block; color: var(--muted-foreground); font-size: 0.8125rem }

@@ -1,8 +1,8 @@
 import icons { Icon }
 import ../bench
-import ../lab { Finding }
 import ../rules/trial
 import ../trials
+import ./verdict_view { VerdictView }
 
 pub view TrialControls() {
   <section class="trial" aria-label="Trial">
@@ -41,11 +41,7 @@ view TrialClock() {
         :not_begun => <small>"No trial yet"</small>
         :running(_) => {}
         :interrupted => <b>"Interrupted"</b>
-        :finished(Finding { rig, outcome, .. }) => {
-          is_lucky = outcome is :in_step(_) and outcome.earned_time(rig) is none
-          <b class.long={is_lucky}>{outcome.headline(rig)}</b>
-          if outcome is :not_in_step(sizes) { " " <small>{trial.describe_camps(sizes)}</small> }
-        }
+        :finished(finding) => <VerdictView verdict={finding.verdict()}/>
       }
     </span>
   </div>
