@@ -52,20 +52,16 @@ pub fn run_again(entry: Entry) {
 
 // Whether a trial of this rig can begin. If it can't, the page says why.
 fn check_ready(rig: Rig) -> Bool {
-  if hands.are_busy {
-    toasts.show(busy_message, kind: :warning)
-  } else if rig.metronomes.size < 2 {
-    toasts.show("A trial needs at least two metronomes.", kind: :warning)
-  } else {
-    return true
-  }
-
+  if refuse_if_busy() { return false }
+  if rig.metronomes.size >= 2 { return true }
+  toasts.show("A trial needs at least two metronomes.", kind: :warning)
   false
 }
 
-// A browser makes no click of a tap while another finger is down, so the reason is given here.
-pub fn hear_tap(event: PointerEvent) {
-  if event.touch and hands.are_busy { toasts.show(busy_message, kind: :warning) }
+// Whether something is being held, in which case the page says that no trial can begin.
+pub fn refuse_if_busy() -> Bool {
+  if hands.are_busy { toasts.show(busy_message, kind: :warning) }
+  hands.are_busy
 }
 
 // Runs a frame, and writes down the result of a trial that it finishes.

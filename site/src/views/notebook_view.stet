@@ -6,6 +6,7 @@ import ../rules/pieces { Letter, Piece }
 import ../rules/rig { Rig }
 import ../rules/verdict { Verdict }
 import ../trials
+import ./touch_buttons { TrialButton }
 import ./verdict_view { VerdictView }
 
 pub view NotebookView() {
@@ -52,13 +53,7 @@ view Cell(entry: Entry, field: Str) {
     }
     "result" => <Result verdict={entry.verdict()}/>
     else => <div class="actions">
-      <button
-        class="ghost small"
-        on.click={trials.run_again(entry)}
-        on.pointerup={trials.hear_tap(event)}
-      >
-        "Run again"
-      </button>
+      <TrialButton class="ghost small" on.press={trials.run_again(entry)}>"Run again"</TrialButton>
       <button
         class="ghost small icon"
         aria-label="Delete this row"

@@ -5,7 +5,8 @@ import ../player { Speed }
 import ../sharing
 import ../sound/voices { Voice }
 import ../sound/web_speaker
-import ./hold_buttons { HoldButtons, is_on_target }
+import ./hold_buttons { HoldButtons }
+import ./touch_buttons { TwoHandedButton }
 
 pub view Toolbar() {
   <div class="toolbar">
@@ -19,22 +20,13 @@ pub view Toolbar() {
         }
       </button>
       <button on.click={bench.stop_all()}><Icon name={icons.square}/>"Stop all"</button>
-      <KnockButton/>
+      <TwoHandedButton on.press={bench.knock()}>
+        <Icon name={icons.hand_fist}/>"Knock"
+      </TwoHandedButton>
     </div>
     <Building/>
     <Playing/>
   </div>
-}
-
-// It hears touches itself, as a Hold button does, so that one finger can knock while another holds.
-view KnockButton() {
-  <button
-    on.click={bench.knock()}
-    on.pointerup={if event.touch and is_on_target(event) { bench.knock() }}
-    on.touchend={event.prevent_default()}
-  >
-    <Icon name={icons.hand_fist}/>"Knock"
-  </button>
 }
 
 view Building() {

@@ -2,7 +2,7 @@
 .row { --gap: 0.4rem; flex-wrap: nowrap }
 label { display: flex; align-items: center; gap: 0.4rem; margin-left: 0.3rem }
 input { width: 3.8rem; padding-inline: 0.5rem }
-button:not(.icon) { padding-inline: 0.7rem }
+.run { padding-inline: 0.7rem }
 
 /* It keeps its size whatever it says, so that nothing moves as a trial ends. */
 .clock { display: flex; flex: 1 0 10.5rem; align-items: center; height: 2.6rem; line-height: 1.15; white-space: nowrap }

@@ -2,14 +2,15 @@ import icons { Icon }
 import ../bench
 import ../rules/trial
 import ../trials
+import ./touch_buttons { TrialButton }
 import ./verdict_view { VerdictView }
 
 pub view TrialControls() {
   <section class="trial" aria-label="Trial">
     <div class="row">
-      <button on.click={trials.run()} on.pointerup={trials.hear_tap(event)}>
+      <TrialButton class="run" on.press={trials.run()}>
         <Icon name={icons.timer}/>"Run trial"
-      </button>
+      </TrialButton>
       <label>
         "Start"
         <input
