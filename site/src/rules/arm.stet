@@ -63,14 +63,14 @@ pub fn Arm.is_held(self) -> Bool { @grip is some(grip) and grip.ms_left is none 
 // swing and for the early kick, so that a metronome on the table ticks at its marked tempo.
 pub fn pace(tempo: Tempo) -> F64 { F64(tempo) / 60.0 * pi * 1.003 }
 
-// The arm one step later, when what it stands on is accelerating by `jolt`.
-pub fn Arm.stepped(self, tempo: Tempo, jolt: F64) -> Arm {
+// The arm one step later, when what it stands on has this acceleration.
+pub fn Arm.stepped(self, tempo: Tempo, acceleration: F64) -> Arm {
   // Only a cocked escapement kicks, which uses it up, and an arm in someone's fingers gets no kick.
   claim if result.escapement is :kicked(side) { @escapement == :cocked(side) and @grip is none }
   claim result.is_held() == @is_held()
 
   // A step that reports a kick gives the arm exactly one, and any other step gives it none.
-  spec coasting = @coasted(tempo, jolt).speed
+  spec coasting = @coasted(tempo, acceleration).speed
   claim if result.escapement is :kicked(side) {
     identical(result.speed, coasting + kick(tempo, side))
   } else if @grip is none {
@@ -78,7 +78,7 @@ pub fn Arm.stepped(self, tempo: Tempo, jolt: F64) -> Arm {
   }
 
   if @grip is some(grip) { return @drawn(grip) }
-  var next = @coasted(tempo, jolt)
+  var next = @coasted(tempo, acceleration)
   next.escapement = @escapement.passed(next.angle)
   if next.escapement is :kicked(side) { next.speed += kick(tempo, side) }
   next.recoil = swinging_mass * (@sideways_speed() - next.sideways_speed()) / step_seconds
@@ -90,9 +90,9 @@ fn kick(tempo: Tempo, side: Side) -> F64 { side.sign * kick_strength * pace(temp
 fn Arm.sideways_speed(self) -> F64 { @speed * @angle.cos() }
 
 // One step of a plain pendulum, with no clockwork.
-fn Arm.coasted(self, tempo: Tempo, jolt: F64) -> Arm {
+fn Arm.coasted(self, tempo: Tempo, acceleration: F64) -> Arm {
   rate = pace(tempo)
-  slowing = rate * rate * @angle.sin() + @drag(tempo) * rate * @speed + jolt * @angle.cos()
+  slowing = rate * rate * @angle.sin() + @drag(tempo) * rate * @speed + acceleration * @angle.cos()
   speed = @speed - slowing * step_seconds
   angle = @angle + speed * step_seconds
   if angle.abs() > widest_swing { return Arm { angle: angle.sign() * widest_swing } }

@@ -1,4 +1,8 @@
 // A board that rolls on two cans. Lengths are in arms, and masses are in metronomes.
+//
+// A knock is a sudden gain of speed. It waits in the `knock_due` of each free board on the table
+// until the next step, which moves it into that board's `motion.knock`. In the step after that, the
+// arms on the board feel it, and the boards on it take it in turn. So it climbs one floor a step.
 import ./arm { step_ms, step_seconds, stopping_ms }
 import ./pieces { Letter, Place }
 
@@ -28,13 +32,13 @@ pub data Motion {
   position: F64 = 0.0,
   speed: F64 = 0.0,
   acceleration: F64 = 0.0,
-  // The speed that knocks gave it in this step, which they give what stands on it in the next. It's
-  // no part of `acceleration`, or the cans would pass it on a second time.
-  shove: F64 = 0.0,
+  // The speed that knocks gave it in this step. It's no part of `acceleration`, or the cans would
+  // pass it on a second time.
+  knock: F64 = 0.0,
 }
 
-// The acceleration that an arm feels from what it stands on.
-pub fn Motion.jolt(self) -> F64 { @acceleration + @shove / step_seconds }
+// The acceleration that an arm feels from what it stands on, knocks and all.
+pub fn Motion.felt_acceleration(self) -> F64 { @acceleration + @knock / step_seconds }
 
 // Only `clamp` and `let_go` can end a hold, and app.stet says who may call those.
 pub type Board {
@@ -45,7 +49,7 @@ pub type Board {
   // The position at which a hand is keeping the board.
   pub readonly hand: F64? = none,
   // The speed that its next step will give it, for the knocks on the table since its last.
-  pub readonly shove_due: F64 = 0.0,
+  pub readonly knock_due: F64 = 0.0,
   // For how much longer Stop all may ease it back. A knock ends that.
   easing_ms: Size = 0,
 }
@@ -92,38 +96,43 @@ pub fn Board.stepped(self, below: Motion, load: Load) -> Board {
   }
 
   // A free board takes each knock that has reached it just once, and a held one takes none.
-  spec arriving = @shove_due + below.shove
+  spec arriving = @knock_due + below.knock
   claim if @is_held() or arriving == 0.0 {
-    result.motion.shove == 0.0
+    result.motion.knock == 0.0
   } else {
-    identical(result.motion.shove, arriving)
+    identical(result.motion.knock, arriving)
   }
 
-  claim result.shove_due == 0.0
+  claim result.knock_due == 0.0
 
-  shove = if @is_held() { 0.0 } else { @shove_due + below.shove }
-  easing_ms = if shove == 0.0 { max(@easing_ms - step_ms, 0) } else { 0 }
-  motion = if @is_clamped or @place.is_lifted {
-    Motion { position: @motion.position }
-  } else if @hand is some(position) {
+  if @is_held() { @stepped_held() } else { @stepped_free(below, load) }
+}
+
+// A held board goes by its holder alone. It feels nothing below it or on it, and drops any knock.
+fn Board.stepped_held(self) -> Board {
+  motion = if @hand is some(position) and not (@is_clamped or @place.is_lifted) {
     @motion.accelerated(900.0 * (position - @motion.position) - 60.0 * @motion.speed)
   } else {
-    force = load.force + pull(below, @motion)
-    mass = board_mass + can_inertia_on(@place) + load.mass
-    if easing_ms > 0 and force.abs() > gentle_force {
-      @motion.eased(force)
-    } else {
-      @motion.accelerated(force / mass, shove: shove)
-    }
+    Motion { position: @motion.position }
   }
 
-  Board { ..self, motion, shove_due: 0.0, easing_ms }
+  @with_motion(motion, easing_ms: @easing_left())
 }
 
-// The board at rest in its middle, as a trial begins.
-pub fn Board.centered(self) -> Board {
-  Board { ..self, motion: Motion {}, shove_due: 0.0, easing_ms: 0 }
+// A free board rolls, unless Stop all is easing it back. A knock puts an end to that.
+fn Board.stepped_free(self, below: Motion, load: Load) -> Board {
+  force = load.force + pull(below, @motion)
+  knock = @knock_due + below.knock
+  easing_ms = if knock == 0.0 { @easing_left() } else { 0 }
+  if easing_ms > 0 and force.abs() > gentle_force {
+    return @with_motion(@motion.eased(force), easing_ms: easing_ms)
+  }
+
+  mass = board_mass + can_inertia_on(@place) + load.mass
+  @with_motion(@motion.accelerated(force / mass, knock: knock), easing_ms: easing_ms)
 }
+
+fn Board.easing_left(self) -> Size { max(@easing_ms - step_ms, 0) }
 
 pub fn Board.load_on(self, below: Board) -> Load {
   if @place.support() != below.letter { return Load {} }
@@ -144,9 +153,9 @@ fn pull(from: Motion, to: Motion) -> F64 {
     + can_inertia * from.acceleration
 }
 
-fn Motion.accelerated(self, acceleration: F64, shove: F64 = 0.0) -> Motion {
-  speed = @speed + acceleration * step_seconds + shove
-  @moved(Motion { position: @position + speed * step_seconds, speed, acceleration, shove })
+fn Motion.accelerated(self, acceleration: F64, knock: F64 = 0.0) -> Motion {
+  speed = @speed + acceleration * step_seconds + knock
+  @moved(Motion { position: @position + speed * step_seconds, speed, acceleration, knock })
 }
 
 // One step of giving way to a force, and gathering no speed from it.
@@ -156,12 +165,12 @@ fn Motion.eased(self, force: F64) -> Motion {
 
 fn Motion.moved(self, next: Motion) -> Motion {
   if next.position.abs() <= farthest_throw { return next }
-  Motion { position: @position, shove: next.shove }
+  Motion { position: @position, knock: next.knock }
 }
 
 // A board in a stack only gets a knock from the board below it.
 pub fn Board.knock(edit self) {
-  if @place.base is none and not @is_held() { @shove_due += knock_speed }
+  if @place.base is none and not @is_held() { @knock_due += knock_speed }
 }
 
 pub fn Board.clamp(edit self, is_clamped: Bool) {
@@ -188,13 +197,23 @@ pub fn Board.let_go(edit self) {
 // A board that has been knocked far out would spring back hard enough to start a slow arm. So while
 // the arms are being stopped, it's eased back until the force on it is gentle.
 pub fn Board.stop(edit self) {
-  claim @shove_due == 0.0 and @motion.shove == 0.0
+  claim @knock_due == 0.0 and @motion.knock == 0.0
 
-  @halt()
-  @easing_ms = stopping_ms
+  self = @with_motion(Motion { position: @motion.position }, easing_ms: stopping_ms)
 }
 
+// The board at rest in its middle, as a trial begins.
+pub fn Board.centered(self) -> Board { @with_motion(Motion {}, easing_ms: 0) }
+
+// Stops the board where it is. Catching it or letting it go doesn't cut Stop all's easing short.
 fn Board.halt(edit self) {
-  @motion = Motion { position: @motion.position }
-  @shove_due = 0.0
+  self = @with_motion(Motion { position: @motion.position }, easing_ms: @easing_ms)
+}
+
+// Every step and every stop goes through here, so none can leave a knock waiting, or forget to say
+// what becomes of the easing.
+fn Board.with_motion(self, motion: Motion, easing_ms: Size) -> Board {
+  require motion.position.abs() <= farthest_throw
+
+  Board { ..self, motion, knock_due: 0.0, easing_ms }
 }

@@ -23,8 +23,8 @@ pub fn Rig.stepped(self) -> Rig {
   // Each arm takes exactly one step, so no kick is passed over, or left to be reported again.
   claim result.metronomes.size == @metronomes.size
   claim every i, it in @metronomes {
-    jolt = @motion_under(it.place).jolt()
-    identical(result.metronomes[i], Metronome { ..it, arm: it.arm.stepped(it.tempo, jolt) })
+    felt = @motion_under(it.place).felt_acceleration()
+    identical(result.metronomes[i], Metronome { ..it, arm: it.arm.stepped(it.tempo, felt) })
   }
 
   Rig {
@@ -45,7 +45,7 @@ pub fn Rig.knock(edit self) {
       and board.is_clamped == was.is_clamped
       and identical(board.hand, was.hand)
       and if is_reached {
-        identical(board.shove_due, was.shove_due + knock_speed)
+        identical(board.knock_due, was.knock_due + knock_speed)
       } else {
         identical(board, was)
       }
@@ -59,8 +59,8 @@ pub spec fn after(rig: Rig, steps: Int) -> Rig {
 }
 
 fn Rig.swung(self, metronome: Metronome) -> Metronome {
-  jolt = @motion_under(metronome.place).jolt()
-  Metronome { ..metronome, arm: metronome.arm.stepped(metronome.tempo, jolt) }
+  felt = @motion_under(metronome.place).felt_acceleration()
+  Metronome { ..metronome, arm: metronome.arm.stepped(metronome.tempo, felt) }
 }
 
 // The table, and a hand that's carrying a piece, are both steady.

@@ -118,7 +118,7 @@ test "a knock climbs a stack, and adds the same speed to each board whatever it 
     expect rig.boards[floor].motion.speed == 0.0
     rig = rig.stepped()
     expect rig.boards[floor].motion.speed.is_near(2.4, 0.01)
-    expect rig.boards.count(it => it.motion.shove != 0.0) == 1
+    expect rig.boards.count(it => it.motion.knock != 0.0) == 1
   }
 }
 
@@ -134,7 +134,7 @@ test "a board that's against its stop passes a knock on, as hard as any other" {
   rig.knock()
   middle.knock()
   (after_two, expected) = (rig.stepped().stepped(), middle.stepped().stepped())
-  expect after_two.boards[1].motion.shove == 2.4
+  expect after_two.boards[1].motion.knock == 2.4
   expect after_two.metronomes[0].arm.speed.is_near(expected.metronomes[0].arm.speed, 0.01)
 }
 
